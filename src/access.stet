@@ -4,11 +4,11 @@ import json { Json }
 import sql { Row }
 import server/auth
 import server/db { Tx }
-import server/http
+import server/http { SignedIn }
 import server/members_sql
 import server/owned { Tenant }
 import server/row_ids
-import server/tables
+import server/tables { Admits }
 import server/verbs
 import ./accounts
 
@@ -27,8 +27,27 @@ pub type Role = owner
 pub Role is Json
 pub Role is Row
 
-pub fn new_organization(edit tx: Tx, staff: Staff) -> Tenant {
-  owned.create_tenant(edit tx, staff.caller.owner(), Role.owner.name)
+data Membership is Row { role: Role }
+pub type Seats = tables.Seats<Membership>
+
+// A caller who belongs to the organization in the path. Anyone else gets 404. In a change, that
+// organization stays locked until the commit.
+pub check Member { org: Tenant, pub readonly role: Role }
+
+data InOrganization { org: Text }
+
+pub Member is verbs.Caller<Text> {
+  checks = ["member"]
+  fn admit(take by: SignedIn<Text>, given: InOrganization, edit tx: Tx) -> Member {
+    (org, membership) = Seats.admit_in(edit tx, by.owner(), given.org)
+    Member { org, role: membership.role }
+  }
+}
+
+// Returns the creator as the new organization's owner.
+pub fn new_organization(edit tx: Tx, staff: Staff) -> Member {
+  org = owned.create_tenant(edit tx, staff.caller.owner(), Role.owner.name)
+  Member { org, role: :owner }
 }
 
 // ## Tables
@@ -45,4 +64,11 @@ pub Nodes is row_ids.Table {
   fn column() -> row_ids.Column { Nodes.whole().ids_in("id") }
 }
 
-pub fn editable_nodes(org: Tenant) -> sql.Writable<Nodes> { Nodes.writable(org) }
+pub fn nodes(member: Member) -> sql.Rows<Nodes> { Nodes.readable(member.org) }
+
+pub fn editable_nodes(member: Member) -> sql.Writable<Nodes> { Nodes.writable(member.org) }
+
+// The nodes of every organization that the caller is in.
+pub fn nodes_of_own_organizations(caller: SignedIn<Text>) -> sql.Rows<Nodes> {
+  Nodes.readable_in(Seats.tenants_of(caller.owner()))
+}

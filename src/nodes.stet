@@ -1,32 +1,82 @@
 // Organizations, and the departments and projects under them.
+import error
 import json { Json }
 import sql { Row }
-import server/db { Tx }
-import server/http { Created }
+import server/db { Page, Tx }
+import server/http { Created, SignedIn }
+import server/owned
 import server/row
 import server/row_ids { Id }
 import server/verbs { Verbs }
-import ./access { Nodes, Staff }
+import ./access { Member, Nodes, Staff }
 
-pub fn add_routes(edit router: http.Router<Text>) { router.change("POST /orgs", add_organization) }
+pub fn add_routes(edit router: http.Router<Text>) {
+  router.change("POST /orgs", add_organization)
+  router.read("GET /orgs", list_organizations)
+  router.change("POST /orgs/:org/nodes", add_node)
+  router.query("GET /orgs/:org/nodes", list_nodes)
+}
+
+// Each change to usage loads all of an organization's nodes, so their number is limited.
+const max_nodes = 1_000
 
 pub type Kind = organization | department | project
 pub Kind is Json
 pub Kind is Row
 
+// `org` goes in each path. An organization is itself a node, which has no parent.
+pub data Node { id: Id<Nodes>, org: Text, parent: Int?, kind: Kind, name: Text }
+pub Node is Json { writes_null = true }
+pub Node is Row
+
 type Name = Text where 1 <= it.char_count() <= 100
+
+// Reads a list's `after` and `limit` from the query string.
+pub type Paging = owned.Wanted<200>
 
 data NewOrganization is Json { name: Name }
 
-// An organization's id goes in each path, and `root` is the node at the top of its tree.
-data AddedOrganization is Json { id: Text, root: Id<Nodes> }
+fn add_organization(staff: Staff, edit tx: Tx, new: NewOrganization) -> Created<Node> {
+  owner = access.new_organization(edit tx, staff)
+  Created(insert(edit tx, owner, none, :organization, new.name))
+}
 
-fn add_organization(staff: Staff, edit tx: Tx, new: NewOrganization) -> Created<AddedOrganization> {
-  org = access.new_organization(edit tx, staff)
-  root = row.required(tx.execute_one<Id<Nodes>>("""
-    insert into {access.editable_nodes(org)} (kind, name) values ({Kind.organization}, {new.name})
-    returning id
-    """))
+fn list_organizations(caller: SignedIn<Text>, paging: Paging) -> Page<Node> {
+  roots = access.nodes_of_own_organizations(caller).where("parent is null")
+  db.page<Node>(roots, "id", paging.page())
+}
 
-  Created(AddedOrganization { id: org.id, root })
+table can_contain(parent: Kind, child: Kind) -> Bool {
+  :project | _             => false
+  _        | :organization => false
+  _        | _             => true
+}
+
+data NewNode is Json { parent: Int, kind: Kind, name: Name }
+
+fn add_node(member: Member, edit tx: Tx, new: NewNode) -> Created<Node> {
+  nodes = access.editable_nodes(member)
+  parent = error.found(tx.find<Node>(nodes, new.parent))
+  if not can_contain(parent.kind, new.kind) {
+    fail error.bad_request("that kind of node can't go under this parent", code: "wrong_kind")
+  }
+
+  if row.required(tx.one<Int>("select count(*) from {nodes}")) >= max_nodes {
+    fail error.conflict("the organization has too many nodes", code: "too_many_nodes")
+  }
+
+  Created(insert(edit tx, member, new.parent, new.kind, new.name))
+}
+
+fn insert(edit tx: Tx, member: Member, parent: Int?, kind: Kind, name: Str) -> Node {
+  tx.execute_one<Node>("""
+    insert into {access.editable_nodes(member)} (parent, kind, name)
+    values ({parent}, {kind}, {name})
+    on conflict (org, parent, name) do nothing returning *
+    """)
+    else fail error.conflict("the parent has a child of that name", code: "name_taken")
+}
+
+fn list_nodes(member: Member, edit tx: Tx, paging: Paging) -> Page<Node> {
+  tx.page<Node>(access.nodes(member), "id", paging.page())
 }

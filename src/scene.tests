@@ -2,7 +2,7 @@
 // and clock.
 import json
 import server/db { Schema }
-import server/scenarios { TestClient, anonymous, as_user }
+import server/scenarios { Reply, TestClient, anonymous, as_user }
 import server/test_db
 import ./database
 import ./main
@@ -20,4 +20,21 @@ pub fn login_of(name: Str) -> Text {
 
 pub fn log_in(name: Str) -> TestClient {
   as_user(name).with_login(anonymous().post("/login", login_of(name)))
+}
+
+pub data Org { path: Text, root: Int, owner: TestClient }
+
+pub fn new_org(name: Str = "Acme") -> Org {
+  owner = log_in("platform")
+  added = owner.post("/orgs", json.object().put("name", name).finish())
+  Org { path: "/orgs/{added.text_at("org")}", root: added.int_at("id"), owner }
+}
+
+pub fn Org.try_to_add(self, parent: Int, kind: Str, name: Str) -> Reply {
+  body = json.object().put("parent", parent).put("kind", kind).put("name", name).finish()
+  @owner.post("{@path}/nodes", body)
+}
+
+pub fn Org.add(self, parent: Int, kind: Str, name: Str) -> Int {
+  @try_to_add(parent, kind, name).int_at("id")
 }
