@@ -72,3 +72,13 @@ pub fn editable_nodes(member: Member) -> sql.Writable<Nodes> { Nodes.writable(me
 pub fn nodes_of_own_organizations(caller: SignedIn<Text>) -> sql.Rows<Nodes> {
   Nodes.readable_in(Seats.tenants_of(caller.owner()))
 }
+
+pub type Quotas {}
+
+Quotas is tables.OfTenant {
+  name = "quota"
+  tenant_column = "org"
+}
+
+// package.stet lets only trees.stet call this.
+pub fn editable_quotas(member: Member) -> sql.Writable<Quotas> { Quotas.writable(member.org) }

@@ -1,5 +1,6 @@
 // The tables.
 import server/db
+import server/db_group
 import server/idempotency_sql
 import server/members_sql
 import server/owned
@@ -32,6 +33,25 @@ pub Migrations is db.Schema {
           unique (org, parent, name),
           foreign key (org, parent) references node (org, id));
         create unique index one_root on node (org) where parent is null
+        """,
+    ),
+    db_group.create_table,
+    // A row repeats its node's parent, so that a tree can be loaded from this table alone.
+    db.step(
+      "create_quota",
+      """
+        create table quota (
+          org text not null,
+          resource text not null,
+          node bigint not null,
+          parent bigint check (parent < node),
+          usage_limit bigint not null check (usage_limit >= 0),
+          reserve bigint not null check (reserve >= 0),
+          metered bigint not null check (metered >= 0),
+          held bigint not null check (held >= 0),
+          total bigint not null check (total >= 0),
+          primary key (org, resource, node),
+          foreign key (org, node) references node (org, id))
         """,
     ),
   ]

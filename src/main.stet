@@ -14,10 +14,13 @@ import ./access
 import ./accounts
 import ./database
 import ./nodes
+import ./refusals
+import ./limits
 
 fn add_routes(edit router: http.Router<Text>) {
   accounts.add_routes(edit router)
   nodes.add_routes(edit router)
+  limits.add_routes(edit router)
   router.health("/healthz", () => true)
 }
 
@@ -41,7 +44,7 @@ fn main() {
 
   cores.each(config.core_count(port), _ => {
     with Db = opened, session.Sessions = session_sql.in_db() {
-      http.serve(host, port, http_config, access.sign_in, http.json_errors, add_routes)
+      http.serve(host, port, http_config, access.sign_in, refusals.respond, add_routes)
     }
   })
 }

@@ -9,6 +9,7 @@ import server/row
 import server/row_ids { Id }
 import server/verbs { Verbs }
 import ./access { Member, Nodes, Staff }
+import ./trees { Resource }
 
 pub fn add_routes(edit router: http.Router<Text>) {
   router.change("POST /orgs", add_organization)
@@ -69,12 +70,19 @@ fn add_node(member: Member, edit tx: Tx, new: NewNode) -> Created<Node> {
 }
 
 fn insert(edit tx: Tx, member: Member, parent: Int?, kind: Kind, name: Str) -> Node {
-  tx.execute_one<Node>("""
+  node = tx.execute_one<Node>("""
     insert into {access.editable_nodes(member)} (parent, kind, name)
     values ({parent}, {kind}, {name})
     on conflict (org, parent, name) do nothing returning *
     """)
     else fail error.conflict("the parent has a child of that name", code: "name_taken")
+
+  id = node.id.value
+  for resource in Resource.all {
+    _ = trees.update(edit tx, member, resource, tree => tree.add(id, parent))
+  }
+
+  node
 }
 
 fn list_nodes(member: Member, edit tx: Tx, paging: Paging) -> Page<Node> {

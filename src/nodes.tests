@@ -18,9 +18,9 @@ test "departments nest, and a project has no children" {
     org = new_org()
     lab = org.add(org.add(org.root, "department", "Research"), "department", "Lab")
     search = org.add(lab, "project", "Search")
-    expect org.try_to_add(search, "project", "Index").text_at("code") == "wrong_kind"
-    expect org.try_to_add(lab, "organization", "Inner").text_at("code") == "wrong_kind"
-    expect org.try_to_add(lab, "project", "Search").text_at("code") == "name_taken"
+    expect org.try_to_add(search, "project", "Index").text_at("error") == "wrong_kind"
+    expect org.try_to_add(lab, "organization", "Inner").text_at("error") == "wrong_kind"
+    expect org.try_to_add(lab, "project", "Search").text_at("error") == "name_taken"
     expect org.try_to_add(org.root, "project", "Search").status() == 201
 
     listed = org.owner.get("{org.path}/nodes")

@@ -38,3 +38,28 @@ pub fn Org.try_to_add(self, parent: Int, kind: Str, name: Str) -> Reply {
 pub fn Org.add(self, parent: Int, kind: Str, name: Str) -> Int {
   @try_to_add(parent, kind, name).int_at("id")
 }
+
+pub fn Org.set_limit(self, node: Int, limit: Int, reserve: Int = 0) -> Reply {
+  body = json.object().put("limit", limit).put("reserve", reserve).finish()
+  @owner.put("{@path}/nodes/{node}/limits/compute", body)
+}
+
+pub data Ids { research: Int, search: Int, ads: Int }
+
+// The organization has 100 of compute. Its department Research has 60, of which 10 is reserve, and
+// the projects Search and Ads under that have 20 each.
+pub fn sample(name: Str = "Acme") -> (Org, Ids) {
+  org = new_org(name)
+  research = org.add(org.root, "department", "Research")
+  (search, ads) = (org.add(research, "project", "Search"), org.add(research, "project", "Ads"))
+  for (node, limit, reserve) in [
+    (org.root, 100, 0),
+    (research, 60, 10),
+    (search, 20, 0),
+    (ads, 20, 0),
+  ] {
+    expect org.set_limit(node, limit, reserve).status() == 200
+  }
+
+  (org, Ids { research, search, ads })
+}

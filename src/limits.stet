@@ -1,0 +1,19 @@
+// Admins give each node a limit, and set part of it aside for its children to borrow.
+import json { Json }
+import server/db { Tx }
+import server/http
+import server/verbs { Verbs }
+import ./access { Member }
+import ./quota { Amount }
+import ./trees { Resource }
+
+pub fn add_routes(edit router: http.Router<Text>) {
+  router.change("PUT /orgs/:org/nodes/:node/limits/:resource", set_limit)
+}
+
+data Limit is Json { limit: Amount, reserve: Amount = 0 }
+
+fn set_limit(member: Member, edit tx: Tx, node: Int, resource: Resource, new: Limit) -> Limit {
+  _ = trees.update(edit tx, member, resource, tree => tree.set_limit(node, new.limit, new.reserve))
+  new
+}

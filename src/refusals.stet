@@ -1,0 +1,45 @@
+// Tells a caller why a change was refused, and at which node.
+import error
+import json { Json }
+import server/db { Tx }
+import server/http
+import server/row
+import ./access { Member }
+import ./quota { Refusal }
+
+data Named is Json { id: Int, name: Text }
+data Explanation is Json { error: Text, message: Text, node: Named }
+
+const attachment_name: Str = "explanation"
+
+pub fn explain(edit tx: Tx, member: Member, refusal: Refusal) -> error.Error {
+  (id, code, reason) = match refusal {
+    :no_such_node => return error.not_found()
+    :over_allocated(id) => (id, "over_allocated", "would hand out and reserve more than its limit")
+    :reserve_in_use(id) => (id, "reserve_in_use", "has lent more than that reserve")
+    :limit_in_use(id) => (id, "limit_in_use", "uses more than that limit and what it can borrow")
+  }
+
+  node = named(edit tx, member, id)
+  conflict(Explanation { error: code, message: "{node.name} {reason}", node })
+}
+
+fn named(edit tx: Tx, member: Member, id: Int) -> Named {
+  name = row.required(tx.one<Text>("select name from {access.nodes(member)} where id = {id}"))
+  Named { id, name }
+}
+
+// The explanation is attached and isn't the error's message, so that names stay out of the log.
+fn conflict(explanation: Explanation) -> error.Error {
+  body = json.encode(explanation).into_bytes()
+  error.with_attachment(error.conflict(code: "quota_refused"), attachment_name, body)
+}
+
+// The server's response to any failure.
+pub fn respond(request: http.Request, failure: error.Error) -> http.Response {
+  for (name, body) in failure.attachments() {
+    if name == attachment_name { return http.json(failure.status, body.utf8_lossy()) }
+  }
+
+  http.coded_errors(request, failure)
+}
