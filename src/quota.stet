@@ -43,7 +43,7 @@ fn Tree.handed_out_by(self, id: Int) -> i128 {
 
 fn Tree.has_parents_first(self) -> Bool {
   every id, node in @nodes {
-    if node.parent is some(parent) { parent < id and @nodes.has(parent) } else { true }
+    if node.parent is some(parent) { 0 <= parent < id and @nodes.has(parent) } else { true }
   }
 }
 
@@ -72,13 +72,18 @@ pub type Refusal =
   | over_allocated(Int)  // This node's reserve and its children's limits would exceed its limit.
   | reserve_in_use(Int)  // This node's children have borrowed more than the new reserve.
   | limit_in_use(Int)    // This node uses more than the new limit and what it could borrow.
+  | ran_out(Room)        // This node, which is the one that asked or is above it, has too little.
+  | frees_too_much(Int)  // This node has less metered usage than a report gives back.
+
+// How much a node's rolled-up usage may grow, under its limit and by borrowing.
+pub data Room { node: Int, available: Int }
 
 // ## Changing limits
 
 // Adds a node that has no limit and no usage.
 pub fn Tree.add(edit self, id: Int, parent: Int?) {
   require not @nodes.has(id)
-  require if parent is some(above) { above < id and @nodes.has(above) }
+  require if parent is some(above) { 0 <= above < id and @nodes.has(above) }
   claim if (old self).is_sound() { @is_sound() }
 
   @nodes[id] = Quota { parent }
@@ -110,4 +115,193 @@ pub fn Tree.set_limit(edit self, id: Int, limit: Amount, reserve: Amount) {
 fn Tree.unused_reserve(self, parent: Int?) -> i128 {
   id = parent else return 0
   @nodes[id].reserve - @lent_by(id)
+}
+
+// ## Changing usage
+
+// Holds `amount` for a workload that's about to start.
+pub fn Tree.grant(edit self, id: Int, amount: Amount) {
+  claim if (old self).is_sound() { @is_sound() }
+  claim if fails { identical(self, old self) }
+  claim if succeeds { only_usage_moved(old self, self, id, 0, amount) }
+  claim if (old self).is_sound() and (old @nodes).has(id) {
+    succeeds == (old self).fits(id, amount)
+  }
+
+  claim if (old self).is_sound() and (old @nodes).has(id) and fails {
+    fails Refusal.ran_out(room) and (old self).explains(room, id, amount)
+  }
+
+  @move_usage(id, 0, amount)
+}
+
+// Gives back what's left of a grant.
+pub fn Tree.release(edit self, id: Int, amount: Amount) {
+  claim if (old self).is_sound() { @is_sound() }
+  claim if fails { identical(self, old self) }
+  claim if succeeds { only_usage_moved(old self, self, id, 0, -amount) }
+  claim if (old self).is_sound() and (old @nodes).has(id) { succeeds }
+
+  @move_usage(id, 0, -amount)
+}
+
+// A change in usage, which is negative when something is freed.
+pub type Change = Int where -max_amount <= it <= max_amount
+
+// Records an agent's report. `covered` is the part of it that a grant already holds.
+pub fn Tree.meter(edit self, id: Int, amount: Change, covered: Amount) {
+  claim if (old self).is_sound() { @is_sound() }
+  claim if fails { identical(self, old self) }
+  claim if succeeds { only_usage_moved(old self, self, id, amount, -covered) }
+  claim if (old self).is_sound() and (old @nodes).get(id) is some(node) {
+    succeeds == (node.metered + amount >= 0 and (old self).fits(id, amount - covered))
+  }
+
+  @move_usage(id, amount, -covered)
+}
+
+fn Tree.move_usage(edit self, id: Int, metered: Change, held: Change) {
+  claim if (old self).is_sound() { @is_sound() }
+  claim if fails { identical(self, old self) }
+  claim if succeeds { only_usage_moved(old self, self, id, metered, held) }
+  claim if (old self).is_sound() and (old @nodes).get(id) is some(node) {
+    succeeds == (node.metered + metered >= 0 and (old self).fits(id, metered + held))
+  }
+
+  claim if (old self).is_sound() and (old @nodes).get(id) is some(node) and fails {
+    node.metered + metered < 0
+      or (fails Refusal.ran_out(room) and (old self).explains(room, id, metered + held))
+  }
+
+  was = copy @nodes.get(id) else fail Refusal.no_such_node
+  if was.metered + metered < 0 { fail Refusal.frees_too_much(id) }
+  growth = metered + held
+  room = @least_room(id)
+  if growth > room.available { fail Refusal.ran_out(room) }
+
+  @nodes[id] = Quota { ..was, metered: was.metered + metered, held: was.held + held }
+  spec is_sound = (old self).is_sound()
+  var next: Int? = id
+  while next is some(at) {
+    invariant only_usage_moved(old self, self, id, metered, held)
+    invariant if is_sound { @has_parents_first() and @hands_out_within_limits() }
+    invariant if is_sound { @borrows_within_reserves() }
+
+    // Only the next node's total is behind.
+    invariant if is_sound {
+      every key, node in @nodes {
+        node.total + (if next == key { growth } else { 0 }) == node.own() + @usage_under(key)
+      }
+    }
+
+    // What's still to be changed has the room that it had.
+    invariant if is_sound and next is some(lowest) {
+      @nodes.has(lowest) and (old self).fits(lowest, growth) and every key, node in @nodes {
+        (key > lowest or node.total == (old @nodes)[key].total)
+          and (key >= lowest or @lent_by(key) == (old self).lent_by(key))
+      }
+    }
+
+    @nodes[at].total += growth
+    next = @nodes[at].parent
+  }
+}
+
+// Finds the node with the least room, from `id` up to the root. A tie goes to the nearest.
+fn Tree.least_room(self, id: Int) -> Room {
+  claim if @is_sound() { @is_under(id, result.node) and @has_exactly(result) }
+  claim if @is_sound() {
+    every growth: Int { @fits(id, growth) == (growth <= result.available) }
+  }
+
+  var least = Room { node: id, available: @room_at(id) }, at = id
+  while @nodes[at].parent is some(parent) {
+    invariant if @is_sound() { @is_under(id, least.node) and @has_exactly(least) }
+    invariant if @is_sound() { @nodes.has(at) and not @would_overrun(at, least.available) }
+    invariant if @is_sound() {
+      every top: Int {
+        if @is_under(at, top) { @is_under(id, top) }
+      }
+    }
+
+    invariant if @is_sound() {
+      every growth: Int {
+        @fits(id, growth) == (growth <= least.available and @fits(at, growth))
+      }
+    }
+
+    at = parent
+    available = @room_at(at)
+    if available < least.available { least = Room { node: at, available } }
+  }
+
+  least
+}
+
+fn Tree.room_at(self, id: Int) -> Int {
+  node = @nodes[id]
+  Int(max(node.limit - node.total, 0) + @unused_reserve(node.parent))
+}
+
+// ## Terms for the claims
+// These are written from the spec's words, apart from the code that they judge.
+
+spec fn excess(usage: Int, limit: Int) -> Int {
+  if usage > limit { usage - limit } else { 0 }
+}
+
+// Whether the node would be over its limit by more than its parent's reserve can cover, beside what
+// the other children have borrowed, if its rolled-up usage grew by `growth`.
+spec fn Tree.would_overrun(self, id: Int, growth: Int) -> Bool {
+  node = @nodes.get(id) else return false
+  over = excess(node.total + growth, node.limit)
+  parent = node.parent else return over > 0
+  above = @nodes.get(parent) else return false
+  over + @lent_by(parent) - excess(node.total, node.limit) > above.reserve
+}
+
+spec fn Tree.has_exactly(self, room: Room) -> Bool {
+  not @would_overrun(room.node, room.available) and @would_overrun(room.node, room.available + 1)
+}
+
+// Whether `room` is a true reason to refuse `growth` at `id`, and says the most that would fit.
+spec fn Tree.explains(self, room: Room, id: Int, growth: Int) -> Bool {
+  @is_under(id, room.node)
+    and @would_overrun(room.node, growth)
+    and @fits(id, room.available)
+    and not @fits(id, room.available + 1)
+}
+
+// Whether neither the node nor any above it would overrun.
+spec fn Tree.fits(self, id: Int, growth: Int) -> Bool {
+  decreases max(id, 0)
+
+  if @would_overrun(id, growth) { return false }
+  parent = @nodes.get(id)?.parent else return true
+  not 0 <= parent < id or @fits(parent, growth)
+}
+
+// Whether `id` is `top` or one of its descendants.
+spec fn Tree.is_under(self, id: Int, top: Int) -> Bool {
+  decreases max(id, 0)
+
+  if id == top { return true }
+  parent = @nodes.get(id)?.parent else return false
+  0 <= parent < id and @is_under(parent, top)
+}
+
+// Whether one node's own usage moved by exactly these amounts, and all else but totals is as it
+// was.
+spec fn only_usage_moved(was: Tree, now: Tree, id: Int, metered: Int, held: Int) -> Bool {
+  every key: Int {
+    match (was.nodes.get(key), now.nodes.get(key)) {
+      (some(a), some(b)) => a.parent == b.parent
+        and a.limit == b.limit
+        and a.reserve == b.reserve
+        and b.metered == a.metered + (if key == id { metered } else { 0 })
+        and b.held == a.held + (if key == id { held } else { 0 })
+      (none, none) => key != id
+      else => false
+    }
+  }
 }

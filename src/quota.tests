@@ -47,3 +47,56 @@ test "each way of breaking a rule makes a tree unsound" {
 
   expect not tree.is_sound()
 }
+
+test "a burst borrows the parent's unused reserve, and no more" {
+  var tree = sample()
+  tree.grant(search, 26)
+  expect tree.nodes[search].borrowed() == 6 and tree.nodes[org].total == 26
+
+  // The organization's spare 40 isn't reserve, and a sibling's unused limit can't be borrowed.
+  expect tree.grant(search, 5) fails :ran_out(Room { node: 3, available: 4 })
+  expect tree.grant(ads, 25) fails :ran_out(Room { node: 4, available: 24 })
+
+  tree.release(search, 6)
+  tree.grant(ads, 30)
+}
+
+test "a project that's within its limit is refused if its department has run out" {
+  var tree = sample()
+  tree.meter(department, 55, 0)
+  expect tree.grant(search, 6) fails :ran_out(Room { node: 2, available: 5 })
+
+  // Now the department can borrow from the organization.
+  tree.set_limit(org, 100, 1)
+  tree.grant(search, 6)
+  expect tree.nodes[department].borrowed() == 1
+}
+
+test "limits and reserves can't be taken from under what's in use" {
+  var tree = sample()
+  tree.grant(search, 26)
+  expect tree.set_limit(department, 60, 5) fails :reserve_in_use(2)
+  expect tree.set_limit(search, 15, 0) fails :limit_in_use(3)
+  tree.set_limit(search, 16, 0)
+  expect tree.nodes[search].borrowed() == 10
+}
+
+test "a report can't free what a grant holds" {
+  var tree = sample()
+  tree.grant(search, 10)
+  tree.meter(search, 4, 4)
+  expect tree.meter(search, -5, 0) fails :frees_too_much(3)
+  tree.meter(search, -4, 0)
+  expect tree.nodes[org].total == 6
+}
+
+test "the largest amounts don't overflow" {
+  var tree = sample()
+  for id in [search, ads, department] { tree.set_limit(id, 0, 0) }
+  tree.set_limit(org, max_amount, max_amount)
+  tree.grant(department, max_amount)
+  expect tree.grant(department, max_amount) fails :ran_out(Room { available: 0, .. })
+  tree.meter(department, max_amount, max_amount)
+  tree.meter(department, -max_amount, 0)
+  expect tree.nodes[org].total == 0
+}

@@ -8,7 +8,7 @@ import ./access { Member }
 import ./quota { Refusal }
 
 data Named is Json { id: Int, name: Text }
-data Explanation is Json { error: Text, message: Text, node: Named }
+data Explanation is Json { error: Text, message: Text, node: Named, available: Int? }
 
 const attachment_name: Str = "explanation"
 
@@ -18,10 +18,13 @@ pub fn explain(edit tx: Tx, member: Member, refusal: Refusal) -> error.Error {
     :over_allocated(id) => (id, "over_allocated", "would hand out and reserve more than its limit")
     :reserve_in_use(id) => (id, "reserve_in_use", "has lent more than that reserve")
     :limit_in_use(id) => (id, "limit_in_use", "uses more than that limit and what it can borrow")
+    :ran_out(room) => (room.node, "quota_exceeded", "ran out of quota and of reserve to borrow")
+    :frees_too_much(id) => (id, "frees_too_much", "has less metered usage than that")
   }
 
   node = named(edit tx, member, id)
-  conflict(Explanation { error: code, message: "{node.name} {reason}", node })
+  available: Int? = if refusal is :ran_out(room) { room.available } else { none }
+  conflict(Explanation { error: code, message: "{node.name} {reason}", node, available })
 }
 
 fn named(edit tx: Tx, member: Member, id: Int) -> Named {
