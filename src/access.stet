@@ -32,7 +32,7 @@ pub type Seats = tables.Seats<Membership>
 
 // A caller who belongs to the organization in the path. Anyone else gets 404. In a change, that
 // organization stays locked until the commit.
-pub check Member { org: Tenant, pub readonly role: Role }
+pub check Member { org: Tenant, pub readonly id: Text, pub readonly role: Role }
 
 data InOrganization { org: Text }
 
@@ -40,14 +40,14 @@ pub Member is verbs.Caller<Text> {
   checks = ["member"]
   fn admit(take by: SignedIn<Text>, given: InOrganization, edit tx: Tx) -> Member {
     (org, membership) = Seats.admit_in(edit tx, by.owner(), given.org)
-    Member { org, role: membership.role }
+    Member { org, id: by.id, role: membership.role }
   }
 }
 
 // Returns the creator as the new organization's owner.
 pub fn new_organization(edit tx: Tx, staff: Staff) -> Member {
   org = owned.create_tenant(edit tx, staff.caller.owner(), Role.owner.name)
-  Member { org, role: :owner }
+  Member { org, id: staff.caller.id, role: :owner }
 }
 
 // ## Tables
@@ -82,3 +82,12 @@ Quotas is tables.OfTenant {
 
 // package.stet lets only trees.stet call this.
 pub fn editable_quotas(member: Member) -> sql.Writable<Quotas> { Quotas.writable(member.org) }
+
+pub type Grants {}
+
+Grants is tables.OfTenant {
+  name = "usage_grant"
+  tenant_column = "org"
+}
+
+pub fn own_grants(member: Member) -> sql.Writable<Grants> { Grants.writable(member.org) }

@@ -1,6 +1,7 @@
 // The tables.
 import server/db
 import server/db_group
+import server/db_rules
 import server/idempotency_sql
 import server/members_sql
 import server/owned
@@ -52,6 +53,34 @@ pub Migrations is db.Schema {
           total bigint not null check (total >= 0),
           primary key (org, resource, node),
           foreign key (org, node) references node (org, id))
+        """,
+    ),
+    // A grant is kept after it's released, since an agent's late report may still name it.
+    db.step(
+      "create_usage_grant",
+      """
+        create table usage_grant (
+          id bigserial primary key,
+          org text not null,
+          resource text not null,
+          node bigint not null,
+          holder text not null,
+          amount bigint not null,
+          held bigint not null check (held between 0 and amount),
+          granted_at timestamptz not null default now(),
+          foreign key (org, resource, node) references quota (org, resource, node));
+        create index open_grants_by_node on usage_grant (org, resource, node) where held > 0;
+        create index open_grants on usage_grant (org, id) where held > 0
+        """,
+    ),
+    db_rules.always(
+      "held_is_granted",
+      "quota",
+      """
+        held = (
+          select coalesce(sum(g.held), 0) from usage_grant g
+          where g.org = quota.org and g.resource = quota.resource and g.node = quota.node
+            and g.held > 0)
         """,
     ),
   ]

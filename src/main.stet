@@ -14,6 +14,7 @@ import ./access
 import ./accounts
 import ./database
 import ./nodes
+import ./usage
 import ./refusals
 import ./limits
 
@@ -21,6 +22,7 @@ fn add_routes(edit router: http.Router<Text>) {
   accounts.add_routes(edit router)
   nodes.add_routes(edit router)
   limits.add_routes(edit router)
+  usage.add_routes(edit router)
   router.health("/healthz", () => true)
 }
 

@@ -1,5 +1,6 @@
 // What the scenes share. They run the real server beside an empty database, on a simulated network
 // and clock.
+import codec
 import json
 import server/db { Schema }
 import server/scenarios { Reply, TestClient, anonymous, as_user }
@@ -62,4 +63,22 @@ pub fn sample(name: Str = "Acme") -> (Org, Ids) {
   }
 
   (org, Ids { research, search, ads })
+}
+
+pub fn with_key(client: TestClient, key: Str? = none) -> TestClient {
+  client.with_header("idempotency-key", key else codec.hex(Random.bytes(8)))
+}
+
+pub fn Org.ask(self, node: Int, amount: Int, key: Str? = none) -> Reply {
+  body = json.object().put("resource", "compute").put("amount", amount).finish()
+  with_key(@owner, key).post("{@path}/nodes/{node}/grants", body)
+}
+
+// Each node's own and rolled-up compute as the database has them, in the order they were added.
+pub fn stored_usage() -> Text {
+  test_db.rows("""
+    select string_agg((metered + held) || '/' || total, ' ' order by node)
+    from quota where resource = 'compute'
+    """)[0][0]
+    else panic("there are no nodes")
 }

@@ -1,0 +1,54 @@
+// Workloads ask for grants before they start, and release them when they end.
+import error
+import json { Json }
+import sql { Row }
+import server/db { Page, Tx }
+import server/http { Created }
+import server/row
+import server/verbs { Verbs }
+import ./access { Member }
+import ./nodes { Paging }
+import ./quota { Amount }
+import ./trees { Resource }
+
+// Without an idempotency key, a retry would be counted twice. A release is safe to repeat as it is.
+pub fn add_routes(edit router: http.Router<Text>) {
+  router.change("POST /orgs/:org/nodes/:node/grants", ask_for_grant, key: :required)
+  router.query("GET /orgs/:org/grants", list_open_grants)
+  router.change("DELETE /orgs/:org/grants/:id", release)
+}
+
+// `held` is what's left of `amount`.
+data Grant is Json, Row {
+  id: Int,
+  node: Int,
+  resource: Resource,
+  amount: Amount,
+  held: Amount,
+  granted_at: Moment,
+}
+
+type Wanted = Int where 1 <= it <= quota.max_amount
+data NewGrant is Json { resource: Resource, amount: Wanted }
+
+fn ask_for_grant(member: Member, edit tx: Tx, node: Int, new: NewGrant) -> Created<Grant> {
+  grants = access.own_grants(member)
+  _ = trees.update(edit tx, member, new.resource, tree => tree.grant(node, new.amount))
+  Created(row.required(tx.execute_one<Grant>("""
+    insert into {grants} (node, resource, holder, amount, held)
+    values ({node}, {new.resource}, {member.id}, {new.amount}, {new.amount})
+    returning *
+    """)))
+}
+
+fn list_open_grants(member: Member, edit tx: Tx, paging: Paging) -> Page<Grant> {
+  tx.page<Grant>(access.own_grants(member).where("held > 0"), "id", paging.page())
+}
+
+fn release(member: Member, edit tx: Tx, id: Int) {
+  grants = access.own_grants(member)
+  grant = error.found(tx.find<Grant>(grants, id))
+  if grant.held == 0 { return }
+  _ = trees.update(edit tx, member, grant.resource, tree => tree.release(grant.node, grant.held))
+  tx.save(grants, grant, Grant { ..grant, held: 0 })
+}

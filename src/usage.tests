@@ -1,0 +1,78 @@
+import tasks
+import server/db { Db }
+import server/scenarios
+import server/test_db
+import ./scene { sample, stored_usage, with_server }
+
+with scenarios
+
+test "a grant counts at every level until it's released, once" {
+  with_server(() => {
+    (org, ids) = sample()
+    expect org.ask(ids.ads, 3).status() == 201
+    grant = org.ask(ids.search, 26).int_at("id")
+    expect stored_usage() == "0/29 0/29 26/26 3/3"
+    expect org.owner.get("{org.path}/grants").int_at("items.size") == 2
+
+    for _ in 0..2 {
+      expect org.owner.delete("{org.path}/grants/{grant}").status() == 204
+    }
+
+    expect stored_usage() == "0/3 0/3 0/0 3/3"
+    expect org.owner.get("{org.path}/grants").int_at("items.size") == 1
+  })
+}
+
+test "a refusal names the node that ran out, and changes nothing" {
+  with_server(() => {
+    (org, ids) = sample()
+    refused = org.ask(ids.search, 31)
+    expect refused.status() == 409 and refused.text_at("error") == "quota_exceeded"
+    expect refused.text_at("node.name") == "Search" and refused.int_at("available") == 30
+
+    expect org.ask(org.root, 95).status() == 201
+    above = org.ask(ids.search, 6)
+    expect above.int_at("node.id") == org.root and above.int_at("available") == 5
+    expect stored_usage() == "95/95 0/0 0/0 0/0"
+  })
+}
+
+test "a request needs a node, a positive amount and an idempotency key" {
+  with_server(() => {
+    (org, ids) = sample()
+    expect org.ask(99, 1).status() == 404
+    expect org.ask(ids.search, each(0, -1)).status() == 400
+    body = `{"resource":"compute","amount":1}`
+    expect org.owner.post("{org.path}/nodes/{ids.search}/grants", body).status() == 400
+  })
+}
+
+test "siblings that burst at once share one reserve" {
+  with_server(() => {
+    (org, ids) = sample()
+    projects = [ids.search, ids.ads]
+    statuses = simulate(only: [], () => tasks.map_index(2, i => org.ask(projects[i], 26).status()))
+    expect statuses.sorted() == [201, 409]
+    expect stored_usage().starts_with("0/26 0/26")
+  })
+}
+
+test "a retry isn't granted twice, even if a reply is lost" {
+  with_server(() => {
+    (org, ids) = sample()
+    _ = simulate(only: [:lost_reply], () => org.ask(ids.search, 5, key: "once"))
+    expect org.ask(ids.search, 5, key: "once").status() == 201
+    expect stored_usage() == "0/5 0/5 5/5 0/0"
+  })
+}
+
+test "the database refuses a grant that differs from what its node holds" {
+  with_server(() => {
+    (org, ids) = sample()
+    _ = org.ask(ids.search, 5)
+    with db.Pool = db.new_pool(), Db = test_db.of_scene() {
+      expect db.execute(db.unchecked("update usage_grant set held = 4")) fails _
+      expect db.execute(db.unchecked("update usage_grant set held = 5")) == 1
+    }
+  })
+}
