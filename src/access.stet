@@ -91,3 +91,5 @@ Grants is tables.OfTenant {
 }
 
 pub fn own_grants(member: Member) -> sql.Writable<Grants> { Grants.writable(member.org) }
+
+pub fn grants_to_meter(member: Member) -> sql.Writable<Grants> { Grants.writable(member.org) }

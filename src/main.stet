@@ -14,6 +14,7 @@ import ./access
 import ./accounts
 import ./database
 import ./nodes
+import ./metering
 import ./usage
 import ./refusals
 import ./limits
@@ -23,6 +24,7 @@ fn add_routes(edit router: http.Router<Text>) {
   nodes.add_routes(edit router)
   limits.add_routes(edit router)
   usage.add_routes(edit router)
+  metering.add_routes(edit router)
   router.health("/healthz", () => true)
 }
 

@@ -74,6 +74,11 @@ pub fn Org.ask(self, node: Int, amount: Int, key: Str? = none) -> Reply {
   with_key(@owner, key).post("{@path}/nodes/{node}/grants", body)
 }
 
+pub fn Org.report(self, node: Int, amount: Int, grant: Int? = none, key: Str? = none) -> Reply {
+  body = json.object().put("resource", "compute").put("amount", amount).put("grant", grant).finish()
+  with_key(@owner, key).post("{@path}/nodes/{node}/usage", body)
+}
+
 // Each node's own and rolled-up compute as the database has them, in the order they were added.
 pub fn stored_usage() -> Text {
   test_db.rows("""

@@ -1,0 +1,71 @@
+import tasks
+import server/scenarios { becomes_true }
+import ./scene { sample, stored_usage, with_server }
+
+with scenarios
+
+test "reports add and free usage, within the same quota as grants" {
+  with_server(() => {
+    (org, ids) = sample()
+    expect org.report(ids.search, 25).int_at("own") == 25
+    expect org.report(ids.research, 2).int_at("rolled_up") == 27
+    expect org.report(ids.search, -5).status() == 200
+
+    expect org.report(ids.search, 11).text_at("node.name") == "Search"
+    expect org.report(ids.search, -21).text_at("error") == "frees_too_much"
+    expect org.report(ids.search, Int.min_value()).status() == 400
+    expect stored_usage() == "0/22 2/22 20/20 0/0"
+  })
+}
+
+test "usage that was granted isn't counted again when it's reported" {
+  with_server(() => {
+    (org, ids) = sample()
+    grant = org.ask(ids.search, 10).int_at("id")
+    expect org.report(ids.search, 6, grant).int_at("own") == 10
+
+    // What a refused report would have taken from the grant stays there.
+    expect org.report(ids.search, 25, grant).status() == 409
+    beyond = org.report(ids.search, 7, grant)
+    expect beyond.int_at("from_grant") == 4 and beyond.int_at("own") == 13
+
+    expect org.owner.delete("{org.path}/grants/{grant}").status() == 204
+    expect org.report(ids.search, 1, grant).int_at("own") == 14
+  })
+}
+
+test "a report can only draw on a grant of its own node" {
+  with_server(() => {
+    (org, ids) = sample()
+    grant = org.ask(ids.search, 10).int_at("id")
+    expect org.report(ids.ads, 1, grant).status() == 404
+    expect org.report(ids.search, -1, grant).status() == 400
+    expect stored_usage() == "0/10 0/10 10/10 0/0"
+  })
+}
+
+test "a report that races with its grant's release is counted once" {
+  with_server(() => {
+    (org, ids) = sample()
+    grant = org.ask(ids.search, 10).int_at("id")
+    (reported, released) = simulate(
+      only: [],
+      () => tasks.all(
+        () => org.report(ids.search, 4, grant).status(),
+        () => org.owner.delete("{org.path}/grants/{grant}").status(),
+      ),
+    )
+    expect reported == 200 and released == 204
+    expect stored_usage() == "0/4 0/4 4/4 0/0"
+  })
+}
+
+test "a report that's retried after any fault is counted once" {
+  set_time_limit(120s)
+  with_server(() => {
+    (org, ids) = sample()
+    _ = simulate(() => org.report(ids.search, 5, key: "once"))
+    expect becomes_true(2m, () => org.report(ids.search, 5, key: "once").end is :status(200))
+    expect stored_usage() == "0/5 0/5 5/5 0/0"
+  })
+}
