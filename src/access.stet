@@ -50,6 +50,9 @@ pub fn new_organization(edit tx: Tx, staff: Staff) -> Member {
   Member { org, id: staff.caller.id, role: :owner }
 }
 
+// For reading an organization's usage in a way that's the same for all who may see it.
+pub fn organization_to_view(member: Member) -> Tenant { member.org }
+
 // ## Tables
 
 pub type Nodes {}
@@ -66,6 +69,8 @@ pub Nodes is row_ids.Table {
 
 pub fn nodes(member: Member) -> sql.Rows<Nodes> { Nodes.readable(member.org) }
 
+pub fn nodes_of(org: Tenant) -> sql.Rows<Nodes> { Nodes.readable(org) }
+
 pub fn editable_nodes(member: Member) -> sql.Writable<Nodes> { Nodes.writable(member.org) }
 
 // The nodes of every organization that the caller is in.
@@ -79,6 +84,8 @@ Quotas is tables.OfTenant {
   name = "quota"
   tenant_column = "org"
 }
+
+pub fn quotas_of(org: Tenant) -> sql.Rows<Quotas> { Quotas.readable(org) }
 
 // package.stet lets only trees.stet call this.
 pub fn editable_quotas(member: Member) -> sql.Writable<Quotas> { Quotas.writable(member.org) }

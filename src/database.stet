@@ -1,4 +1,5 @@
 // The tables.
+import server/cached
 import server/db
 import server/db_group
 import server/db_rules
@@ -83,5 +84,6 @@ pub Migrations is db.Schema {
             and g.held > 0)
         """,
     ),
+    cached.create_table,
   ]
 }

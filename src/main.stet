@@ -14,6 +14,7 @@ import ./access
 import ./accounts
 import ./database
 import ./nodes
+import ./rollups
 import ./metering
 import ./usage
 import ./refusals
@@ -25,6 +26,7 @@ fn add_routes(edit router: http.Router<Text>) {
   limits.add_routes(edit router)
   usage.add_routes(edit router)
   metering.add_routes(edit router)
+  rollups.add_routes(edit router)
   router.health("/healthz", () => true)
 }
 
@@ -41,6 +43,7 @@ fn main() {
   // Admitting a caller to a change locks their organization, so its writes take turns. They nearly
   // all touch the root's row, and serializable transactions would keep conflicting there.
   var opened = db.open_from_settings(db.all_read_committed())
+  opened.track_changes()  // for the cache in rollups.stet
   opened.migrate<database.Migrations>()
   with Db = opened {
     members.add_admin_from_env("ADMIN_NAME", "ADMIN_PASSWORD", accounts.accounts, access.staff_role)
