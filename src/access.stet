@@ -1,5 +1,6 @@
 // Who is calling, and which rows they may reach. A statement takes each table from one of these
 // functions, and the library adds the organization's condition, so a handler can't forget it.
+import error
 import json { Json }
 import sql { Row }
 import server/auth
@@ -23,9 +24,25 @@ pub const staff_role = 1
 pub type Staff = verbs.HasRole<Text, staff_role>
 
 // What someone is in one organization.
-pub type Role = owner
+pub type Role = finance | admin | owner
 pub Role is Json
 pub Role is Row
+
+pub type Action =
+  | view  // rollups and reports
+  | ask   // for a grant
+  | meter
+  | manage             // nodes, limits and people
+  | size_organization  // by changing the root's limit
+  | manage_owners
+
+table may(role: Role, action: Action) -> Bool {
+  :owner   | _                                    => true
+  _        | :size_organization or :manage_owners => false
+  :admin   | _                                    => true
+  :finance | :view                                => true
+  _        | _                                    => false
+}
 
 data Membership is Row { role: Role }
 pub type Seats = tables.Seats<Membership>
@@ -44,6 +61,17 @@ pub Member is verbs.Caller<Text> {
   }
 }
 
+pub fn Member.must(self, action: Action) {
+  if not may(@role, action) {
+    fail error.forbidden("your role doesn't allow that", code: "role")
+  }
+}
+
+// Fails unless they may give `role` to someone, or take it away.
+pub fn Member.must_manage(self, role: Role) {
+  @must(if role is :owner { :manage_owners } else { :manage })
+}
+
 // Returns the creator as the new organization's owner.
 pub fn new_organization(edit tx: Tx, staff: Staff) -> Member {
   org = owned.create_tenant(edit tx, staff.caller.owner(), Role.owner.name)
@@ -51,7 +79,10 @@ pub fn new_organization(edit tx: Tx, staff: Staff) -> Member {
 }
 
 // For reading an organization's usage in a way that's the same for all who may see it.
-pub fn organization_to_view(member: Member) -> Tenant { member.org }
+pub fn organization_to_view(member: Member) -> Tenant {
+  member.must(:view)
+  member.org
+}
 
 // ## Tables
 
@@ -71,7 +102,10 @@ pub fn nodes(member: Member) -> sql.Rows<Nodes> { Nodes.readable(member.org) }
 
 pub fn nodes_of(org: Tenant) -> sql.Rows<Nodes> { Nodes.readable(org) }
 
-pub fn editable_nodes(member: Member) -> sql.Writable<Nodes> { Nodes.writable(member.org) }
+pub fn editable_nodes(member: Member) -> sql.Writable<Nodes> {
+  member.must(:manage)
+  Nodes.writable(member.org)
+}
 
 // The nodes of every organization that the caller is in.
 pub fn nodes_of_own_organizations(caller: SignedIn<Text>) -> sql.Rows<Nodes> {
@@ -88,7 +122,10 @@ Quotas is tables.OfTenant {
 pub fn quotas_of(org: Tenant) -> sql.Rows<Quotas> { Quotas.readable(org) }
 
 // package.stet lets only trees.stet call this.
-pub fn editable_quotas(member: Member) -> sql.Writable<Quotas> { Quotas.writable(member.org) }
+pub fn editable_quotas(member: Member, action: Action) -> sql.Writable<Quotas> {
+  member.must(action)
+  Quotas.writable(member.org)
+}
 
 pub type Grants {}
 
@@ -97,6 +134,23 @@ Grants is tables.OfTenant {
   tenant_column = "org"
 }
 
-pub fn own_grants(member: Member) -> sql.Writable<Grants> { Grants.writable(member.org) }
+pub fn own_grants(member: Member) -> sql.Writable<Grants> {
+  member.must(:ask)
+  Grants.writable(member.org)
+}
 
-pub fn grants_to_meter(member: Member) -> sql.Writable<Grants> { Grants.writable(member.org) }
+pub fn grants_to_meter(member: Member) -> sql.Writable<Grants> {
+  member.must(:meter)
+  Grants.writable(member.org)
+}
+
+pub fn seats(member: Member) -> sql.Writable<Seats> {
+  member.must(:manage)
+  Seats.writable(member.org)
+}
+
+// Every account's id and name. Look one up only by its id, or join it to `seats`.
+pub fn account_names(member: Member) -> sql.Rows<members_sql.MemberName> {
+  member.must(:manage)
+  members_sql.member_names()
+}

@@ -20,8 +20,8 @@ test "each resource has limits of its own" {
   with_server(() => {
     (org, ids) = sample()
     limits = "{org.path}/nodes/{ids.research}/limits"
-    expect org.owner.put("{limits}/storage", `{"limit":1}`).text_at("error") == "over_allocated"
-    expect org.owner.put("{limits}/coffee", `{"limit":1}`).status() == 404
+    expect org.client.put("{limits}/storage", `{"limit":1}`).text_at("error") == "over_allocated"
+    expect org.client.put("{limits}/coffee", `{"limit":1}`).status() == 404
   })
 }
 

@@ -14,6 +14,7 @@ import ./access
 import ./accounts
 import ./database
 import ./nodes
+import ./people
 import ./rollups
 import ./metering
 import ./usage
@@ -27,6 +28,7 @@ fn add_routes(edit router: http.Router<Text>) {
   usage.add_routes(edit router)
   metering.add_routes(edit router)
   rollups.add_routes(edit router)
+  people.add_routes(edit router)
   router.health("/healthz", () => true)
 }
 

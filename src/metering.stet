@@ -28,7 +28,7 @@ fn report_usage(member: Member, edit tx: Tx, node: Int, report: Report) -> Recor
   }
 
   covered = if hold is some(found) { min(report.amount, found.held) } else { 0 }
-  saved = trees.update(edit tx, member, report.resource, tree => {
+  saved = trees.update(edit tx, member, :meter, report.resource, tree => {
     tree.meter(node, report.amount, covered)
   })
 

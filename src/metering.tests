@@ -29,7 +29,7 @@ test "usage that was granted isn't counted again when it's reported" {
     beyond = org.report(ids.search, 7, grant)
     expect beyond.int_at("from_grant") == 4 and beyond.int_at("own") == 13
 
-    expect org.owner.delete("{org.path}/grants/{grant}").status() == 204
+    expect org.client.delete("{org.path}/grants/{grant}").status() == 204
     expect org.report(ids.search, 1, grant).int_at("own") == 14
   })
 }
@@ -52,7 +52,7 @@ test "a report that races with its grant's release is counted once" {
       only: [],
       () => tasks.all(
         () => org.report(ids.search, 4, grant).status(),
-        () => org.owner.delete("{org.path}/grants/{grant}").status(),
+        () => org.client.delete("{org.path}/grants/{grant}").status(),
       ),
     )
     expect reported == 200 and released == 204

@@ -23,9 +23,9 @@ test "departments nest, and a project has no children" {
     expect org.try_to_add(lab, "project", "Search").text_at("error") == "name_taken"
     expect org.try_to_add(org.root, "project", "Search").status() == 201
 
-    listed = org.owner.get("{org.path}/nodes")
+    listed = org.client.get("{org.path}/nodes")
     expect listed.int_at("items.size") == 5 and listed.int_at("items.3.parent") == lab
-    expect org.owner.get("/orgs").int_at("items.size") == 1
+    expect org.client.get("/orgs").int_at("items.size") == 1
   })
 }
 

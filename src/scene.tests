@@ -23,17 +23,24 @@ pub fn log_in(name: Str) -> TestClient {
   as_user(name).with_login(anonymous().post("/login", login_of(name)))
 }
 
-pub data Org { path: Text, root: Int, owner: TestClient }
+// Returns a client for a new account, and its id.
+pub fn join(name: Str) -> (TestClient, Text) {
+  joined = anonymous().post("/join", login_of(name))
+  (as_user(name).with_login(joined), joined.text_at("id"))
+}
+
+// An organization, and who its methods act as. At first that's its owner.
+pub data Org { path: Text, root: Int, client: TestClient }
 
 pub fn new_org(name: Str = "Acme") -> Org {
   owner = log_in("platform")
   added = owner.post("/orgs", json.object().put("name", name).finish())
-  Org { path: "/orgs/{added.text_at("org")}", root: added.int_at("id"), owner }
+  Org { path: "/orgs/{added.text_at("org")}", root: added.int_at("id"), client: owner }
 }
 
 pub fn Org.try_to_add(self, parent: Int, kind: Str, name: Str) -> Reply {
   body = json.object().put("parent", parent).put("kind", kind).put("name", name).finish()
-  @owner.post("{@path}/nodes", body)
+  @client.post("{@path}/nodes", body)
 }
 
 pub fn Org.add(self, parent: Int, kind: Str, name: Str) -> Int {
@@ -42,7 +49,7 @@ pub fn Org.add(self, parent: Int, kind: Str, name: Str) -> Int {
 
 pub fn Org.set_limit(self, node: Int, limit: Int, reserve: Int = 0) -> Reply {
   body = json.object().put("limit", limit).put("reserve", reserve).finish()
-  @owner.put("{@path}/nodes/{node}/limits/compute", body)
+  @client.put("{@path}/nodes/{node}/limits/compute", body)
 }
 
 pub data Ids { research: Int, search: Int, ads: Int }
@@ -71,12 +78,12 @@ pub fn with_key(client: TestClient, key: Str? = none) -> TestClient {
 
 pub fn Org.ask(self, node: Int, amount: Int, key: Str? = none) -> Reply {
   body = json.object().put("resource", "compute").put("amount", amount).finish()
-  with_key(@owner, key).post("{@path}/nodes/{node}/grants", body)
+  with_key(@client, key).post("{@path}/nodes/{node}/grants", body)
 }
 
 pub fn Org.report(self, node: Int, amount: Int, grant: Int? = none, key: Str? = none) -> Reply {
   body = json.object().put("resource", "compute").put("amount", amount).put("grant", grant).finish()
-  with_key(@owner, key).post("{@path}/nodes/{node}/usage", body)
+  with_key(@client, key).post("{@path}/nodes/{node}/usage", body)
 }
 
 // Each node's own and rolled-up compute as the database has them, in the order they were added.
@@ -86,4 +93,14 @@ pub fn stored_usage() -> Text {
     from quota where resource = 'compute'
     """)[0][0]
     else panic("there are no nodes")
+}
+
+pub fn Org.set_role(self, id: Str, role: Str) -> Reply {
+  @client.put("{@path}/people/{id}", json.object().put("role", role).finish())
+}
+
+pub fn Org.as_new_person(self, name: Str, role: Str) -> Org {
+  (client, id) = join(name)
+  expect @set_role(id, role).status() == 204
+  Org { ..self, client }
 }

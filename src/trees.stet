@@ -4,7 +4,7 @@ import json { Json }
 import sql { Row }
 import server/db { Tx }
 import server/db_group
-import ./access { Member }
+import ./access { Action, Member }
 import ./quota { Refusal, Tree }
 import ./refusals
 
@@ -21,10 +21,11 @@ fn tables(edit tree: Tree, edit declared: db_group.Tables) {
 pub fn update(
   edit tx: Tx,
   member: Member,
+  action: Action,
   resource: Resource,
   change: pure fn(edit Tree) fails Refusal | error.Error,
 ) -> Tree {
-  key = db_group.owned_tables(access.editable_quotas(member)).key([resource.name])
+  key = db_group.owned_tables(access.editable_quotas(member, action)).key([resource.name])
   (_, saved) = db_group.update(edit tx, key, Tree {}, tables, Tree.is_sound, tree => {
     keep_rules(edit tree, change)
   }) catch Refusal(refusal) {

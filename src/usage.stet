@@ -33,7 +33,7 @@ data NewGrant is Json { resource: Resource, amount: Wanted }
 
 fn ask_for_grant(member: Member, edit tx: Tx, node: Int, new: NewGrant) -> Created<Grant> {
   grants = access.own_grants(member)
-  _ = trees.update(edit tx, member, new.resource, tree => tree.grant(node, new.amount))
+  _ = trees.update(edit tx, member, :ask, new.resource, tree => tree.grant(node, new.amount))
   Created(row.required(tx.execute_one<Grant>("""
     insert into {grants} (node, resource, holder, amount, held)
     values ({node}, {new.resource}, {member.id}, {new.amount}, {new.amount})
@@ -49,6 +49,12 @@ fn release(member: Member, edit tx: Tx, id: Int) {
   grants = access.own_grants(member)
   grant = error.found(tx.find<Grant>(grants, id))
   if grant.held == 0 { return }
-  _ = trees.update(edit tx, member, grant.resource, tree => tree.release(grant.node, grant.held))
+  _ = trees.update(
+    edit tx,
+    member,
+    :ask,
+    grant.resource,
+    tree => tree.release(grant.node, grant.held),
+  )
   tx.save(grants, grant, Grant { ..grant, held: 0 })
 }

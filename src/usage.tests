@@ -12,14 +12,14 @@ test "a grant counts at every level until it's released, once" {
     expect org.ask(ids.ads, 3).status() == 201
     grant = org.ask(ids.search, 26).int_at("id")
     expect stored_usage() == "0/29 0/29 26/26 3/3"
-    expect org.owner.get("{org.path}/grants").int_at("items.size") == 2
+    expect org.client.get("{org.path}/grants").int_at("items.size") == 2
 
     for _ in 0..2 {
-      expect org.owner.delete("{org.path}/grants/{grant}").status() == 204
+      expect org.client.delete("{org.path}/grants/{grant}").status() == 204
     }
 
     expect stored_usage() == "0/3 0/3 0/0 3/3"
-    expect org.owner.get("{org.path}/grants").int_at("items.size") == 1
+    expect org.client.get("{org.path}/grants").int_at("items.size") == 1
   })
 }
 
@@ -43,7 +43,7 @@ test "a request needs a node, a positive amount and an idempotency key" {
     expect org.ask(99, 1).status() == 404
     expect org.ask(ids.search, each(0, -1)).status() == 400
     body = `{"resource":"compute","amount":1}`
-    expect org.owner.post("{org.path}/nodes/{ids.search}/grants", body).status() == 400
+    expect org.client.post("{org.path}/nodes/{ids.search}/grants", body).status() == 400
   })
 }
 
