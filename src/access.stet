@@ -3,6 +3,7 @@
 import error
 import json { Json }
 import sql { Row }
+import server/api_keys_sql
 import server/auth
 import server/db { Tx }
 import server/http { SignedIn }
@@ -14,8 +15,14 @@ import server/verbs
 import ./accounts
 
 pub fn sign_in(request: http.SignInRequest) -> auth.SignIn<Text> {
-  members_sql.identify_caller(request, accounts.accounts)
+  match members_sql.identify_caller(request, accounts.accounts) {
+    :unknown => api_keys_sql.by_api_key(request.bearer(), members_sql.account_of)
+    session => session
+  }
 }
+
+// A key works only on the routes that are under these options.
+pub const keys_too = http.Options { caller_kinds: ["_", "key"] }
 
 // ## Callers
 
@@ -23,8 +30,17 @@ pub fn sign_in(request: http.SignInRequest) -> auth.SignIn<Text> {
 pub const staff_role = 1
 pub type Staff = verbs.HasRole<Text, staff_role>
 
-// What someone is in one organization.
-pub type Role = finance | admin | owner
+// What a person or a key is in one organization. A role that makes keys comes after the keys'
+// roles.
+pub table Role | is_for_keys: Bool {
+  dashboard    | true
+  workload     | true
+  meter        | true
+  finance      | false
+  admin        | false
+  owner        | false
+}
+
 pub Role is Json
 pub Role is Row
 
@@ -32,16 +48,18 @@ pub type Action =
   | view  // rollups and reports
   | ask   // for a grant
   | meter
-  | manage             // nodes, limits and people
+  | manage             // nodes, limits, people, keys and others' grants
   | size_organization  // by changing the root's limit
   | manage_owners
 
 table may(role: Role, action: Action) -> Bool {
-  :owner   | _                                    => true
-  _        | :size_organization or :manage_owners => false
-  :admin   | _                                    => true
-  :finance | :view                                => true
-  _        | _                                    => false
+  :owner                 | _                                    => true
+  _                      | :size_organization or :manage_owners => false
+  :admin                 | _                                    => true
+  :workload              | :ask                                 => true
+  :meter                 | :meter                               => true
+  :finance or :dashboard | :view                                => true
+  _                      | _                                    => false
 }
 
 data Membership is Row { role: Role }
@@ -56,9 +74,13 @@ data InOrganization { org: Text }
 pub Member is verbs.Caller<Text> {
   checks = ["member"]
   fn admit(take by: SignedIn<Text>, given: InOrganization, edit tx: Tx) -> Member {
-    (org, membership) = Seats.admit_in(edit tx, by.owner(), given.org)
-    Member { org, id: by.id, role: membership.role }
+    admit(edit tx, by, given.org)
   }
+}
+
+pub fn admit(edit tx: Tx, caller: SignedIn<Text>, org_id: Str) -> Member {
+  (org, membership) = Seats.admit_in(edit tx, caller.owner(), org_id)
+  Member { org, id: caller.id, role: membership.role }
 }
 
 pub fn Member.must(self, action: Action) {
@@ -82,6 +104,16 @@ pub fn new_organization(edit tx: Tx, staff: Staff) -> Member {
 pub fn organization_to_view(member: Member) -> Tenant {
   member.must(:view)
   member.org
+}
+
+pub fn organization_to_manage(member: Member) -> Tenant {
+  member.must(:manage)
+  member.org
+}
+
+pub fn key_rights(member: Member, role: Role) -> api_keys_sql.Rights {
+  org = organization_to_manage(member)
+  api_keys_sql.tenant_key_rights(org, role.name, Role.all.map(each_role => each_role.name))
 }
 
 // ## Tables
@@ -134,9 +166,11 @@ Grants is tables.OfTenant {
   tenant_column = "org"
 }
 
+// An admin reaches everyone's, so that a lost workload's grants can be released.
 pub fn own_grants(member: Member) -> sql.Writable<Grants> {
   member.must(:ask)
-  Grants.writable(member.org)
+  grants = Grants.writable(member.org)
+  if may(member.role, :manage) { grants } else { grants.where("holder = {member.id}") }
 }
 
 pub fn grants_to_meter(member: Member) -> sql.Writable<Grants> {

@@ -1,4 +1,5 @@
 // The tables.
+import server/api_keys_sql
 import server/cached
 import server/db
 import server/db_group
@@ -85,5 +86,7 @@ pub Migrations is db.Schema {
         """,
     ),
     cached.create_table,
+    api_keys_sql.create_table,
+    api_keys_sql.membership_foreign_key,
   ]
 }

@@ -14,6 +14,7 @@ import ./access
 import ./accounts
 import ./database
 import ./nodes
+import ./api_keys
 import ./people
 import ./rollups
 import ./metering
@@ -23,12 +24,16 @@ import ./limits
 
 fn add_routes(edit router: http.Router<Text>) {
   accounts.add_routes(edit router)
+  people.add_routes(edit router)
+  api_keys.add_routes(edit router)
   nodes.add_routes(edit router)
   limits.add_routes(edit router)
-  usage.add_routes(edit router)
-  metering.add_routes(edit router)
-  rollups.add_routes(edit router)
-  people.add_routes(edit router)
+  router.with(access.keys_too, group => {
+    usage.add_routes(edit group)
+    metering.add_routes(edit group)
+    rollups.add_routes(edit group)
+  })
+
   router.health("/healthz", () => true)
 }
 

@@ -15,7 +15,7 @@ pub fn add_routes(edit router: http.Router<Text>) {
   router.change("POST /orgs", add_organization)
   router.read("GET /orgs", list_organizations)
   router.change("POST /orgs/:org/nodes", add_node)
-  router.query("GET /orgs/:org/nodes", list_nodes)
+  router.with(access.keys_too, group => group.query("GET /orgs/:org/nodes", list_nodes))
 }
 
 // Each change to usage loads all of an organization's nodes, so their number is limited.

@@ -31,7 +31,7 @@ data NewRole is Json { role: Role }
 fn set_role(member: Member, edit tx: Tx, id: Str, new: NewRole) {
   seats = editable_seat(edit tx, member, id)
   member.must_manage(new.role)
-  _ = error.found(tx.one<Text>("select id from {access.account_names(member)} where id = {id}"))
+  error.check(not new.role.is_for_keys, "that role is for keys", code: "wrong_role")
   tx.execute("""
     insert into {seats} (who, role) values ({id}, {new.role})
     on conflict (tenant, who) do update set role = excluded.role
@@ -47,6 +47,9 @@ fn remove_person(member: Member, edit tx: Tx, id: Str) {
 // changes take turns, it always has an owner.
 fn editable_seat(edit tx: Tx, member: Member, id: Str) -> sql.Writable<access.Seats> {
   seats = access.seats(member)
+
+  // A key has a seat too, but no account.
+  _ = error.found(tx.one<Text>("select id from {access.account_names(member)} where id = {id}"))
   if id == member.id {
     fail error.forbidden("you can't change your own role", code: "own_role")
   }

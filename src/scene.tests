@@ -104,3 +104,14 @@ pub fn Org.as_new_person(self, name: Str, role: Str) -> Org {
   expect @set_role(id, role).status() == 204
   Org { ..self, client }
 }
+
+pub fn Org.add_key(self, role: Str, password_from: Str = "platform") -> Reply {
+  body =
+    json.object().put("label", role).put("role", role).put("password", password_of(password_from))
+  @client.post("{@path}/keys", body.finish())
+}
+
+pub fn Org.as_new_key(self, role: Str) -> Org {
+  key = @add_key(role).text_at("key")
+  Org { ..self, client: as_user(role).with_header("authorization", "Bearer {key}") }
+}

@@ -1,0 +1,78 @@
+import server/scenarios
+import ./scene { join, new_org, sample, stored_usage, with_server }
+
+with scenarios
+
+// A key isn't recognized on a route that's only for people, so it gets 401 there.
+test "each role does its own job and no other" {
+  with_server(() => {
+    (org, ids) = sample()
+    for (caller, expected) in [
+      (org.as_new_key("meter"), [200, 403, 403, 401, 401, 401]),
+      (org.as_new_key("workload"), [403, 201, 403, 401, 401, 401]),
+      (org.as_new_key("dashboard"), [403, 403, 200, 401, 401, 401]),
+      (org.as_new_person("fay", "finance"), [403, 403, 200, 403, 403, 403]),
+      (org.as_new_person("ann", "admin"), [200, 201, 200, 200, 201, 200]),
+    ] {
+      expect expected == [
+        caller.report(ids.search, 1).status(),
+        caller.ask(ids.search, 1).status(),
+        caller.client.get("{org.path}/nodes/{org.root}/rollup").status(),
+        caller.set_limit(ids.ads, 20).status(),
+        caller.try_to_add(org.root, "project", "Maps").status(),
+        caller.client.get("{org.path}/keys").status(),
+      ]
+    }
+  })
+}
+
+test "a key works in its own organization, until it's revoked" {
+  with_server(() => {
+    ((org, ids), other) = (sample(), new_org("Other"))
+    agent = org.as_new_key("meter")
+    expect agent.client.get("{org.path}/nodes").status() == 200
+    expect agent.client.get("{other.path}/nodes").status() == 404
+
+    id = org.client.get("{org.path}/keys").text_at("items.0.id")
+    expect org.client.delete("{other.path}/keys/{id}").status() == 404
+    expect org.client.delete("{org.path}/keys/{id}").status() == 204
+    expect agent.report(ids.search, 1).status() == 401
+  })
+}
+
+test "making a key takes an admin and their password" {
+  with_server(() => {
+    org = new_org()
+    expect org.add_key("meter", password_from: "someone else").status() == 403
+    expect org.as_new_person("fay", "finance").add_key("meter", password_from: "fay").status()
+      == 403
+  })
+}
+
+test "keys and people don't share roles or routes" {
+  with_server(() => {
+    org = new_org()
+    expect org.add_key("admin").text_at("error") == "wrong_role"
+    expect org.set_role(join("ann").1, "meter").text_at("error") == "wrong_role"
+
+    seat = "key:{org.add_key("meter").text_at("id")}"
+    expect org.set_role(seat, "admin").status() == 404
+    expect org.client.delete("{org.path}/people/{seat}").status() == 404
+    expect org.client.get("{org.path}/people").int_at("items.size") == 1
+  })
+}
+
+test "a workload sees and releases only its own grants, and an admin anyone's" {
+  with_server(() => {
+    (org, ids) = sample()
+    (first, second) = (org.as_new_key("workload"), org.as_new_key("workload"))
+    (a, b) = (first.ask(ids.search, 5).int_at("id"), first.ask(ids.search, 7).int_at("id"))
+    expect second.client.get("{org.path}/grants").int_at("items.size") == 0
+    expect second.client.delete("{org.path}/grants/{a}").status() == 404
+    expect org.as_new_key("meter").report(ids.search, 1, a).int_at("from_grant") == 1
+
+    expect first.client.delete("{org.path}/grants/{a}").status() == 204
+    expect org.client.delete("{org.path}/grants/{b}").status() == 204
+    expect stored_usage() == "0/1 0/1 1/1 0/0"
+  })
+}
