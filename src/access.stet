@@ -178,6 +178,18 @@ pub fn grants_to_meter(member: Member) -> sql.Writable<Grants> {
   Grants.writable(member.org)
 }
 
+pub type History {}
+
+History is tables.OfTenant {
+  name = "monthly_usage"
+  tenant_column = "org"
+}
+
+pub fn editable_history(member: Member, action: Action) -> sql.Writable<History> {
+  member.must(action)
+  History.writable(member.org)
+}
+
 pub fn seats(member: Member) -> sql.Writable<Seats> {
   member.must(:manage)
   Seats.writable(member.org)

@@ -88,5 +88,30 @@ pub Migrations is db.Schema {
     cached.create_table,
     api_keys_sql.create_table,
     api_keys_sql.membership_foreign_key,
+    db.step(
+      "create_monthly_usage",
+      """
+        create table monthly_usage (
+          org text not null,
+          resource text not null,
+          node bigint not null,
+          month date not null,
+          added numeric(38) not null check (added >= 0),
+          freed numeric(38) not null check (freed >= 0),
+          metered numeric(38) not null check (metered >= 0),
+          refused numeric(38) not null check (refused >= 0),
+          primary key (org, resource, node, month),
+          foreign key (org, resource, node) references quota (org, resource, node))
+        """,
+    ),
+    db_rules.always(
+      "history_adds_up",
+      "quota",
+      """
+        metered + held = (
+          select coalesce(sum(m.added - m.freed), 0) from monthly_usage m
+          where m.org = quota.org and m.resource = quota.resource and m.node = quota.node)
+        """,
+    ),
   ]
 }

@@ -3,10 +3,12 @@ import error
 import json { Json }
 import sql { Row }
 import server/db { Tx }
-import server/http
+import server/http { Response }
 import server/verbs { Verbs }
 import ./access { Member }
+import ./history { Flows }
 import ./quota { Amount, Change }
+import ./refusals
 import ./trees { Resource }
 
 // Without an idempotency key, a retry would be counted twice.
@@ -18,24 +20,43 @@ data Report is Json { resource: Resource, amount: Change, grant: Int? = none }
 data Recorded is Json { from_grant: Amount, own: Int, rolled_up: Amount }
 data Hold is Row { id: Int, held: Amount }
 
-fn report_usage(member: Member, edit tx: Tx, node: Int, report: Report) -> Recorded {
-  grants = access.grants_to_meter(member).where("node = {node} and resource = {report.resource}")
-  hold = if report.grant is some(id) {
-    error.check(report.amount >= 0, "a report that frees usage can't name a grant")
+// A repeat gets the first response whole, which an `http.Attempt` wouldn't keep. That's safe since
+// a node is never deleted.
+fn report_usage(member: Member, edit tx: Tx, node: Int, report: Report) -> Response {
+  Report { resource, amount, grant } = report
+  grants = access.grants_to_meter(member).where("node = {node} and resource = {resource}")
+  hold = if grant is some(id) {
+    error.check(amount >= 0, "a report that frees usage can't name a grant")
     some(tx.find<Hold>(grants, id) else fail error.not_found("the node has no such grant"))
   } else {
     none
   }
 
-  covered = if hold is some(found) { min(report.amount, found.held) } else { 0 }
-  saved = trees.update(edit tx, member, :meter, report.resource, tree => {
-    tree.meter(node, report.amount, covered)
-  })
+  covered = if hold is some(found) { min(amount, found.held) } else { 0 }
+  saved = trees.update(edit tx, member, :meter, resource, tree => {
+    tree.meter(node, amount, covered)
+  }) catch failure {
+    refusal = refusals.explained(failure) else fail failure
+    if amount < 0 { fail failure }
+
+    // This was used, although it doesn't fit, so finance has to be able to see it.
+    history.record(edit tx, member, :meter, node, resource, Flows { refused: amount })
+    return refusal.as_saved_refusal().any_repeat()
+  }
 
   if hold is some(found) {
     tx.save(grants, found, Hold { ..found, held: found.held - covered })
   }
 
+  flows = if amount < 0 {
+    Flows { freed: -amount }
+  } else {
+    Flows { added: amount - covered, metered: amount }
+  }
+
+  history.record(edit tx, member, :meter, node, resource, flows)
+
   now = saved.nodes[node]
-  Recorded { from_grant: covered, own: now.own(), rolled_up: now.total }
+  recorded = Recorded { from_grant: covered, own: now.own(), rolled_up: now.total }
+  http.json(200, json.encode(recorded)).any_repeat()
 }

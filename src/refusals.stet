@@ -38,11 +38,13 @@ fn conflict(explanation: Explanation) -> error.Error {
   error.with_attachment(error.conflict(code: "quota_refused"), attachment_name, body)
 }
 
+// Returns the response for a failure that came from `explain`, or none for any other.
+pub fn explained(failure: error.Error) -> http.Response? {
+  (_, body) = try failure.attachments().first_where(((name, _)) => name == attachment_name)
+  http.json(failure.status, body.utf8_lossy())
+}
+
 // The server's response to any failure.
 pub fn respond(request: http.Request, failure: error.Error) -> http.Response {
-  for (name, body) in failure.attachments() {
-    if name == attachment_name { return http.json(failure.status, body.utf8_lossy()) }
-  }
-
-  http.coded_errors(request, failure)
+  explained(failure) else http.coded_errors(request, failure)
 }

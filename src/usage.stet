@@ -7,6 +7,7 @@ import server/http { Created }
 import server/row
 import server/verbs { Verbs }
 import ./access { Member }
+import ./history { Flows }
 import ./nodes { Paging }
 import ./quota { Amount }
 import ./trees { Resource }
@@ -34,6 +35,7 @@ data NewGrant is Json { resource: Resource, amount: Wanted }
 fn ask_for_grant(member: Member, edit tx: Tx, node: Int, new: NewGrant) -> Created<Grant> {
   grants = access.own_grants(member)
   _ = trees.update(edit tx, member, :ask, new.resource, tree => tree.grant(node, new.amount))
+  history.record(edit tx, member, :ask, node, new.resource, Flows { added: new.amount })
   Created(row.required(tx.execute_one<Grant>("""
     insert into {grants} (node, resource, holder, amount, held)
     values ({node}, {new.resource}, {member.id}, {new.amount}, {new.amount})
@@ -56,5 +58,6 @@ fn release(member: Member, edit tx: Tx, id: Int) {
     grant.resource,
     tree => tree.release(grant.node, grant.held),
   )
+  history.record(edit tx, member, :ask, grant.node, grant.resource, Flows { freed: grant.held })
   tx.save(grants, grant, Grant { ..grant, held: 0 })
 }

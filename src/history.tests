@@ -1,0 +1,41 @@
+import server/scenarios { day, move_clock }
+import server/test_db
+import ./scene { sample, stored_usage, with_server }
+
+with scenarios
+
+fn stored_history() -> List<List<Text?>> {
+  test_db.rows("select month, added, freed, metered, refused from monthly_usage order by month")
+}
+
+test "each change goes in the month when it's made" {
+  with_server(() => {
+    (org, ids) = sample()
+    (workload, agent) = (org.as_new_key("workload"), org.as_new_key("meter"))
+    grant = workload.ask(ids.search, 10).int_at("id")
+    _ = (
+      agent.report(ids.search, 4, grant),
+      agent.report(ids.search, 3),
+      workload.ask(ids.search, 99),
+    )
+
+    move_clock(day * 31)
+    _ = (workload.client.delete("{org.path}/grants/{grant}"), agent.report(ids.search, -2))
+    expect stored_history()
+      == [["2027-03-01", "13", "0", "7", "0"], ["2027-04-01", "0", "8", "0", "0"]]
+  })
+}
+
+test "a report that doesn't fit is noted once, and changes no usage" {
+  with_server(() => {
+    (org, ids) = sample()
+    for _ in 0..2 {
+      refused = org.report(ids.search, 31, key: "once")
+      expect refused.status() == 409 and refused.text_at("node.name") == "Search"
+    }
+
+    expect org.report(ids.search, -1).status() == 409
+    expect stored_history() == [["2027-03-01", "0", "0", "0", "31"]]
+    expect stored_usage() == "0/0 0/0 0/0 0/0"
+  })
+}
