@@ -185,6 +185,8 @@ History is tables.OfTenant {
   tenant_column = "org"
 }
 
+pub fn history_of(org: Tenant) -> sql.Rows<History> { History.readable(org) }
+
 pub fn editable_history(member: Member, action: Action) -> sql.Writable<History> {
   member.must(action)
   History.writable(member.org)

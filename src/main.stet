@@ -16,6 +16,7 @@ import ./database
 import ./nodes
 import ./api_keys
 import ./people
+import ./reports
 import ./rollups
 import ./metering
 import ./usage
@@ -32,6 +33,7 @@ fn add_routes(edit router: http.Router<Text>) {
     usage.add_routes(edit group)
     metering.add_routes(edit group)
     rollups.add_routes(edit group)
+    reports.add_routes(edit group)
   })
 
   router.health("/healthz", () => true)

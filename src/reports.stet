@@ -1,0 +1,118 @@
+// Finance's monthly report on a subtree, as CSV.
+import csv
+import error
+import sql { Row }
+import time { YearMonth }
+import server/db { Tx }
+import server/http { Response }
+import server/owned { Tenant }
+import server/sheets
+import server/verbs { Verbs }
+import ./access { Member }
+import ./history { Flows }
+import ./nodes { Node }
+import ./trees { Resource }
+
+pub fn add_routes(edit router: http.Router<Text>) {
+  router.query("GET /orgs/:org/nodes/:node/reports/:month", download_report)
+}
+
+// `opening` is the usage when the month began.
+data Figures is Row { opening: i128 = 0, flows: Flows = Flows {} }
+
+fn Figures.plus(self, other: Figures) -> Figures {
+  Figures { opening: @opening + other.opening, flows: @flows.plus(other.flows) }
+}
+
+const figure_names: List<Text> = ["opening", "added", "freed", "closing", "metered", "refused"]
+
+fn Figures.cells(self) -> List<Text> {
+  Flows { added, freed, metered, refused } = @flows
+  [@opening, added, freed, @opening + added - freed, metered, refused].map(figure => "{figure}")
+}
+
+// The keys are a node's id and a resource. One that has never had usage has no entry.
+type FiguresByNode = Map<(Int, Resource), Figures>
+
+fn download_report(member: Member, edit tx: Tx, node: Int, month: YearMonth) -> Response {
+  org = access.organization_to_view(member)
+  if month.year < 1 { fail error.not_found("there was no such year") }
+  listed = subtree(tx.all<Node>("select * from {access.nodes_of(org)} order by id"), node)
+  if listed.is_empty() { fail error.not_found() }
+
+  own = own_figures(edit tx, org, month)
+  sheets.download("usage-{node}-{month}.csv", sheet_of(month, listed, own, roll_up(listed, own)))
+}
+
+// Returns `top` and its descendants. `all` has each parent before its children, and so does this.
+fn subtree(all: [Node], top: Int) -> List<Node> {
+  var ids = Set<Int>(), found = List<Node>()
+  for node in all {
+    if node.id.value == top or (node.parent is some(parent) and ids.has(parent)) {
+      ids.add(node.id.value)
+      found.push(node)
+    }
+  }
+
+  found
+}
+
+data Stored is Row { node: Int, resource: Resource, figures: Figures }
+
+fn own_figures(edit tx: Tx, org: Tenant, month: YearMonth) -> FiguresByNode {
+  first_day = month.first_day()
+  rows = tx.all<Stored>("""
+    select node, resource,
+      coalesce(sum(added - freed) filter (where month < {first_day}), 0) as opening,
+      coalesce(sum(added) filter (where month = {first_day}), 0) as added,
+      coalesce(sum(freed) filter (where month = {first_day}), 0) as freed,
+      coalesce(sum(metered) filter (where month = {first_day}), 0) as metered,
+      coalesce(sum(refused) filter (where month = {first_day}), 0) as refused
+    from {access.history_of(org)} group by node, resource
+    """)
+
+  Map.of(rows, row => ((row.node, row.resource), row.figures))
+}
+
+// Going backward, each node is complete before it's added to its parent.
+fn roll_up(listed: [Node], own: FiguresByNode) -> FiguresByNode {
+  var totals = copy own
+  for node in reverse listed {
+    parent = node.parent else continue
+    for resource in Resource.all {
+      below = copy totals.get((node.id.value, resource)) else continue
+      edit above = totals.get_or_insert((parent, resource), Figures {})
+      above = above.plus(below)
+    }
+  }
+
+  totals
+}
+
+fn sheet_of(
+  month: YearMonth,
+  listed: [Node],
+  own: FiguresByNode,
+  totals: FiguresByNode,
+) -> csv.Writer {
+  var sheet = csv.Writer.for_people(',', [:words])
+  sheet.write_row(
+    ["name", "kind", "node", "parent", "month", "resource"]
+      + figure_names.map(name => "own_{name}")
+      + figure_names.map(name => "rolled_up_{name}")
+  )
+
+  for node in listed {
+    id = node.id.value
+    parent = if node.parent is some(above) { "{above}" } else { "" }
+    for resource in Resource.all {
+      sheet.write_row(
+        [node.name, node.kind.name, "{id}", parent, "{month}", resource.name]
+          + (own.get((id, resource)) else Figures {}).cells()
+          + (totals.get((id, resource)) else Figures {}).cells()
+      )
+    }
+  }
+
+  sheet
+}
