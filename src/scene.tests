@@ -111,7 +111,10 @@ pub fn Org.add_key(self, role: Str, password_from: Str = "platform") -> Reply {
   @client.post("{@path}/keys", body.finish())
 }
 
-pub fn Org.as_new_key(self, role: Str) -> Org {
-  key = @add_key(role).text_at("key")
-  Org { ..self, client: as_user(role).with_header("authorization", "Bearer {key}") }
+pub fn Org.as_new_key(self, role: Str, password_from: Str = "platform") -> Org {
+  key = @add_key(role, password_from).text_at("key")
+  Org {
+    ..self,
+    client: as_user("{password_from}_{role}").with_header("authorization", "Bearer {key}"),
+  }
 }

@@ -2,7 +2,7 @@ import tasks
 import server/db { Db }
 import server/scenarios
 import server/test_db
-import ./scene { sample, stored_usage, with_server }
+import ./scene { sample, stored_usage, with_key, with_server }
 
 with scenarios
 
@@ -34,6 +34,23 @@ test "a refusal names the node that ran out, and changes nothing" {
     above = org.ask(ids.search, 6)
     expect above.int_at("node.id") == org.root and above.int_at("available") == 5
     expect stored_usage() == "95/95 0/0 0/0 0/0"
+  })
+}
+
+test "each resource is counted apart" {
+  resource = each("storage", "requests")
+  with_server(() => {
+    (org, _) = sample()
+    root = "{org.path}/nodes/{org.root}"
+    body = json.object().put("resource", resource).put("amount", 4).finish()
+    expect org.client.put("{root}/limits/{resource}", `{"limit":10}`).status() == 200
+    expect with_key(org.client).post("{root}/grants", body).status() == 201
+    expect with_key(org.client).post("{root}/usage", body).status() == 200
+    expect with_key(org.client).post("{root}/grants", body).int_at("available") == 2
+
+    expect org.client.get("{root}/rollup").int_at("node.usage.{resource}.rolled_up") == 8
+    expect org.client.get("{root}/reports/2027-03").body.contains(",{resource},0,8,0,8,4,0,")
+    expect stored_usage() == "0/0 0/0 0/0 0/0"
   })
 }
 
