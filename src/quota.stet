@@ -65,6 +65,51 @@ pub fn Tree.is_sound(self) -> Bool {
   @has_parents_first() and @rolls_up() and @borrows_within_reserves() and @hands_out_within_limits()
 }
 
+// The same as `is_sound`, which is too slow to run on a large tree at every change.
+pub fn Tree.passes_check(self) -> Bool {
+  claim result == @is_sound()
+
+  sums = @sums_by_parent()
+  @has_parents_first() and every id, node in @nodes {
+    below = sums.get(id) else Sums {}
+    node.total == node.own() + below.usage
+      and below.borrowed <= node.reserve
+      and (node.parent is not none or node.total <= node.limit)
+      and below.limits + node.reserve <= node.limit
+  }
+}
+
+data Sums { usage: i128 = 0, borrowed: i128 = 0, limits: i128 = 0 }
+
+fn Tree.sums_by_parent(self) -> Map<Int, Sums> {
+  claim every id: Int {
+    below = result.get(id) else Sums {}
+    below.usage == @usage_under(id)
+      and below.borrowed == @lent_by(id)
+      and below.limits == @handed_out_by(id)
+  }
+
+  var sums = Map<Int, Sums>()
+  children = @nodes.values()
+  for at, child in children {
+    invariant every id: Int {
+      below = sums.get(id) else Sums {}
+      below.usage == children[..at].sum(done => if done.parent == id { done.total } else { 0 })
+        and below.borrowed
+          == children[..at].sum(done => if done.parent == id { done.borrowed() } else { 0 })
+        and below.limits
+          == children[..at].sum(done => if done.parent == id { done.limit } else { 0 })
+    }
+
+    edit below = sums.get_or_insert(child.parent else continue, Sums {})
+    below.usage += child.total
+    below.borrowed += child.borrowed()
+    below.limits += child.limit
+  }
+
+  sums
+}
+
 // ## Refusals
 
 pub type Refusal =

@@ -45,7 +45,7 @@ test "each way of breaking a rule makes a tree unsound" {
     }
   }
 
-  expect not tree.is_sound()
+  expect not tree.is_sound() and not tree.passes_check()
 }
 
 test "a burst borrows the parent's unused reserve, and no more" {

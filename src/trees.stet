@@ -26,7 +26,7 @@ pub fn update(
   change: pure fn(edit Tree) fails Refusal | error.Error,
 ) -> Tree {
   key = db_group.owned_tables(access.editable_quotas(member, action)).key([resource.name])
-  (_, saved) = db_group.update(edit tx, key, Tree {}, tables, Tree.is_sound, tree => {
+  (_, saved) = db_group.update(edit tx, key, Tree {}, tables, Tree.passes_check, tree => {
     keep_rules(edit tree, change)
   }) catch Refusal(refusal) {
     fail refusals.explain(edit tx, member, refusal)
