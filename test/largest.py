@@ -1,0 +1,140 @@
+#!/usr/bin/env python3
+"""Runs two copies of the built server on one database: first racing for one reserve, and then on
+the largest trees that are allowed."""
+import csv
+import io
+import json
+import os
+import subprocess
+import time
+import urllib.error
+import urllib.request
+import uuid
+from concurrent.futures import ThreadPoolExecutor
+
+MAX_NODES = 1000
+MAX_AMOUNT = 2**53 - 1
+LOGIN = {"name": "platform", "password": "a password for this script"}
+PORTS = [int(os.environ["PORT"]), int(os.environ["PORT"]) + 1]
+token = None
+
+
+def call(method, path, body=None, copy=0):
+    headers = {"content-type": "application/json", "idempotency-key": uuid.uuid4().hex}
+    if token:
+        headers["authorization"] = f"Bearer {token}"
+    data = None if body is None else json.dumps(body).encode()
+    request = urllib.request.Request(f"http://127.0.0.1:{PORTS[copy]}{path}", data, headers, method=method)
+    try:
+        reply = urllib.request.urlopen(request, timeout=60)
+    except urllib.error.HTTPError as refusal:
+        reply = refusal
+    text = reply.read().decode("utf-8-sig")
+    return reply.status, json.loads(text) if text.startswith("{") else text
+
+
+def must(status, *args, **options):
+    got, body = call(*args, **options)
+    assert got == status, (args, got, body)
+    return body
+
+
+def timed(what, status, *args):
+    start = time.monotonic()
+    body = must(status, *args)
+    print(f"{what}: {(time.monotonic() - start) * 1000:.0f} ms")
+    return body
+
+
+def wait_until_up(copy):
+    for _ in range(600):
+        try:
+            if call("GET", "/healthz", copy=copy)[0] == 200:
+                return
+        except OSError:
+            pass
+        time.sleep(0.1)
+    raise SystemExit("the server didn't start")
+
+
+def new_org(name):
+    org = must(201, "POST", "/orgs", {"name": name})
+    return f"/orgs/{org['org']}", org["id"]
+
+
+def add(org, parent, name):
+    return must(201, "POST", f"{org}/nodes", {"parent": parent, "kind": "department", "name": name})["id"]
+
+
+def set_limit(org, node, limit, reserve=0):
+    must(200, "PUT", f"{org}/nodes/{node}/limits/compute", {"limit": limit, "reserve": reserve})
+
+
+def rolled_up(org, node, copy):
+    return must(200, "GET", f"{org}/nodes/{node}/rollup", copy=copy)["node"]["usage"]["compute"]["rolled_up"]
+
+
+def race():
+    org, root = new_org("Race")
+    children = [add(org, root, f"child {n}") for n in range(4)]
+    set_limit(org, root, 1000, reserve=60)
+    for child in children:
+        set_limit(org, child, 10)
+    assert rolled_up(org, root, 0) == rolled_up(org, root, 1) == 0
+
+    def ask(n):
+        one = {"resource": "compute", "amount": 1}
+        status = call("POST", f"{org}/nodes/{children[n // 2 % 4]}/grants", one, copy=n % 2)[0]
+        rolled_up(org, root, n % 2)
+        return status
+
+    with ThreadPoolExecutor(24) as pool:
+        statuses = list(pool.map(ask, range(400)))
+
+    # Each child gets its own 10, and together they get the reserve.
+    assert (statuses.count(201), statuses.count(409)) == (100, 300), statuses
+    assert rolled_up(org, root, 0) == rolled_up(org, root, 1) == 100
+
+
+def largest():
+    """Half of the nodes are a chain under the root, and the rest are the root's children."""
+    org, root = new_org("Largest")
+    chain = [root]
+    for _ in range(MAX_NODES // 2):
+        chain.append(add(org, chain[-1], "𝄞" * 100))
+    for n in range(MAX_NODES - len(chain)):
+        add(org, root, f"{n:𝄞>100}")
+    one_more = {"parent": root, "kind": "project", "name": "one more"}
+    assert must(409, "POST", f"{org}/nodes", one_more)["error"] == "too_many_nodes"
+
+    for node in chain:
+        set_limit(org, node, MAX_AMOUNT)
+    deepest = f"{org}/nodes/{chain[-1]}"
+    everything = {"resource": "compute", "amount": MAX_AMOUNT}
+    grant = timed("a grant", 201, "POST", f"{deepest}/grants", everything)
+    assert timed("a refusal", 409, "POST", f"{deepest}/grants", everything)["available"] == 0
+    timed("a report of usage", 200, "POST", f"{deepest}/usage", {**everything, "amount": 5, "grant": grant["id"]})
+    assert rolled_up(org, root, 1) == MAX_AMOUNT
+    timed("a release", 204, "DELETE", f"{org}/grants/{grant['id']}")
+    assert len(timed("a rollup", 200, "GET", f"{org}/nodes/{root}/rollup")["children"]) == MAX_NODES // 2
+    timed("a cached rollup", 200, "GET", f"{org}/nodes/{root}/rollup")
+
+    report = timed("a monthly report", 200, "GET", f"{org}/nodes/{root}/reports/9999-12")
+    rows = list(csv.DictReader(io.StringIO(report)))
+    assert len(rows) == MAX_NODES * 3 and rows[0]["rolled_up_closing"] == "5"
+
+
+servers = []
+try:
+    for copy, port in enumerate(PORTS):
+        settings = {"PORT": str(port), "ADMIN_NAME": LOGIN["name"], "ADMIN_PASSWORD": LOGIN["password"]}
+        with open(f"server{copy}.log", "w") as log:
+            servers.append(subprocess.Popen([os.environ["PROGRAM"]], env=os.environ | settings, stderr=log))
+        wait_until_up(copy)
+    token = must(200, "POST", "/login", LOGIN)["token"]
+    race()
+    largest()
+finally:
+    for server in servers:
+        server.terminate()
+        server.wait()
