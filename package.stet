@@ -5,7 +5,12 @@ limits src/main.stet
   may listen on ($HOST or 127.0.0.1):($PORT or 8080)
   may connect to $DATABASE_URL
 
-  // One file says which rows a statement can reach. Plain SQL can reach any (stet doc POSTGRES).
+  // One file says which rows a statement can reach. Plain SQL could reach any.
   only src/access may use server/tables
+  only src/access may use server/api_keys_sql.tenant_key_rights, server/members_sql.member_names
+  only src/api_keys may use server/idempotency_sql.write
+  only src/metering may use server/http.Response.any_repeat
+
+  // Every write to a quota goes through trees.update, whose rules are proved.
   only src/trees may use src/access.editable_quotas, server/db_group.update
   nobody may use db.unchecked

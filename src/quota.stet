@@ -22,7 +22,11 @@ pub Quota is Row { limit as "usage_limit" }
 pub fn Quota.own(self) -> Int { @metered + @held }
 
 // Borrowing is worked out and never stored, so it's paid back as soon as usage falls.
-pub fn Quota.borrowed(self) -> Int { max(@total - @limit, 0) }
+pub fn Quota.borrowed(self) -> Int {
+  claim result == excess(@total, @limit)
+
+  max(@total - @limit, 0)
+}
 
 // The keys are the nodes' ids.
 pub data Tree { nodes: Map<Int, Quota> = Map() }
@@ -286,6 +290,17 @@ fn Tree.least_room(self, id: Int) -> Room {
 fn Tree.room_at(self, id: Int) -> Int {
   node = @nodes[id]
   Int(max(node.limit - node.total, 0) + @unused_reserve(node.parent))
+}
+
+// ## The harm that the rules are there to prevent
+
+// Nobody uses more than was set aside for them, and no usage is hidden from the level above.
+pub proof fn no_child_runs_away(tree: Tree, id: Int, child: Quota, above: Int, parent: Quota) {
+  require tree.is_sound() and tree.nodes.get(id) == child and tree.nodes.get(above) == parent
+  require child.parent == above
+  claim child.total <= child.limit + parent.reserve
+  claim child.total <= parent.limit
+  claim child.metered + child.held <= child.total <= parent.total
 }
 
 // ## Terms for the claims
