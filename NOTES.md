@@ -23,3 +23,31 @@
 5. A request that fits is granted, and a refusal names a node that really ran out.
 6. Nothing is counted twice or given back twice, however often a call is retried.
 7. Nobody sees or changes an organization that they aren't in, or does more than their role allows.
+
+## Other rules that a user would notice
+- A child borrows only from its own parent's reserve, and not from a sibling's unused limit or what
+  the parent hasn't handed out. What it borrows also counts against every node above it.
+- Borrowing is first come, first served, and is paid back as soon as usage falls.
+- A new node's limit is 0. It can still borrow.
+- If several nodes lack room, a refusal names the one with the least, and of those the lowest. When a
+  reserve runs out, that's the child that needed to borrow.
+- A request is granted whole or not at all.
+- A limit can be lowered under a node's usage only if the parent's unused reserve covers the gap. A
+  reserve can't be lowered under what has been borrowed.
+- A grant never expires. Releasing it gives back only what agents haven't reported against it, and
+  releasing it again does nothing. An admin releases the grants of a key that has been revoked.
+- A report can free only metered usage, and not what a grant holds. A refused report was never added,
+  so an agent shouldn't free it later.
+- An idempotency key lasts a day, and belongs to the person or API key that sent it. A refused request
+  for a grant is judged afresh under the same key, but a report that didn't fit stays refused.
+- Usage belongs to the month, in UTC, when the service saved it. A report on any month lists the nodes
+  that exist now, and one on a month that isn't over shows the figures so far.
+- An organization has at most 1,000 nodes, at any depth. A project has no children, and siblings have
+  different names. A node can't be renamed, moved or deleted.
+- Each organization is a tree of its own, and nothing limits the sum of their limits.
+- Anyone can make an account, which reaches nothing until an admin adds it by its id. The account
+  isn't asked, and may be in several organizations.
+- Nobody can change or remove their own role, so an organization always has an owner. An owner can
+  remove the platform team's account.
+- An API key covers its whole organization, and outlasts its creator. It gets 401 on a route that's
+  only for people.
