@@ -93,11 +93,12 @@ These are proved of a tree in memory (src/quota.stet), for calls that don't pani
 ## What's checked at run time
 
 A change is rolled back if the tree that it saves isn't sound. The database refuses a commit in
-which a node's open grants, or its monthly figures, don't add up to its usage.
+which a node's monthly figures don't add up to its usage, or a grant grows back.
 
 ## What's only tested
 
 Loading, saving and locking; requests that race, on one server and on two; retries after lost
-replies and crashes; that every valid limit is accepted; the rollup cache; the monthly report; roles;
-and keeping organizations apart. src/main.tests compares the service with a plain model of the spec,
-and test/largest.py runs it on an organization of 1,000 nodes.
+replies and crashes; that every valid limit is accepted; that a node's open grants add up to what it
+holds; the rollup cache; the monthly report; roles; and keeping organizations apart. src/main.tests
+compares the service with a plain model of the spec, and test/largest.py runs it on an organization
+of 1,000 nodes.

@@ -71,20 +71,12 @@ pub Migrations is db.Schema {
           held bigint not null check (held between 0 and amount),
           granted_at timestamptz not null default now(),
           foreign key (org, resource, node) references quota (org, resource, node));
-        create index open_grants_by_node on usage_grant (org, resource, node) where held > 0;
-        create index open_grants on usage_grant (org, id) where held > 0
+        create index open_grants on usage_grant (org, id) where held > 0;
+        create index open_grants_by_holder on usage_grant (org, holder, id) where held > 0
         """,
     ),
-    db_rules.always(
-      "held_is_granted",
-      "quota",
-      """
-        held = (
-          select coalesce(sum(g.held), 0) from usage_grant g
-          where g.org = quota.org and g.resource = quota.resource and g.node = quota.node
-            and g.held > 0)
-        """,
-    ),
+    // No rule sums a node's open grants, since each write would slow as they piled up.
+    db_rules.on_update("grant_only_shrinks", "usage_grant", "new.held <= old.held"),
     cached.create_table,
     api_keys_sql.create_table,
     api_keys_sql.membership_foreign_key,

@@ -1,6 +1,7 @@
 // Tests of the whole service: against a plain model of the spec, and for leaks between
 // organizations.
 import csv
+import json
 import random
 import server/access_test { Customer }
 import server/scenarios { Reply }
@@ -15,7 +16,7 @@ with scenarios
 const parents: List<Int?> = [none, 0, 0, 1, 1, 3, 3]
 
 data ModelNode { limit: Int = 0, reserve: Int = 0, metered: Int = 0 }
-data ModelGrant { id: Int, node: Int, held: Int }
+data ModelGrant is json.Json { id: Int, node: Int, held: Int }
 data Model { nodes: List<ModelNode>, grants: List<ModelGrant> = [] }
 
 fn children(node: Int) -> List<Int> {
@@ -86,9 +87,15 @@ data ReportRow is csv.Csv { node: Int, resource: Text, rolled_up_closing: Int }
 fn expect_same_totals(org: Org, ids: [Int], model: Model) {
   report = org.client.get("{org.path}/nodes/{org.root}/reports/2027-03").body
   rows = csv.decode<ReportRow>(report, ',').filter(row => row.resource == "compute")
+  open = org.client.get("{org.path}/grants?limit=200").json_at("items")
+  grants = json.decode<List<ModelGrant>>(open)
   for node, id in ids {
+    held = model.grants.filter(grant => grant.node == node).sum(grant => grant.held)
+    expect grants.filter(grant => grant.node == id).sum(grant => grant.held) == held
+
     shown = org.client.get("{org.path}/nodes/{id}/rollup")
     expect shown.int_at("node.usage.compute.rolled_up") == model.rolled_up(node)
+    expect shown.int_at("node.usage.compute.held") == held
     expect shown.int_at("node.usage.compute.borrowed") == model.over(node)
     expect rows[node].node == id and rows[node].rolled_up_closing == model.rolled_up(node)
   }

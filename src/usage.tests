@@ -83,13 +83,14 @@ test "a retry isn't granted twice, even if a reply is lost" {
   })
 }
 
-test "the database refuses a grant that differs from what its node holds" {
+test "the database refuses to refill a grant, or to let usage differ from its history" {
   with_server(() => {
     (org, ids) = sample()
-    _ = org.ask(ids.search, 5)
+    _ = org.report(ids.search, 1, org.ask(ids.search, 5).int_at("id"))
     with db.Pool = db.new_pool(), Db = test_db.of_scene() {
-      expect db.execute(db.unchecked("update usage_grant set held = 4")) fails _
-      expect db.execute(db.unchecked("update usage_grant set held = 5")) == 1
+      expect db.execute(db.unchecked("update usage_grant set held = 5")) fails _
+      expect db.execute(db.unchecked("update monthly_usage set added = 4")) fails _
+      expect db.execute(db.unchecked("update usage_grant set held = 4")) == 1
     }
   })
 }
