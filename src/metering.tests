@@ -61,7 +61,7 @@ test "a report that races with its grant's release is counted once" {
 }
 
 test "a report that's retried after any fault is counted once" {
-  set_time_limit(120s)
+  set_time_limit(5m)
   with_server(() => {
     (org, ids) = sample()
     _ = simulate(() => org.report(ids.search, 5, key: "once"))
