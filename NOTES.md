@@ -39,7 +39,8 @@
 - A report can free only metered usage, and not what a grant holds. A refused report was never added,
   so an agent shouldn't free it later.
 - An idempotency key lasts a day, and belongs to the person or API key that sent it. A refused request
-  for a grant is judged afresh under the same key, but a report that didn't fit stays refused.
+  for a grant is judged afresh under the same key, and so is a report that freed too much. A report
+  that didn't fit stays refused. A repeat gets the first reply, even if its grant has been released.
 - Usage belongs to the month, in UTC, when the service saved it. A report on any month lists the nodes
   that exist now, and one on a month that isn't over shows the figures so far.
 - An organization has at most 1,000 nodes, at any depth. A project has no children, and siblings have

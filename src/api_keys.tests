@@ -1,5 +1,5 @@
 import server/scenarios
-import ./scene { join, new_org, sample, stored_usage, with_server }
+import ./scene { Org, join, new_org, sample, stored_usage, with_server }
 
 with scenarios
 
@@ -37,6 +37,42 @@ test "a key works in its own organization, until it's revoked" {
     expect org.client.delete("{other.path}/keys/{id}").status() == 404
     expect org.client.delete("{org.path}/keys/{id}").status() == 204
     expect agent.report(ids.search, 1).status() == 401
+  })
+}
+
+test "a key outlasts its creator" {
+  with_server(() => {
+    (org, ids) = sample()
+    (ann, id) = join("ann")
+    _ = org.set_role(id, "admin")
+    agent = Org { ..org, client: ann }.as_new_key("meter", password_from: "ann")
+
+    changed = ann.post("/password", `{"password":"ann has a password","new_password":"a new one!"}`)
+    expect changed.status() == 200 and agent.report(ids.search, 1).status() == 200
+    expect org.set_role(id, "finance").status() == 204
+    expect agent.report(ids.search, 1).status() == 200
+    expect org.client.delete("{org.path}/people/{id}").status() == 204
+    expect agent.report(ids.search, 1).int_at("own") == 3
+
+    // The organization can still see it and revoke it.
+    key = org.client.get("{org.path}/keys").text_at("items.0.id")
+    expect org.client.delete("{org.path}/keys/{key}").status() == 204
+    expect agent.report(ids.search, 1).status() == 401
+  })
+}
+
+test "a revoked key's grant stays open until an admin releases it" {
+  with_server(() => {
+    (org, ids) = sample()
+    workload = org.as_new_key("workload")
+    grant = workload.ask(ids.search, 5).int_at("id")
+    key = org.client.get("{org.path}/keys").text_at("items.0.id")
+    expect org.client.delete("{org.path}/keys/{key}").status() == 204
+    expect workload.release(grant).status() == 401
+    expect stored_usage() == "0/5 0/5 5/5 0/0"
+
+    expect org.as_new_person("ann", "admin").release(grant).status() == 204
+    expect stored_usage() == "0/0 0/0 0/0 0/0"
   })
 }
 

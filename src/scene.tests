@@ -81,6 +81,8 @@ pub fn Org.ask(self, node: Int, amount: Int, key: Str? = none) -> Reply {
   with_key(@client, key).post("{@path}/nodes/{node}/grants", body)
 }
 
+pub fn Org.release(self, grant: Int) -> Reply { @client.delete("{@path}/grants/{grant}") }
+
 pub fn Org.report(self, node: Int, amount: Int, grant: Int? = none, key: Str? = none) -> Reply {
   body = json.object().put("resource", "compute").put("amount", amount).put("grant", grant).finish()
   with_key(@client, key).post("{@path}/nodes/{node}/usage", body)

@@ -1,0 +1,132 @@
+// What a repeated call does, whether it comes later or at the same time as the first.
+import tasks
+import server/scenarios { hour, move_clock }
+import ./scene { sample, stored_usage, with_server }
+
+with scenarios
+
+test "a refused request for a grant is judged afresh under the same key" {
+  with_server(() => {
+    (org, ids) = sample()
+    expect org.ask(ids.search, 31, key: "once").int_at("available") == 30
+    _ = org.report(ids.ads, 22)
+    expect org.ask(ids.search, 31, key: "once").int_at("available") == 28
+
+    expect org.set_limit(ids.search, 23).status() == 200
+    granted = org.ask(ids.search, 31, key: "once")
+    expect granted.status() == 201
+    expect org.ask(ids.search, 31, key: "once").body == granted.body
+    expect stored_usage() == "0/53 0/53 31/31 22/22"
+  })
+}
+
+test "a report that didn't fit stays refused once there's room" {
+  with_server(() => {
+    (org, ids) = sample()
+    refused = org.report(ids.search, 31, key: "once")
+    expect org.set_limit(ids.search, 30).status() == 200
+
+    again = org.report(ids.search, 31, key: "once")
+    expect again.status() == 409 and again.body == refused.body
+    expect stored_usage() == "0/0 0/0 0/0 0/0"
+    expect org.report(ids.search, 31, key: "another").status() == 200
+  })
+}
+
+test "a report that freed too much is judged afresh, and then frees only once" {
+  with_server(() => {
+    (org, ids) = sample()
+    expect org.report(ids.search, -2, key: "once").text_at("error") == "frees_too_much"
+    _ = org.report(ids.search, 5)
+    for _ in 0..2 {
+      expect org.report(ids.search, -2, key: "once").int_at("own") == 3
+    }
+
+    expect stored_usage() == "0/3 0/3 3/3 0/0"
+  })
+}
+
+test "two callers may use the same idempotency key" {
+  with_server(() => {
+    (org, ids) = sample()
+    admin = org.as_new_person("ann", "admin")
+    workloads = [org, admin, org.as_new_key("workload"), org.as_new_key("workload")]
+    agents = [org, admin, org.as_new_key("meter"), org.as_new_key("meter")]
+    for _ in 0..2 {
+      expect workloads.map(caller => caller.ask(ids.search, 1, key: "a").int_at("id"))
+        == [1, 2, 3, 4]
+      expect agents.map(caller => caller.report(ids.ads, 2, key: "b").int_at("own")) == [2, 4, 6, 8]
+    }
+
+    expect stored_usage() == "0/12 0/12 4/4 8/8"
+  })
+}
+
+test "an idempotency key is for one request, and lasts a day" {
+  with_server(() => {
+    (org, ids) = sample()
+    agent = org.as_new_key("meter")
+    expect agent.report(ids.search, 5, key: "once").int_at("own") == 5
+    expect agent.report(ids.search, 6, key: "once").text_at("error") == "key_reused"
+    expect agent.report(ids.ads, 5, key: "once").text_at("error") == "key_reused"
+
+    move_clock(hour * 23 + 59m)
+    expect agent.report(ids.search, 5, key: "once").int_at("own") == 5
+    move_clock(2m)
+    expect agent.report(ids.search, 5, key: "once").int_at("own") == 10
+  })
+}
+
+test "a report needs an idempotency key" {
+  with_server(() => {
+    (org, ids) = sample()
+    body = `{"resource":"compute","amount":1}`
+    expect org.client.post("{org.path}/nodes/{ids.search}/usage", body).status() == 400
+  })
+}
+
+test "repeating a request doesn't bring back a grant that was released" {
+  with_server(() => {
+    (org, ids) = sample()
+    grant = org.ask(ids.search, 5, key: "once").int_at("id")
+    expect org.release(grant).status() == 204
+    expect org.ask(ids.search, 5, key: "once").int_at("id") == grant
+    expect stored_usage() == "0/0 0/0 0/0 0/0"
+  })
+}
+
+test "a request that races with its own repeat is granted once" {
+  with_server(() => {
+    (org, ids) = sample()
+    grants = simulate(only: [], () => {
+      tasks.map_index(2, _ => org.ask(ids.search, 5, key: "once").int_at("id"))
+    })
+
+    expect grants[0] == grants[1]
+    expect stored_usage() == "0/5 0/5 5/5 0/0"
+  })
+}
+
+// The second grant gives a second release something to take.
+test "two releases at once give a grant back once" {
+  with_server(() => {
+    (org, ids) = sample()
+    (grant, _) = (org.ask(ids.search, 5).int_at("id"), org.ask(ids.search, 7))
+    statuses = simulate(only: [], () => tasks.map_index(2, _ => org.release(grant).status()))
+    expect statuses == [204, 204]
+    expect stored_usage() == "0/7 0/7 7/7 0/0"
+  })
+}
+
+test "two reports at once take no more than their grant holds" {
+  with_server(() => {
+    (org, ids) = sample()
+    (grant, _) = (org.ask(ids.search, 10).int_at("id"), org.ask(ids.search, 7))
+    taken = simulate(only: [], () => {
+      tasks.map_index(2, _ => org.report(ids.search, 6, grant).int_at("from_grant"))
+    })
+
+    expect taken.sorted() == [4, 6]
+    expect stored_usage() == "0/19 0/19 19/19 0/0"
+  })
+}
