@@ -1,6 +1,6 @@
 import tasks
 import server/scenarios { becomes_true }
-import ./scene { sample, stored_usage, with_server }
+import ./scene { resources, sample, stored_usage, with_server }
 
 with scenarios
 
@@ -41,6 +41,40 @@ test "a report can only draw on a grant of its own node" {
     expect org.report(ids.ads, 1, grant).status() == 404
     expect org.report(ids.search, -1, grant).status() == 400
     expect stored_usage() == "0/10 0/10 10/10 0/0"
+  })
+}
+
+test "a report can only draw on a grant of its own resource" {
+  granted = each("compute", "storage", "requests")
+  with_server(() => {
+    (org, ids) = sample()
+    for resource in resources { org.on(resource).set_sample_limits(ids) }
+    grant = org.on(granted).ask(ids.search, 10).int_at("id")
+    for other in resources.filter(resource => resource != granted) {
+      // There's something held here that the report could wrongly take.
+      _ = org.on(other).ask(ids.search, 7)
+      expect org.on(other).report(ids.search, 4, grant).status() == 404
+      expect stored_usage(other) == "0/7 0/7 7/7 0/0"
+    }
+
+    expect org.on(granted).report(ids.search, 11, grant).int_at("from_grant") == 10
+    expect stored_usage(granted) == "0/11 0/11 11/11 0/0"
+  })
+}
+
+test "a report that names a grant or a node that isn't the organization's changes nothing" {
+  with_server(() => {
+    ((org, ids), (other, other_ids)) = (sample(), sample("Other"))
+    (own, foreign) = (org.ask(ids.search, 3), other.ask(other_ids.search, 5))
+    for grant in [foreign.int_at("id"), 99, 0, -1, Int.min_value()] {
+      expect org.report(ids.search, 1, grant).status() == 404
+      expect org.report(other_ids.search, 1, grant).status() == 404
+      expect org.release(grant).status() == 404
+    }
+
+    expect org.report(other_ids.search, 1).status() == 404
+    expect org.report(99, 1, own.int_at("id")).status() == 404
+    expect stored_usage() == "0/3 0/3 3/3 0/0 0/5 0/5 5/5 0/0"
   })
 }
 

@@ -29,8 +29,12 @@ pub fn join(name: Str) -> (TestClient, Text) {
   (as_user(name).with_login(joined), joined.text_at("id"))
 }
 
-// An organization, and who its methods act as. At first that's its owner.
-pub data Org { path: Text, root: Int, client: TestClient }
+pub const resources: List<Text> = ["compute", "storage", "requests"]
+
+// An organization, who its methods act as, and on which resource. At first they act as its owner.
+pub data Org { path: Text, root: Int, client: TestClient, resource: Text = "compute" }
+
+pub fn Org.on(self, resource: Str) -> Org { Org { ..self, resource } }
 
 pub fn new_org(name: Str = "Acme") -> Org {
   owner = log_in("platform")
@@ -49,7 +53,7 @@ pub fn Org.add(self, parent: Int, kind: Str, name: Str) -> Int {
 
 pub fn Org.set_limit(self, node: Int, limit: Int, reserve: Int = 0) -> Reply {
   body = json.object().put("limit", limit).put("reserve", reserve).finish()
-  @client.put("{@path}/nodes/{node}/limits/compute", body)
+  @client.put("{@path}/nodes/{node}/limits/{@resource}", body)
 }
 
 pub data Ids { research: Int, search: Int, ads: Int }
@@ -60,16 +64,20 @@ pub fn sample(name: Str = "Acme") -> (Org, Ids) {
   org = new_org(name)
   research = org.add(org.root, "department", "Research")
   (search, ads) = (org.add(research, "project", "Search"), org.add(research, "project", "Ads"))
-  for (node, limit, reserve) in [
-    (org.root, 100, 0),
-    (research, 60, 10),
-    (search, 20, 0),
-    (ads, 20, 0),
-  ] {
-    expect org.set_limit(node, limit, reserve).status() == 200
-  }
+  ids = Ids { research, search, ads }
+  org.set_sample_limits(ids)
+  (org, ids)
+}
 
-  (org, Ids { research, search, ads })
+pub fn Org.set_sample_limits(self, ids: Ids) {
+  for (node, limit, reserve) in [
+    (@root, 100, 0),
+    (ids.research, 60, 10),
+    (ids.search, 20, 0),
+    (ids.ads, 20, 0),
+  ] {
+    expect @set_limit(node, limit, reserve).status() == 200
+  }
 }
 
 pub fn with_key(client: TestClient, key: Str? = none) -> TestClient {
@@ -77,22 +85,22 @@ pub fn with_key(client: TestClient, key: Str? = none) -> TestClient {
 }
 
 pub fn Org.ask(self, node: Int, amount: Int, key: Str? = none) -> Reply {
-  body = json.object().put("resource", "compute").put("amount", amount).finish()
+  body = json.object().put("resource", @resource).put("amount", amount).finish()
   with_key(@client, key).post("{@path}/nodes/{node}/grants", body)
 }
 
 pub fn Org.release(self, grant: Int) -> Reply { @client.delete("{@path}/grants/{grant}") }
 
 pub fn Org.report(self, node: Int, amount: Int, grant: Int? = none, key: Str? = none) -> Reply {
-  body = json.object().put("resource", "compute").put("amount", amount).put("grant", grant).finish()
+  body = json.object().put("resource", @resource).put("amount", amount).put("grant", grant).finish()
   with_key(@client, key).post("{@path}/nodes/{node}/usage", body)
 }
 
-// Each node's own and rolled-up compute as the database has them, in the order they were added.
-pub fn stored_usage() -> Text {
+// Each node's own and rolled-up usage as the database has them, in the order they were added.
+pub fn stored_usage(resource: Str = "compute") -> Text {
   test_db.rows("""
     select string_agg((metered + held) || '/' || total, ' ' order by node)
-    from quota where resource = 'compute'
+    from quota where resource = {resource}
     """)[0][0]
     else panic("there are no nodes")
 }

@@ -2,7 +2,7 @@ import tasks
 import server/db { Db }
 import server/scenarios
 import server/test_db
-import ./scene { sample, stored_usage, with_key, with_server }
+import ./scene { resources, sample, stored_usage, with_key, with_server }
 
 with scenarios
 
@@ -37,6 +37,23 @@ test "a refusal names the node that ran out, and changes nothing" {
   })
 }
 
+test "of the nodes that lack room, a refusal names the one with the least, and then the lowest" {
+  with_server(() => {
+    (org, ids) = sample()
+    for (node, used, named, available) in [
+      (ids.research, 30, "Search", 30),  // Search and Research each have 30 left.
+      (org.root, 40, "Search", 30),      // So does Acme.
+      (ids.ads, 1, "Research", 29),      // Research and Acme each have 29.
+      (org.root, 1, "Acme", 28),
+    ] {
+      expect org.report(node, used).status() == 200
+      for refused in [org.ask(ids.search, 99), org.report(ids.search, 99)] {
+        expect refused.text_at("node.name") == named and refused.int_at("available") == available
+      }
+    }
+  })
+}
+
 test "each resource is counted apart" {
   resource = each("storage", "requests")
   with_server(() => {
@@ -51,6 +68,27 @@ test "each resource is counted apart" {
     expect org.client.get("{root}/rollup").int_at("node.usage.{resource}.rolled_up") == 8
     expect org.client.get("{root}/reports/2027-03").body.contains(",{resource},0,8,0,8,4,0,")
     expect stored_usage() == "0/0 0/0 0/0 0/0"
+  })
+}
+
+test "a release gives back its own resource, and no other" {
+  released = each(0..3)
+  with_server(() => {
+    (org, ids) = sample()
+    grants = resources.map(resource => {
+      org.on(resource).set_sample_limits(ids)
+      org.on(resource).ask(ids.search, 5).int_at("id")
+    })
+
+    expect org.release(grants[released]).status() == 204
+    open = org.client.get("{org.path}/grants")
+    report = org.client.get("{org.path}/nodes/{ids.search}/reports/2027-03").body
+    for at, resource in resources {
+      left = if at == released { 0 } else { 5 }
+      expect stored_usage(resource) == "0/{left} 0/{left} {left}/{left} 0/0"
+      expect open.contains(resource) == (at != released)
+      expect report.contains(",{resource},0,5,{5 - left},{left},0,0,")
+    }
   })
 }
 
