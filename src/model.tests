@@ -1,0 +1,271 @@
+// Compares the service with a plain model of the spec. The model keeps only what was asked for,
+// works out every total afresh, and allows a change exactly if the spec's rules hold after it.
+// Nodes and grants go by their positions.
+import csv
+import json
+import random
+import server/scenarios { Reply }
+import ./scene { Org, new_org, resources, with_server }
+
+with scenarios
+
+// ## The model
+
+const parents: List<Int?> = [none, 0, 0, 1, 1, 3, 3]
+
+data ModelNode { limit: Int = 0, reserve: Int = 0, metered: Int = 0 }
+data ModelGrant { id: Int, node: Int, held: Int }
+
+// There's one of these for each resource.
+data Model { nodes: List<ModelNode> = [], grants: List<ModelGrant> = [] }
+
+fn children(node: Int) -> List<Int> {
+  var found = List<Int>()
+  for child, parent in parents {
+    if parent == node { found.push(child) }
+  }
+
+  found
+}
+
+fn Model.held(self, node: Int) -> Int {
+  @grants.filter(grant => grant.node == node).sum(grant => grant.held)
+}
+
+fn Model.own(self, node: Int) -> Int { @nodes[node].metered + @held(node) }
+
+fn Model.rolled_up(self, node: Int) -> Int {
+  @own(node) + children(node).sum(child => @rolled_up(child))
+}
+
+fn Model.over(self, node: Int) -> Int { max(@rolled_up(node) - @nodes[node].limit, 0) }
+
+fn Model.lends_too_much(self, node: Int) -> Bool {
+  children(node).sum(child => @over(child)) > @nodes[node].reserve
+}
+
+fn Model.hands_out_too_much(self, node: Int) -> Bool {
+  children(node).sum(child => @nodes[child].limit) + @nodes[node].reserve > @nodes[node].limit
+}
+
+fn Model.is_allowed(self) -> Bool {
+  @over(0) == 0 and every at, node in @nodes {
+    node.metered >= 0 and not @lends_too_much(at) and not @hands_out_too_much(at)
+  }
+}
+
+// ## Its refusals
+
+data Reason { error: Text, node: Int, available: Int? = none }
+
+fn Model.cannot_borrow_enough(self, node: Int) -> Bool {
+  if parents[node] is some(parent) { @lends_too_much(parent) } else { @over(node) > 0 }
+}
+
+// Each of these is true of a model that has just been given a limit at `node`.
+fn Model.reasons_against_limit(self, node: Int) -> List<Reason> {
+  var reasons = List<Reason>()
+  for at in 0..@nodes.size {
+    if @hands_out_too_much(at) { reasons.push(Reason { error: "over_allocated", node: at }) }
+  }
+
+  if @lends_too_much(node) { reasons.push(Reason { error: "reserve_in_use", node }) }
+  if @cannot_borrow_enough(node) { reasons.push(Reason { error: "limit_in_use", node }) }
+  reasons
+}
+
+// Adds usage at `node`, a unit at a time, and names the lowest of the first nodes to run out.
+fn Model.first_to_run_out(self, node: Int) -> Reason {
+  var grown = copy self, available = 0
+  loop {
+    grown.nodes[node].metered += 1
+    var next: Int? = node
+    while next is some(at) {
+      if grown.cannot_borrow_enough(at) {
+        return Reason { error: "quota_exceeded", node: at, available }
+      }
+
+      next = parents[at]
+    }
+
+    available += 1
+  }
+}
+
+fn reason_in(reply: Reply, ids: [Int]) -> Reason {
+  Reason {
+    error: reply.text_at("error"),
+    node: ids.find(reply.int_at("node.id")) else panic("the refusal names an unknown node"),
+    available: json.parse(reply.body).at("available").opt_int(),
+  }
+}
+
+// ## Steps
+
+// `next` is the model as it would be if the step were allowed. If it isn't, the refusal has to give
+// one of `reasons`.
+data Step { next: Model, reply: Reply, reasons: List<Reason> }
+
+fn change_limit(edit rng: random.Rng, org: Org, ids: [Int], model: Model, node: Int) -> Step {
+  var next = copy model
+  (limit, reserve) = (max(model.nodes[node].limit + rng.below(17) - 8, 0), rng.below(12))
+  next.nodes[node] = ModelNode { ..model.nodes[node], limit, reserve }
+  reply = org.set_limit(ids[node], limit, reserve)
+  Step { next, reply, reasons: next.reasons_against_limit(node) }
+}
+
+fn ask(org: Org, ids: [Int], model: Model, node: Int, amount: Int) -> Step {
+  var next = copy model
+  reply = org.ask(ids[node], amount)
+  id = if reply.status() == 201 { reply.int_at("id") } else { 0 }
+  next.grants.push(ModelGrant { id, node, held: amount })
+  Step { next, reply, reasons: [model.first_to_run_out(node)] }
+}
+
+fn report(org: Org, ids: [Int], model: Model, node: Int, amount: Int, grant: Int? = none) -> Step {
+  var next = copy model
+  next.nodes[node].metered += amount
+  if grant is some(at) {
+    next.grants[at].held = max(model.grants[at].held - amount, 0)
+  }
+
+  reply = org.report(ids[node], amount, grant.map(at => model.grants[at].id))
+  if reply.status() == 200 {
+    expect reply.int_at("from_grant") == model.held(node) - next.held(node)
+    expect reply.int_at("own") == next.own(node)
+    expect reply.int_at("rolled_up") == next.rolled_up(node)
+  }
+
+  reason = if amount < 0 {
+    Reason { error: "frees_too_much", node }
+  } else {
+    model.first_to_run_out(node)
+  }
+
+  Step { next, reply, reasons: [reason] }
+}
+
+fn release(org: Org, model: Model, grant: Int) -> Step {
+  var next = copy model
+  next.grants[grant].held = 0
+  Step { next, reply: org.release(model.grants[grant].id), reasons: [] }
+}
+
+fn random_step(edit rng: random.Rng, org: Org, ids: [Int], model: Model) -> Step {
+  (node, amount) = (rng.below(ids.size), 1 + rng.below(12))
+  match rng.below(if model.grants.is_empty() { 4 } else { 6 }) {
+    0 => change_limit(edit rng, org, ids, model, node)
+    1 => ask(org, ids, model, node, amount)
+    2 => report(org, ids, model, node, amount)
+    3 => report(org, ids, model, node, -amount)
+    4 => {
+      grant = rng.below(model.grants.size)
+      report(org, ids, model, model.grants[grant].node, amount, grant)
+    }
+    else => release(org, model, rng.below(model.grants.size))
+  }
+}
+
+// ## Comparing
+
+data ListedGrant is json.Json { id: Int, node: Int, resource: Text, held: Int }
+
+fn expect_same_grants(org: Org, ids: [Int], model: Model) {
+  listed = org.client.get("{org.path}/grants?limit=200").json_at("items")
+  open = model.grants.filter(grant => grant.held > 0).map(grant => {
+    ListedGrant { id: grant.id, node: ids[grant.node], resource: org.resource, held: grant.held }
+  })
+
+  expect json.decode<List<ListedGrant>>(listed).filter(grant => grant.resource == org.resource)
+    == open
+}
+
+data Usage is json.Json {
+  limit: Int,
+  reserve: Int,
+  own: Int,
+  held: Int,
+  rolled_up: Int,
+  borrowed: Int,
+}
+
+fn Model.usage(self, node: Int) -> Text {
+  json.encode(Usage {
+    limit: @nodes[node].limit,
+    reserve: @nodes[node].reserve,
+    own: @own(node),
+    held: @held(node),
+    rolled_up: @rolled_up(node),
+    borrowed: @over(node),
+  })
+}
+
+fn expect_same_rollups(org: Org, ids: [Int], models: [Model]) {
+  for node, id in ids {
+    shown = org.client.get("{org.path}/nodes/{id}/rollup")
+    expect shown.int_at("children.size") == children(node).size
+    for at, resource in resources {
+      expect shown.json_at("node.usage.{resource}") == models[at].usage(node)
+      for position, child in children(node) {
+        expect shown.json_at("children.{position}.usage.{resource}") == models[at].usage(child)
+      }
+    }
+  }
+}
+
+data ReportRow is csv.Csv { node: Int, resource: Text, rolled_up_closing: Int }
+
+fn expect_same_closing(org: Org, ids: [Int], model: Model) {
+  sheet = org.client.get("{org.path}/nodes/{org.root}/reports/2027-03").body
+  rows = csv.decode<ReportRow>(sheet, ',').filter(row => row.resource == org.resource)
+  for node, id in ids {
+    expect rows[node].node == id and rows[node].rolled_up_closing == model.rolled_up(node)
+  }
+}
+
+// Returns the nodes' ids, and the model that each resource starts from.
+fn add_nodes(org: Org) -> (List<Int>, Model) {
+  var ids: List<Int> = [org.root], model = Model {}
+  for node, (limit, reserve) in [(80, 10), (50, 8), (10, 0), (25, 5), (10, 0), (8, 0), (8, 0)] {
+    if parents[node] is some(parent) { ids.push(org.add(ids[parent], "department", "n{node}")) }
+    for resource in resources {
+      expect org.on(resource).set_limit(ids[node], limit, reserve).status() == 200
+    }
+
+    model.nodes.push(ModelNode { limit, reserve })
+  }
+
+  (ids, model)
+}
+
+test "the service agrees with the model" {
+  set_time_limit(5m)
+  var rng = random.new(each(1, 2, 3))
+  with_server(() => {
+    org = new_org()
+    (ids, start) = add_nodes(org)
+    var models = resources.map(_ => copy start), errors = Set<Text>()
+    for round in 1..=150 {
+      for at, resource in resources {
+        step = random_step(edit rng, org.on(resource), ids, models[at])
+        if step.next.is_allowed() {
+          expect step.reply.status() is 200 | 201 | 204
+          models[at] = step.next
+        } else {
+          expect step.reply.status() == 409 and step.reasons.has(reason_in(step.reply, ids))
+          errors.add(step.reply.text_at("error"))
+        }
+      }
+
+      if round % 10 != 0 { continue }
+      expect_same_rollups(org, ids, models)
+      for at, resource in resources {
+        expect_same_grants(org.on(resource), ids, models[at])
+        expect_same_closing(org.on(resource), ids, models[at])
+      }
+    }
+
+    // The steps reached every kind of refusal.
+    expect errors.size == 5
+  })
+}
