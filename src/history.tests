@@ -1,3 +1,4 @@
+import time
 import server/scenarios { day, move_clock }
 import server/test_db
 import ./scene { sample, stored_usage, with_server }
@@ -23,6 +24,20 @@ test "each change goes in the month when it's made" {
     _ = (workload.client.delete("{org.path}/grants/{grant}"), agent.report(ids.search, -2))
     expect stored_history()
       == [["2027-03-01", "13", "0", "7", "0"], ["2027-04-01", "0", "8", "0", "0"]]
+  })
+}
+
+test "a month ends at midnight in UTC" {
+  with_server(() => {
+    (org, ids) = sample()
+    agent = org.as_new_key("meter")
+    new_year = time.parse("2028-01-01T00:00:00Z") else panic("that's a valid time")
+    move_clock(new_year - Clock.now() - 30s)
+    _ = agent.report(ids.search, 1)
+    move_clock(1m)
+    _ = agent.report(ids.search, 2)
+    expect stored_history()
+      == [["2027-12-01", "1", "0", "1", "0"], ["2028-01-01", "2", "0", "2", "0"]]
   })
 }
 

@@ -1,11 +1,11 @@
 // Compares the service with a plain model of the spec. The model keeps only what was asked for,
 // works out every total afresh, and allows a change exactly if the spec's rules hold after it.
 // Nodes and grants go by their positions.
-import csv
 import json
 import random
-import server/scenarios { Reply }
-import ./scene { Org, new_org, resources, with_server }
+import time { YearMonth }
+import server/scenarios { Reply, day, move_clock }
+import ./scene { Org, log_in, new_org, resources, with_server }
 
 with scenarios
 
@@ -103,15 +103,15 @@ fn reason_in(reply: Reply, ids: [Int]) -> Reason {
 // ## Steps
 
 // `next` is the model as it would be if the step were allowed. If it isn't, the refusal has to give
-// one of `reasons`.
-data Step { next: Model, reply: Reply, reasons: List<Reason> }
+// one of `reasons`. `reported` is how much an agent said that the node had used.
+data Step { node: Int, next: Model, reply: Reply, reasons: List<Reason>, reported: Int = 0 }
 
 fn change_limit(edit rng: random.Rng, org: Org, ids: [Int], model: Model, node: Int) -> Step {
   var next = copy model
   (limit, reserve) = (max(model.nodes[node].limit + rng.below(17) - 8, 0), rng.below(12))
   next.nodes[node] = ModelNode { ..model.nodes[node], limit, reserve }
   reply = org.set_limit(ids[node], limit, reserve)
-  Step { next, reply, reasons: next.reasons_against_limit(node) }
+  Step { node, next, reply, reasons: next.reasons_against_limit(node) }
 }
 
 fn ask(org: Org, ids: [Int], model: Model, node: Int, amount: Int) -> Step {
@@ -119,7 +119,7 @@ fn ask(org: Org, ids: [Int], model: Model, node: Int, amount: Int) -> Step {
   reply = org.ask(ids[node], amount)
   id = if reply.status() == 201 { reply.int_at("id") } else { 0 }
   next.grants.push(ModelGrant { id, node, held: amount })
-  Step { next, reply, reasons: [model.first_to_run_out(node)] }
+  Step { node, next, reply, reasons: [model.first_to_run_out(node)] }
 }
 
 fn report(org: Org, ids: [Int], model: Model, node: Int, amount: Int, grant: Int? = none) -> Step {
@@ -142,13 +142,14 @@ fn report(org: Org, ids: [Int], model: Model, node: Int, amount: Int, grant: Int
     model.first_to_run_out(node)
   }
 
-  Step { next, reply, reasons: [reason] }
+  Step { node, next, reply, reasons: [reason], reported: max(amount, 0) }
 }
 
 fn release(org: Org, model: Model, grant: Int) -> Step {
   var next = copy model
   next.grants[grant].held = 0
-  Step { next, reply: org.release(model.grants[grant].id), reasons: [] }
+  ModelGrant { id, node, .. } = model.grants[grant]
+  Step { node, next, reply: org.release(id), reasons: [] }
 }
 
 fn random_step(edit rng: random.Rng, org: Org, ids: [Int], model: Model) -> Step {
@@ -164,6 +165,58 @@ fn random_step(edit rng: random.Rng, org: Org, ids: [Int], model: Model) -> Step
     }
     else => release(org, model, rng.below(model.grants.size))
   }
+}
+
+// ## Its months
+
+// What one step did to a node's own usage of a resource.
+data Entry { month: YearMonth, resource: Text, node: Int, change: Int, metered: Int, refused: Int }
+
+fn Step.entry(self, month: YearMonth, resource: Str, was: Model) -> Entry {
+  (change, metered, refused) = if @next.is_allowed() {
+    (@next.own(@node) - was.own(@node), @reported, 0)
+  } else {
+    (0, 0, @reported)
+  }
+
+  Entry { month, resource, node: @node, change, metered, refused }
+}
+
+fn is_under(node: Int, top: Int) -> Bool {
+  node == top or (parents[node] is some(parent) and is_under(parent, top))
+}
+
+fn figures(entries: [Entry], month: YearMonth) -> Text {
+  during = entries.filter(entry => entry.month == month)
+  opening = entries.filter(entry => entry.month < month).sum(entry => entry.change)
+  added = during.sum(entry => max(entry.change, 0))
+  freed = during.sum(entry => max(-entry.change, 0))
+  closing = entries.filter(entry => entry.month <= month).sum(entry => entry.change)
+  (metered, refused) = (during.sum(entry => entry.metered), during.sum(entry => entry.refused))
+  "{opening},{added},{freed},{closing},{metered},{refused}"
+}
+
+const report_header: Str = """
+  name,kind,node,parent,month,resource,own_opening,own_added,own_freed,own_closing,own_metered,own_refused,rolled_up_opening,rolled_up_added,rolled_up_freed,rolled_up_closing,rolled_up_metered,rolled_up_refused
+  """
+
+fn report_rows(ids: [Int], entries: [Entry], top: Int, month: YearMonth) -> List<Text> {
+  var rows = List<Text>()
+  for node, id in ids {
+    if not is_under(node, top) { continue }
+    described = match parents[node] {
+      some(parent) => "n{node},department,{id},{ids[parent]}"
+      none => "Acme,organization,{id},"
+    }
+
+    for resource in resources {
+      below = entries.filter(entry => entry.resource == resource and is_under(entry.node, node))
+      own = figures(below.filter(entry => entry.node == node), month)
+      rows.push("{described},{month},{resource},{own},{figures(below, month)}")
+    }
+  }
+
+  rows
 }
 
 // ## Comparing
@@ -213,14 +266,10 @@ fn expect_same_rollups(org: Org, ids: [Int], models: [Model]) {
   }
 }
 
-data ReportRow is csv.Csv { node: Int, resource: Text, rolled_up_closing: Int }
-
-fn expect_same_closing(org: Org, ids: [Int], model: Model) {
-  sheet = org.client.get("{org.path}/nodes/{org.root}/reports/2027-03").body
-  rows = csv.decode<ReportRow>(sheet, ',').filter(row => row.resource == org.resource)
-  for node, id in ids {
-    expect rows[node].node == id and rows[node].rolled_up_closing == model.rolled_up(node)
-  }
+fn expect_same_report(org: Org, ids: [Int], entries: [Entry], top: Int, month: YearMonth) {
+  lines = org.client.get("{org.path}/nodes/{ids[top]}/reports/{month}").body.lines()
+  expect lines[0].ends_with(report_header)
+  expect lines[1..].map(line => copy line) == report_rows(ids, entries, top, month)
 }
 
 // Returns the nodes' ids, and the model that each resource starts from.
@@ -238,31 +287,53 @@ fn add_nodes(org: Org) -> (List<Int>, Model) {
   (ids, model)
 }
 
+// Takes a random step on the service and on the model, and returns it.
+fn take_step(edit rng: random.Rng, org: Org, ids: [Int], edit model: Model) -> Step {
+  step = random_step(edit rng, org, ids, model)
+  if step.next.is_allowed() {
+    expect step.reply.status() is 200 | 201 | 204
+    model = step.next
+  } else {
+    expect step.reply.status() == 409 and step.reasons.has(reason_in(step.reply, ids))
+  }
+
+  step
+}
+
+// A round is a step on each resource. This many are taken in each month, from March 2027.
+const rounds_by_month = [30, 30, 0, 20, 0, 0, 0, 0, 0, 30, 20, 0, 20]
+
 test "the service agrees with the model" {
   set_time_limit(5m)
   var rng = random.new(each(1, 2, 3))
   with_server(() => {
-    org = new_org()
+    var org = new_org()
     (ids, start) = add_nodes(org)
-    var models = resources.map(_ => copy start), errors = Set<Text>()
-    for round in 1..=150 {
-      for at, resource in resources {
-        step = random_step(edit rng, org.on(resource), ids, models[at])
-        if step.next.is_allowed() {
-          expect step.reply.status() is 200 | 201 | 204
-          models[at] = step.next
-        } else {
-          expect step.reply.status() == 409 and step.reasons.has(reason_in(step.reply, ids))
-          errors.add(step.reply.text_at("error"))
+    var models = resources.map(_ => copy start), entries = List<Entry>(), errors = Set<Text>()
+    months = YearMonth { year: 2027, month: 2 }.through(YearMonth { year: 2028, month: 4 })
+    for passed, rounds in rounds_by_month {
+      month = months[passed + 1]
+      for round in 1..=rounds {
+        for at, resource in resources {
+          was = copy models[at]
+          step = take_step(edit rng, org.on(resource), ids, edit models[at])
+          entries.push(step.entry(month, resource, was))
+          if step.reply.status() == 409 { errors.add(step.reply.text_at("error")) }
         }
+
+        if round % 10 != 0 { continue }
+        expect_same_rollups(org, ids, models)
+        expect_same_report(org, ids, entries, 0, month)
+        for at, resource in resources { expect_same_grants(org.on(resource), ids, models[at]) }
       }
 
-      if round % 10 != 0 { continue }
-      expect_same_rollups(org, ids, models)
-      for at, resource in resources {
-        expect_same_grants(org.on(resource), ids, models[at])
-        expect_same_closing(org.on(resource), ids, models[at])
-      }
+      move_clock(day * month.last_day().day)
+      org.client = log_in("platform")
+    }
+
+    // No month has changed since it ended. The first and the last of these had no steps.
+    for month in months {
+      for top in 0..ids.size { expect_same_report(org, ids, entries, top, month) }
     }
 
     // The steps reached every kind of refusal.
