@@ -144,6 +144,16 @@ pub fn Tree.set_limit(edit self, id: Int, limit: Amount, reserve: Amount) {
   claim if fails { identical(self, old self) }
   claim if succeeds { @nodes[id] == Quota { ..(old @nodes)[id], limit, reserve } }
   claim every other: Int { other == id or @nodes.get(other) == (old @nodes).get(other) }
+  claim (fails Refusal.no_such_node) == not (old @nodes).has(id)
+
+  // A limit is refused only if it would break a rule, and the refusal says which, and where.
+  claim if (old self).is_sound() and (old @nodes).has(id) {
+    succeeds == (old self).with_limit(id, limit, reserve).is_sound()
+  }
+
+  claim if (old self).is_sound() and (old @nodes).has(id) and fails {
+    fails Refusal(refusal) and (old self).with_limit(id, limit, reserve).shows(refusal, id)
+  }
 
   was = copy @nodes.get(id) else fail Refusal.no_such_node
   now = Quota { ..was, limit, reserve }
@@ -318,6 +328,27 @@ spec fn Tree.would_overrun(self, id: Int, growth: Int) -> Bool {
   parent = node.parent else return over > 0
   above = @nodes.get(parent) else return false
   over + @lent_by(parent) - excess(node.total, node.limit) > above.reserve
+}
+
+// The tree as it would be if a limit were set with no checks.
+fn Tree.with_limit(self, id: Int, limit: Amount, reserve: Amount) -> Tree {
+  var tree = copy self
+  if @nodes.get(id) is some(node) { tree.nodes[id] = Quota { ..node, limit, reserve } }
+  tree
+}
+
+// Whether the tree, in which the limit of `id` has been set, has the fault that `refusal`
+// describes.
+spec fn Tree.shows(self, refusal: Refusal, id: Int) -> Bool {
+  node = @nodes.get(id) else return false
+  match refusal {
+    :over_allocated(named) => (named == id or node.parent == named)
+      and @nodes.get(named) is some(giver)
+      and @handed_out_by(named) + giver.reserve > giver.limit
+    :reserve_in_use(named) => named == id and @lent_by(id) > node.reserve
+    :limit_in_use(named) => named == id and node.total > node.limit and @would_overrun(id, 0)
+    else => false
+  }
 }
 
 spec fn Tree.has_exactly(self, room: Room) -> Bool {
