@@ -216,6 +216,10 @@ pub fn Tree.meter(edit self, id: Int, amount: Change, covered: Amount) {
     succeeds == (node.metered + amount >= 0 and (old self).fits(id, amount - covered))
   }
 
+  claim if (old self).is_sound() and fails {
+    fails Refusal(refusal) and (old self).accounts_for(refusal, id, amount, amount - covered)
+  }
+
   @move_usage(id, amount, -covered)
 }
 
@@ -227,9 +231,8 @@ fn Tree.move_usage(edit self, id: Int, metered: Change, held: Change) {
     succeeds == (node.metered + metered >= 0 and (old self).fits(id, metered + held))
   }
 
-  claim if (old self).is_sound() and (old @nodes).get(id) is some(node) and fails {
-    node.metered + metered < 0
-      or (fails Refusal.ran_out(room) and (old self).explains(room, id, metered + held))
+  claim if (old self).is_sound() and fails {
+    fails Refusal(refusal) and (old self).accounts_for(refusal, id, metered, metered + held)
   }
 
   was = copy @nodes.get(id) else fail Refusal.no_such_node
@@ -268,7 +271,9 @@ fn Tree.move_usage(edit self, id: Int, metered: Change, held: Change) {
 
 // Finds the node with the least room, from `id` up to the root. A tie goes to the nearest.
 fn Tree.least_room(self, id: Int) -> Room {
+  require @nodes.has(id)
   claim if @is_sound() { @is_under(id, result.node) and @has_exactly(result) }
+  claim if @is_sound() { @is_tightest(result, id, 0) }
   claim if @is_sound() {
     every growth: Int { @fits(id, growth) == (growth <= result.available) }
   }
@@ -276,6 +281,13 @@ fn Tree.least_room(self, id: Int) -> Room {
   var least = Room { node: id, available: @room_at(id) }, at = id
   while @nodes[at].parent is some(parent) {
     invariant if @is_sound() { @is_under(id, least.node) and @has_exactly(least) }
+    invariant if @is_sound() { least.node >= at and @is_tightest(least, id, at) }
+    invariant if @is_sound() {
+      every top: Int {
+        if @is_under(id, top) and top <= at { @is_under(at, top) }
+      }
+    }
+
     invariant if @is_sound() { @nodes.has(at) and not @would_overrun(at, least.available) }
     invariant if @is_sound() {
       every top: Int {
@@ -361,6 +373,26 @@ spec fn Tree.explains(self, room: Room, id: Int, growth: Int) -> Bool {
     and @would_overrun(room.node, growth)
     and @fits(id, room.available)
     and not @fits(id, room.available + 1)
+    and @has_exactly(room)
+    and @is_tightest(room, id, 0)
+}
+
+// Whether each node from `id` upward has at least `room`, and those below the one that it names
+// have more. A parent's id is less than its children's. Nodes above `highest` are left out.
+spec fn Tree.is_tightest(self, room: Room, id: Int, highest: Int) -> Bool {
+  every other: Int {
+    if other >= highest and @is_under(id, other) {
+      not @would_overrun(other, room.available + (if other > room.node { 1 } else { 0 }))
+    }
+  }
+}
+
+// Whether `refusal` is the right one for a change of `metered` at `id`, by which usage would grow
+// by `growth`.
+spec fn Tree.accounts_for(self, refusal: Refusal, id: Int, metered: Int, growth: Int) -> Bool {
+  node = @nodes.get(id) else return refusal is :no_such_node
+  if node.metered + metered < 0 { return refusal is :frees_too_much(named) and named == id }
+  refusal is :ran_out(room) and @explains(room, id, growth)
 }
 
 // Whether neither the node nor any above it would overrun.
@@ -374,6 +406,7 @@ spec fn Tree.fits(self, id: Int, growth: Int) -> Bool {
 
 // Whether `id` is `top` or one of its descendants.
 spec fn Tree.is_under(self, id: Int, top: Int) -> Bool {
+  claim if result { top <= id }
   decreases max(id, 0)
 
   if id == top { return true }
