@@ -11,6 +11,6 @@ limits src/main.stet
   only src/api_keys may use server/idempotency_sql.write
   only src/metering may use server/http.Response.any_repeat
 
-  // Every write to a quota goes through trees.update, whose rules are proved.
-  only src/trees may use src/access.editable_quotas, server/db_group.update
+  // Every write to a quota or a grant goes through trees.stet, whose rules are proved.
+  only src/trees may use src/access.editable_quotas, src/access.editable_grants, server/db_group
   nobody may use db.unchecked

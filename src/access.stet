@@ -167,14 +167,15 @@ Grants is tables.OfTenant {
 }
 
 // An admin reaches everyone's, so that a lost workload's grants can be released.
-pub fn own_grants(member: Member) -> sql.Writable<Grants> {
+pub fn own_grants(member: Member) -> sql.Rows<Grants> {
   member.must(:ask)
-  grants = Grants.writable(member.org)
+  grants = Grants.readable(member.org)
   if may(member.role, :manage) { grants } else { grants.where("holder = {member.id}") }
 }
 
-pub fn grants_to_meter(member: Member) -> sql.Writable<Grants> {
-  member.must(:meter)
+// package.stet lets only trees.stet call this.
+pub fn editable_grants(member: Member, action: Action) -> sql.Writable<Grants> {
+  member.must(action)
   Grants.writable(member.org)
 }
 

@@ -14,7 +14,7 @@ pub fn add_routes(edit router: http.Router<Text>) {
 data Limit is Json { limit: Amount, reserve: Amount = 0 }
 
 fn set_limit(member: Member, edit tx: Tx, node: Int, resource: Resource, new: Limit) -> Limit {
-  _ = trees.update(edit tx, member, :manage, resource, tree => {
+  trees.update_limits(edit tx, member, resource, tree => {
     // An admin who could raise the root's limit would have no quota at all.
     if tree.nodes.get(node) is some(was) and was.parent is none and was.limit != new.limit {
       member.must(:size_organization)

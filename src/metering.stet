@@ -1,7 +1,6 @@
 // Metering agents report usage as it happens.
 import error
 import json { Json }
-import sql { Row }
 import server/db { Tx }
 import server/http { Response }
 import server/verbs { Verbs }
@@ -18,23 +17,17 @@ pub fn add_routes(edit router: http.Router<Text>) {
 
 data Report is Json { resource: Resource, amount: Change, grant: Int? = none }
 data Recorded is Json { from_grant: Amount, own: Int, rolled_up: Amount }
-data Hold is Row { id: Int, held: Amount }
 
 // A repeat gets the first response whole, which an `http.Attempt` wouldn't keep. That's safe since
 // a node is never deleted.
 fn report_usage(member: Member, edit tx: Tx, node: Int, report: Report) -> Response {
   Report { resource, amount, grant } = report
-  grants = access.grants_to_meter(member).where("node = {node} and resource = {resource}")
-  hold = if grant is some(id) {
-    error.check(amount >= 0, "a report that frees usage can't name a grant")
-    some(tx.find<Hold>(grants, id) else fail error.not_found("the node has no such grant"))
-  } else {
-    none
-  }
-
-  covered = if hold is some(found) { min(amount, found.held) } else { 0 }
-  saved = trees.update(edit tx, member, :meter, resource, tree => {
-    tree.meter(node, amount, covered)
+  member.must(:meter)
+  error.check(grant is none or amount >= 0, "a report that frees usage can't name a grant")
+  (covered, saved) = trees.update_usage(edit tx, member, :meter, resource, grant, ledger => {
+    if grant is not none { return ledger.draw(node, amount) }
+    ledger.tree.meter(node, amount, 0)
+    0
   }) catch failure {
     refusal = refusals.explained(failure) else fail failure
     if amount < 0 { fail failure }
@@ -42,10 +35,6 @@ fn report_usage(member: Member, edit tx: Tx, node: Int, report: Report) -> Respo
     // This was used, although it doesn't fit, so finance has to be able to see it.
     history.record(edit tx, member, :meter, node, resource, Flows { refused: amount })
     return refusal.as_saved_refusal().any_repeat()
-  }
-
-  if hold is some(found) {
-    tx.save(grants, found, Hold { ..found, held: found.held - covered })
   }
 
   flows = if amount < 0 {
@@ -56,7 +45,7 @@ fn report_usage(member: Member, edit tx: Tx, node: Int, report: Report) -> Respo
 
   history.record(edit tx, member, :meter, node, resource, flows)
 
-  now = saved.nodes[node]
+  now = saved.tree.nodes[node]
   recorded = Recorded { from_grant: covered, own: now.own(), rolled_up: now.total }
   http.json(200, json.encode(recorded)).any_repeat()
 }

@@ -79,7 +79,7 @@ fn insert(edit tx: Tx, member: Member, parent: Int?, kind: Kind, name: Str) -> N
 
   id = node.id.value
   for resource in Resource.all {
-    _ = trees.update(edit tx, member, :manage, resource, tree => tree.add(id, parent))
+    trees.update_limits(edit tx, member, resource, tree => tree.add(id, parent))
   }
 
   node

@@ -118,6 +118,7 @@ fn Tree.sums_by_parent(self) -> Map<Int, Sums> {
 
 pub type Refusal =
   | no_such_node
+  | no_such_grant
   | over_allocated(Int)  // This node's reserve and its children's limits would exceed its limit.
   | reserve_in_use(Int)  // This node's children have borrowed more than the new reserve.
   | limit_in_use(Int)    // This node uses more than the new limit and what it could borrow.

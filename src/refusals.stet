@@ -15,6 +15,7 @@ const attachment_name: Str = "explanation"
 pub fn explain(edit tx: Tx, member: Member, refusal: Refusal) -> error.Error {
   (id, code, reason) = match refusal {
     :no_such_node => return error.not_found()
+    :no_such_grant => return error.not_found("the node has no such grant")
     :over_allocated(id) => (id, "over_allocated", "would hand out and reserve more than its limit")
     :reserve_in_use(id) => (id, "reserve_in_use", "has lent more than that reserve")
     :limit_in_use(id) => (id, "limit_in_use", "uses more than that limit and what it can borrow")

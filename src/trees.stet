@@ -1,10 +1,13 @@
-// Keeps quota.stet's trees in the database. An organization has one for each resource.
+// Keeps quota.stet's trees in the database. An organization has one for each resource. Every write
+// to a quota or a grant comes through here, and the library fails the transaction if a tree is left
+// unsound.
 import error
 import json { Json }
 import sql { Row }
 import server/db { Tx }
 import server/db_group
 import ./access { Action, Member }
+import ./ledger { Grant, Ledger }
 import ./quota { Refusal, Tree }
 import ./refusals
 
@@ -16,29 +19,81 @@ fn tables(edit tree: Tree, edit declared: db_group.Tables) {
   declared.rows("quota (org, resource, node)", edit tree.nodes)
 }
 
-// Locks and loads a tree, and saves what `change` does to it. Every write to a quota comes through
-// here, and the library fails the transaction if the tree is left unsound.
-pub fn update(
+fn grant_tables(edit grant: Grant?, edit declared: db_group.Tables) {
+  declared.row("usage_grant (org, resource, id)", edit grant)
+  declared.lock_by(["org", "resource"])
+}
+
+fn is_valid_grant(grant: Grant?) -> Bool { grant is not some(found) or found.held <= found.amount }
+
+fn tree_key(member: Member, action: Action, resource: Resource) -> db_group.Key {
+  db_group.owned_tables(access.editable_quotas(member, action)).key([resource.name])
+}
+
+// Locks and loads a tree, and saves what `change` does to its nodes and limits.
+pub fn update_limits(
+  edit tx: Tx,
+  member: Member,
+  resource: Resource,
+  change: pure fn(edit Tree) fails Refusal | error.Error,
+) {
+  key = tree_key(member, :manage, resource)
+  _ = db_group.update(edit tx, key, Tree {}, tables, Tree.passes_check, tree => {
+    keep_limit_rules(edit tree, change)
+  }) catch Refusal(refusal) {
+    fail refusals.explain(edit tx, member, refusal)
+  }
+}
+
+// Locks and loads a tree and one of its grants, and saves what `change` does to their usage.
+pub fn update_usage<T: Owned>(
   edit tx: Tx,
   member: Member,
   action: Action,
   resource: Resource,
-  change: pure fn(edit Tree) fails Refusal | error.Error,
-) -> Tree {
-  key = db_group.owned_tables(access.editable_quotas(member, action)).key([resource.name])
-  (_, saved) = db_group.update(edit tx, key, Tree {}, tables, Tree.passes_check, tree => {
-    keep_rules(edit tree, change)
-  }) catch Refusal(refusal) {
+  grant_id: Int?,
+  change: pure fn(edit Ledger) -> T fails Refusal,
+) -> (T, Ledger) {
+  key = tree_key(member, action, resource)
+  grants = db_group.owned_tables(access.editable_grants(member, action))
+  db_group.update_several(
+    edit tx,
+    Ledger {},
+    (ledger, groups) => {
+      groups.add(key, edit ledger.tree, tables, Tree.passes_check)
+      if grant_id is some(id) {
+        groups.add(
+          grants.key([resource.name, "{id}"]),
+          edit ledger.grant,
+          grant_tables,
+          is_valid_grant,
+        )
+      }
+    },
+    ledger => keep_usage_rules(edit ledger, change),
+  ) catch Refusal(refusal) {
     fail refusals.explain(edit tx, member, refusal)
   }
-
-  saved
 }
 
+pub fn new_grant_id(edit tx: Tx) -> Int { db_group.next_id(edit tx, "usage_grant (id)") }
+
+// ## The rules
 // These are proved for each change that the program passes, including any that's added later.
-fn keep_rules(edit tree: Tree, change: pure fn(edit Tree) fails Refusal | error.Error) {
+
+fn keep_limit_rules(edit tree: Tree, change: pure fn(edit Tree) fails Refusal | error.Error) {
   claim if (old tree).is_sound() { tree.is_sound() }
   claim if fails { identical(tree, old tree) }
 
   change(edit tree)
+}
+
+fn keep_usage_rules<T: Owned>(
+  edit ledger: Ledger,
+  change: pure fn(edit Ledger) -> T fails Refusal,
+) -> T {
+  claim if (old ledger).tree.is_sound() { ledger.tree.is_sound() }
+  claim if fails { identical(ledger, old ledger) }
+
+  change(edit ledger)
 }

@@ -34,13 +34,13 @@ data NewGrant is Json { resource: Resource, amount: Wanted }
 
 fn ask_for_grant(member: Member, edit tx: Tx, node: Int, new: NewGrant) -> Created<Grant> {
   grants = access.own_grants(member)
-  _ = trees.update(edit tx, member, :ask, new.resource, tree => tree.grant(node, new.amount))
+  id = trees.new_grant_id(edit tx)
+  _ = trees.update_usage(edit tx, member, :ask, new.resource, id, ledger => {
+    ledger.open(node, member.id, new.amount)
+  })
+
   history.record(edit tx, member, :ask, node, new.resource, Flows { added: new.amount })
-  Created(row.required(tx.execute_one<Grant>("""
-    insert into {grants} (node, resource, holder, amount, held)
-    values ({node}, {new.resource}, {member.id}, {new.amount}, {new.amount})
-    returning *
-    """)))
+  Created(row.required(tx.find<Grant>(grants, id)))
 }
 
 fn list_open_grants(member: Member, edit tx: Tx, paging: Paging) -> Page<Grant> {
@@ -48,16 +48,9 @@ fn list_open_grants(member: Member, edit tx: Tx, paging: Paging) -> Page<Grant> 
 }
 
 fn release(member: Member, edit tx: Tx, id: Int) {
-  grants = access.own_grants(member)
-  grant = error.found(tx.find<Grant>(grants, id))
+  grant = error.found(tx.find<Grant>(access.own_grants(member), id))
   if grant.held == 0 { return }
-  _ = trees.update(
-    edit tx,
-    member,
-    :ask,
-    grant.resource,
-    tree => tree.release(grant.node, grant.held),
-  )
-  history.record(edit tx, member, :ask, grant.node, grant.resource, Flows { freed: grant.held })
-  tx.save(grants, grant, Grant { ..grant, held: 0 })
+  (freed, _) =
+    trees.update_usage(edit tx, member, :ask, grant.resource, id, ledger => ledger.release())
+  history.record(edit tx, member, :ask, grant.node, grant.resource, Flows { freed })
 }
