@@ -1,7 +1,8 @@
 // The rules of grants, on plain values. A node's open grants have no bound, so a change loads only
 // the one that it names, and the node's `held` has to move by just as much as that grant's does.
+import maps
 import sql { Row }
-import ./quota { Amount, Refusal, Tree }
+import ./quota { Amount, Refusal, Tree, only_usage_moved }
 
 // `held` is what's left of `amount`.
 pub data Grant { node: Int, holder: Text, amount: Amount, held: Amount }
@@ -13,6 +14,17 @@ pub data Ledger { tree: Tree = Tree {}, grant: Grant? = none }
 // Grants a request, and holds all of it.
 pub fn Ledger.open(edit self, node: Int, holder: Str, amount: Amount) {
   require @grant is none
+  claim if fails { identical(self, old self) }
+  claim if succeeds { @grant == Grant { node, holder, amount, held: amount } }
+  claim if succeeds { only_usage_moved(old @tree, @tree, node, 0, amount) }
+  claim if (old @tree).is_sound() {
+    @tree.is_sound()
+      and succeeds == ((old @tree).nodes.has(node) and (old @tree).fits(node, amount))
+  }
+
+  claim if (old @tree).is_sound() and fails {
+    fails Refusal(refusal) and (old @tree).accounts_for(refusal, node, 0, amount)
+  }
 
   @tree.grant(node, amount)
   @grant = Grant { node, holder, amount, held: amount }
@@ -20,6 +32,25 @@ pub fn Ledger.open(edit self, node: Int, holder: Str, amount: Amount) {
 
 // Records a report that names the grant, and returns how much of it the grant covered.
 pub fn Ledger.draw(edit self, node: Int, amount: Amount) -> Amount {
+  claim if (old @tree).is_sound() { @tree.is_sound() }
+  claim if fails { identical(self, old self) }
+  claim if (old @grant)?.node != node { fails Refusal.no_such_grant }
+
+  // The grant is used up first, and all of the report is metered.
+  claim if succeeds and old @grant is some(was) {
+    @grant == Grant { ..was, held: was.held - result }
+      and result == amount - beyond(was, amount)
+      and only_usage_moved(old @tree, @tree, node, amount, -result)
+  }
+
+  // Only what's beyond the grant needs room.
+  claim if (old @tree).is_sound() and old @grant is some(was) and was.node == node {
+    succeeds == ((old @tree).nodes.has(node) and (old @tree).fits(node, beyond(was, amount)))
+      and (succeeds
+        or (fails Refusal(refusal)
+          and (old @tree).accounts_for(refusal, node, amount, beyond(was, amount))))
+  }
+
   was = copy @grant else fail Refusal.no_such_grant
   if was.node != node { fail Refusal.no_such_grant }
   covered = min(amount, was.held)
@@ -30,8 +61,105 @@ pub fn Ledger.draw(edit self, node: Int, amount: Amount) -> Amount {
 
 // Gives back what's left of the grant, and returns how much that was.
 pub fn Ledger.release(edit self) -> Amount {
+  claim if (old @tree).is_sound() { @tree.is_sound() }
+  claim if fails { identical(self, old self) }
+  claim if (old @tree).is_sound() {
+    succeeds == (old @grant is some(was) and (old @tree).nodes.has(was.node))
+  }
+
+  claim if succeeds and old @grant is some(was) {
+    result == was.held
+      and @grant == Grant { ..was, held: 0 }
+      and only_usage_moved(old @tree, @tree, was.node, 0, -was.held)
+  }
+
   was = copy @grant else fail Refusal.no_such_grant
   @tree.release(was.node, was.held)
   @grant = Grant { ..was, held: 0 }
   was.held
+}
+
+// ## The rules for any change
+
+// Each node's `held` moved by just as much as the grant's did on that node.
+pub spec fn holds_follow_grant(was: Ledger, now: Ledger) -> Bool {
+  every node: Int {
+    held_at(now.tree, node) - held_at(was.tree, node)
+      == share_of(now.grant, node) - share_of(was.grant, node)
+  }
+}
+
+// A grant starts full, and is never refilled, moved, handed over or removed.
+pub spec fn only_shrinks(was: Grant?, now: Grant?) -> Bool {
+  match (was, now) {
+    (some(a), some(b)) => b == Grant { ..a, held: b.held } and b.held <= a.held
+    (none, some(b)) => b.held == b.amount
+    (some(_), none) => false
+    (none, none) => true
+  }
+}
+
+// ## The harm that the rules are there to prevent
+
+// No quota is stranded without a grant to release it, and no grant is without its quota. `grants`
+// stands for all of a tree's, which no change ever loads.
+pub proof fn open_grants_add_up(grants: Map<Int, Grant>, id: Int, was: Ledger, now: Ledger) {
+  require adds_up(was.tree, grants) and was.grant == grants.get(id)
+  require holds_follow_grant(was, now) and only_shrinks(was.grant, now.grant)
+  claim adds_up(now.tree, with_grant(grants, id, now.grant))
+}
+
+// A workload that was granted something isn't refused or charged again when it uses that.
+pub fn granted_usage_is_paid_for(edit ledger: Ledger, amount: Amount) -> ProofOnly<Bool> {
+  proved require ledger.tree.is_sound()
+  proved require ledger.grant is some(grant)
+    and ledger.tree.nodes.has(grant.node)
+    and amount <= grant.held
+  claim succeeds and result
+
+  node = (ledger.grant else panic("there's a grant")).node
+  _ = ledger.draw(node, amount)
+  proof_only(every id, now in ledger.tree.nodes { now.own() == (old ledger).tree.nodes[id].own() })
+}
+
+// What was reported against a grant and what was released never come to more than it held, in
+// either order, and a second release gets nothing.
+pub fn nothing_comes_back_twice(
+  edit ledger: Ledger,
+  node: Int,
+  early: Amount,
+  late: Amount,
+) -> Bool {
+  claim if succeeds { result }
+
+  held = ledger.grant?.held else return true
+  drawn = ledger.draw(node, early)
+  released = ledger.release()
+  drawn + released == held and ledger.release() == 0 and ledger.draw(node, late) == 0
+}
+
+// ## Terms for the claims
+
+// The part of a report that its grant doesn't cover.
+spec fn beyond(grant: Grant, amount: Int) -> Int {
+  if amount > grant.held { amount - grant.held } else { 0 }
+}
+
+spec fn held_at(tree: Tree, node: Int) -> Int { tree.nodes.get(node)?.held else 0 }
+
+spec fn share_of(grant: Grant?, node: Int) -> Int {
+  if grant is some(found) and found.node == node { found.held } else { 0 }
+}
+
+spec fn adds_up(tree: Tree, grants: Map<Int, Grant>) -> Bool {
+  every node: Int {
+    held_at(tree, node)
+      == maps.sum(grants, grant => if grant.node == node { grant.held } else { 0 })
+  }
+}
+
+fn with_grant(grants: Map<Int, Grant>, id: Int, grant: Grant?) -> Map<Int, Grant> {
+  var saved = copy grants
+  if grant is some(found) { saved[id] = found }
+  saved
 }

@@ -390,14 +390,14 @@ spec fn Tree.is_tightest(self, room: Room, id: Int, highest: Int) -> Bool {
 
 // Whether `refusal` is the right one for a change of `metered` at `id`, by which usage would grow
 // by `growth`.
-spec fn Tree.accounts_for(self, refusal: Refusal, id: Int, metered: Int, growth: Int) -> Bool {
+pub spec fn Tree.accounts_for(self, refusal: Refusal, id: Int, metered: Int, growth: Int) -> Bool {
   node = @nodes.get(id) else return refusal is :no_such_node
   if node.metered + metered < 0 { return refusal is :frees_too_much(named) and named == id }
   refusal is :ran_out(room) and @explains(room, id, growth)
 }
 
 // Whether neither the node nor any above it would overrun.
-spec fn Tree.fits(self, id: Int, growth: Int) -> Bool {
+pub spec fn Tree.fits(self, id: Int, growth: Int) -> Bool {
   decreases max(id, 0)
 
   if @would_overrun(id, growth) { return false }
@@ -417,7 +417,7 @@ spec fn Tree.is_under(self, id: Int, top: Int) -> Bool {
 
 // Whether one node's own usage moved by exactly these amounts, and all else but totals is as it
 // was.
-spec fn only_usage_moved(was: Tree, now: Tree, id: Int, metered: Int, held: Int) -> Bool {
+pub spec fn only_usage_moved(was: Tree, now: Tree, id: Int, metered: Int, held: Int) -> Bool {
   every key: Int {
     match (was.nodes.get(key), now.nodes.get(key)) {
       (some(a), some(b)) => a.parent == b.parent

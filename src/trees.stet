@@ -7,8 +7,8 @@ import sql { Row }
 import server/db { Tx }
 import server/db_group
 import ./access { Action, Member }
-import ./ledger { Grant, Ledger }
-import ./quota { Refusal, Tree }
+import ./ledger { Grant, Ledger, holds_follow_grant, only_shrinks }
+import ./quota { Quota, Refusal, Tree }
 import ./refusals
 
 pub type Resource = compute | storage | requests
@@ -85,6 +85,14 @@ fn keep_limit_rules(edit tree: Tree, change: pure fn(edit Tree) fails Refusal | 
   claim if (old tree).is_sound() { tree.is_sound() }
   claim if fails { identical(tree, old tree) }
 
+  // Every node keeps its place and its usage, and a new one has none.
+  claim every id, was in (old tree).nodes {
+    tree.nodes.get(id) is some(now)
+      and now == Quota { ..was, limit: now.limit, reserve: now.reserve }
+  }
+
+  claim every id, now in tree.nodes { (old tree).nodes.has(id) or now.own() == 0 }
+
   change(edit tree)
 }
 
@@ -94,6 +102,18 @@ fn keep_usage_rules<T: Owned>(
 ) -> T {
   claim if (old ledger).tree.is_sound() { ledger.tree.is_sound() }
   claim if fails { identical(ledger, old ledger) }
+  claim holds_follow_grant(old ledger, ledger)
+  claim only_shrinks((old ledger).grant, ledger.grant)
+
+  // Workloads and agents come through here, so it can't add a node or change a limit.
+  claim every id: Int {
+    match ((old ledger).tree.nodes.get(id), ledger.tree.nodes.get(id)) {
+      (some(was), some(now)) =>
+        now.parent == was.parent and now.limit == was.limit and now.reserve == was.reserve
+      (none, none) => true
+      else => false
+    }
+  }
 
   change(edit ledger)
 }
