@@ -2,7 +2,7 @@
 // the one that it names, and the node's `held` has to move by just as much as that grant's does.
 import maps
 import sql { Row }
-import ./quota { Amount, Refusal, Tree, only_usage_moved }
+import ./quota { Amount, Change, Refusal, Tree, only_usage_moved }
 
 // `held` is what's left of `amount`.
 pub data Grant { node: Int, holder: Text, amount: Amount, held: Amount }
@@ -107,6 +107,7 @@ pub proof fn open_grants_add_up(grants: Map<Int, Grant>, id: Int, was: Ledger, n
   require adds_up(was.tree, grants) and was.grant == grants.get(id)
   require holds_follow_grant(was, now) and only_shrinks(was.grant, now.grant)
   claim adds_up(now.tree, with_grant(grants, id, now.grant))
+  claim is_backed(was)
 }
 
 // A workload that was granted something isn't refused or charged again when it uses that.
@@ -138,6 +139,36 @@ pub fn nothing_comes_back_twice(
   drawn + released == held and ledger.release() == 0 and ledger.draw(node, late) == 0
 }
 
+// The claims on a call say nothing of one that panics, so these rule that out.
+pub fn any_request_is_answered(take tree: Tree, node: Int, holder: Str, amount: Amount) {
+  proved require tree.is_sound()
+  claim never panics
+
+  var ledger = Ledger { tree }
+  ledger.open(node, holder, amount)
+}
+
+pub fn any_report_is_answered(edit tree: Tree, node: Int, amount: Change) {
+  proved require tree.is_sound()
+  claim never panics
+
+  tree.meter(node, amount, 0)
+}
+
+pub fn any_draw_is_answered(edit ledger: Ledger, node: Int, amount: Amount) {
+  proved require ledger.tree.is_sound() and is_backed(ledger)
+  claim never panics
+
+  _ = ledger.draw(node, amount)
+}
+
+pub fn any_release_is_answered(edit ledger: Ledger) {
+  proved require ledger.tree.is_sound() and is_backed(ledger)
+  claim never panics
+
+  _ = ledger.release()
+}
+
 // ## Terms for the claims
 
 // The part of a report that its grant doesn't cover.
@@ -156,6 +187,11 @@ spec fn adds_up(tree: Tree, grants: Map<Int, Grant>) -> Bool {
     held_at(tree, node)
       == maps.sum(grants, grant => if grant.node == node { grant.held } else { 0 })
   }
+}
+
+// Whether the grant's node holds at least what the grant does.
+spec fn is_backed(ledger: Ledger) -> Bool {
+  ledger.grant is not some(grant) or grant.held <= held_at(ledger.tree, grant.node)
 }
 
 fn with_grant(grants: Map<Int, Grant>, id: Int, grant: Grant?) -> Map<Int, Grant> {

@@ -242,6 +242,7 @@ fn Tree.move_usage(edit self, id: Int, metered: Change, held: Change) {
   room = @least_room(id)
   if growth > room.available { fail Refusal.ran_out(room) }
 
+  proof stays_in_range(self, id, growth)
   @nodes[id] = Quota { ..was, metered: was.metered + metered, held: was.held + held }
   spec is_sound = (old self).is_sound()
   var next: Int? = id
@@ -265,6 +266,9 @@ fn Tree.move_usage(edit self, id: Int, metered: Change, held: Change) {
       }
     }
 
+    proof stays_in_range(old self, at, growth)
+    prove @usage_under(at) >= 0
+    prove if is_sound { 0 <= @nodes[at].total + growth <= max_amount }
     @nodes[at].total += growth
     next = @nodes[at].parent
   }
@@ -311,6 +315,8 @@ fn Tree.least_room(self, id: Int) -> Room {
 }
 
 fn Tree.room_at(self, id: Int) -> Int {
+  require @nodes.has(id)
+
   node = @nodes[id]
   Int(max(node.limit - node.total, 0) + @unused_reserve(node.parent))
 }
@@ -324,6 +330,20 @@ pub proof fn no_child_runs_away(tree: Tree, id: Int, child: Quota, above: Int, p
   claim child.total <= child.limit + parent.reserve
   claim child.total <= parent.limit
   claim child.metered + child.held <= child.total <= parent.total
+}
+
+// The claims on a call say nothing of one that panics, so this rules that out.
+pub fn any_limit_is_answered(edit tree: Tree, id: Int, limit: Amount, reserve: Amount) {
+  proved require tree.is_sound()
+  claim never panics
+
+  tree.set_limit(id, limit, reserve)
+}
+
+proof fn stays_in_range(tree: Tree, id: Int, growth: Int) {
+  claim if tree.is_sound() and tree.nodes.get(id) is some(node) and tree.fits(id, growth) {
+    node.own() <= node.total and node.total + growth <= max_amount
+  }
 }
 
 // ## Terms for the claims
