@@ -62,6 +62,16 @@ table may(role: Role, action: Action) -> Bool {
   _                      | _                                    => false
 }
 
+// A key that leaks can't change limits or let anyone in. Below an admin, nobody both reads the
+// figures and changes them. Only an owner can enlarge the organization or make an owner.
+claim every role: Role, action: Action {
+  if may(role, action) {
+    (not role.is_for_keys or action is :view | :ask | :meter)
+      and (role is :owner | :admin or may(role, :view) == (action is :view))
+      and (role is :owner or action is not :size_organization | :manage_owners)
+  }
+}
+
 data Membership is Row { role: Role }
 pub type Seats = tables.Seats<Membership>
 

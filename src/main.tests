@@ -1,7 +1,7 @@
 // Tests of every route, for leaks between organizations and between roles.
 import server/access_test { Customer }
 import server/scenarios
-import ./scene { Org, join, sample, with_server }
+import ./scene { Org, join, resources, sample, with_server }
 
 with scenarios
 
@@ -20,6 +20,7 @@ fn set_up_organization(name: Str) -> Customer {
   _ = org.set_role(spare_id, "admin")
   _ = org.set_limit(ids.search, 25)
   _ = org.report(ids.search, 1, org.ask(ids.search, 3).int_at("id"))
+  for resource in resources[1..] { org.on(resource).set_sample_limits(ids) }
   _ = owner.get("{org.path}/nodes/{org.root}/reports/2027-03")
   (agent, workload) = (org.as_new_key("meter", name), org.as_new_key("workload", name))
   _ = workload.ask(ids.ads, 1)

@@ -6,9 +6,10 @@ import json { Json }
 import sql { Row }
 import server/db { Tx }
 import server/db_group
+import server/row
 import ./access { Action, Member }
 import ./ledger { Grant, Ledger, holds_follow_grant, only_shrinks }
-import ./quota { Quota, Refusal, Tree }
+import ./quota { Amount, Quota, Refusal, Tree }
 import ./refusals
 
 pub type Resource = compute | storage | requests
@@ -76,7 +77,33 @@ pub fn update_usage<T: Owned>(
   }
 }
 
-pub fn new_grant_id(edit tx: Tx) -> Int { db_group.next_id(edit tx, "usage_grant (id)") }
+// Grants a request, and returns its row. That's inserted last, so that a refusal uses up no id.
+pub fn add_grant<R: Row + Owned>(
+  edit tx: Tx,
+  member: Member,
+  resource: Resource,
+  node: Int,
+  amount: Amount,
+) -> R {
+  key = tree_key(member, :ask, resource)
+  (grant, _) = db_group.update_several(
+    edit tx,
+    Ledger {},
+    (ledger, groups) => groups.add(key, edit ledger.tree, tables, Tree.passes_check),
+    ledger => {
+      keep_usage_rules(edit ledger, opened => opened.open(node, member.id, amount))
+      ledger.grant.take() else panic("a request that isn't refused makes a grant")
+    },
+  ) catch Refusal(refusal) {
+    fail refusals.explain(edit tx, member, refusal)
+  }
+
+  row.required(tx.execute_one<R>("""
+    insert into {access.editable_grants(member, :ask)} (node, resource, holder, amount, held)
+    values ({grant.node}, {resource}, {grant.holder}, {grant.amount}, {grant.held})
+    returning *
+    """))
+}
 
 // ## The rules
 // These are proved for each change that the program passes, including any that's added later.

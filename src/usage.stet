@@ -4,7 +4,6 @@ import json { Json }
 import sql { Row }
 import server/db { Page, Tx }
 import server/http { Created }
-import server/row
 import server/verbs { Verbs }
 import ./access { Member }
 import ./history { Flows }
@@ -33,14 +32,9 @@ type Wanted = Int where 1 <= it <= quota.max_amount
 data NewGrant is Json { resource: Resource, amount: Wanted }
 
 fn ask_for_grant(member: Member, edit tx: Tx, node: Int, new: NewGrant) -> Created<Grant> {
-  grants = access.own_grants(member)
-  id = trees.new_grant_id(edit tx)
-  _ = trees.update_usage(edit tx, member, :ask, new.resource, id, ledger => {
-    ledger.open(node, member.id, new.amount)
-  })
-
+  grant = trees.add_grant<Grant>(edit tx, member, new.resource, node, new.amount)
   history.record(edit tx, member, :ask, node, new.resource, Flows { added: new.amount })
-  Created(row.required(tx.find<Grant>(grants, id)))
+  Created(grant)
 }
 
 fn list_open_grants(member: Member, edit tx: Tx, paging: Paging) -> Page<Grant> {

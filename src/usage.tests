@@ -30,7 +30,8 @@ test "a refusal names the node that ran out, and changes nothing" {
     expect refused.status() == 409 and refused.text_at("error") == "quota_exceeded"
     expect refused.text_at("node.name") == "Search" and refused.int_at("available") == 30
 
-    expect org.ask(org.root, 95).status() == 201
+    granted = org.ask(org.root, 95)
+    expect granted.status() == 201 and granted.int_at("id") == 1
     above = org.ask(ids.search, 6)
     expect above.int_at("node.id") == org.root and above.int_at("available") == 5
     expect stored_usage() == "95/95 0/0 0/0 0/0"
