@@ -20,7 +20,11 @@ fn set_up_organization(name: Str) -> Customer {
   _ = org.set_role(spare_id, "admin")
   _ = org.set_limit(ids.search, 25)
   _ = org.report(ids.search, 1, org.ask(ids.search, 3).int_at("id"))
-  for resource in resources[1..] { org.on(resource).set_sample_limits(ids) }
+  for resource in resources[1..] {
+    org.on(resource).set_sample_limits(ids)
+    _ = org.on(resource).report(ids.ads, 1)
+  }
+
   _ = owner.get("{org.path}/nodes/{org.root}/reports/2027-03")
   (agent, workload) = (org.as_new_key("meter", name), org.as_new_key("workload", name))
   _ = workload.ask(ids.ads, 1)
