@@ -12,6 +12,9 @@
 - **May a parent's own usage take up what it handed to its children or set aside?** Yes. A limit
   caps rolled-up usage and guarantees nothing, so a project that's within its limit can be refused
   because its department ran out.
+- **May one organization tell how busy the others are?** It can. The ids of nodes and of grants come
+  from counters that all share, so the gaps in its own show roughly how many the others have made.
+  They don't show whose those are, or any name or amount.
 
 ## Rules that must always hold
 1. A node's rolled-up usage is its own usage plus its children's rolled-up usage, and a dashboard is

@@ -77,28 +77,58 @@ NOTES.md has the finer rules, and the questions that the spec leaves open.
 
 ## What's proved
 
-These are proved of a tree in memory (src/quota.stet), for calls that don't panic.
+These are proved of a tree and a grant in memory (src/quota.stet, src/ledger.stet, src/trees.stet).
+A tree is *sound* if it keeps the spec's rules. That is, each node's rolled-up usage is its own plus
+its children's. Children go over their limits only by borrowing, and together by no more than their
+parent's reserve. The root never goes over its limit. A parent's reserve and its children's limits fit
+within its own limit.
 
-- Every change that the service makes to a sound tree leaves it sound. That is, each node's rolled-up
-  usage is its own plus its children's. Children go over their limits only by borrowing, and together
-  by no more than their parent's reserve. The root never goes over its limit. A parent's reserve and
-  its children's limits fit within its own limit.
-- A refused change leaves the tree exactly as it was.
-- A request is granted exactly when it fits at its node and at every node above. A refusal names one
-  of those where it doesn't fit, and the most that would have been granted.
-- A grant, a release or a report moves its own node's usage by just its amount, less what a grant
-  covered, and moves nobody else's own usage, limit or reserve. Working out what a grant covers, and
-  what's left of it to release, is only tested.
+Of every change that the service makes, including any that's added later:
+
+- It leaves a sound tree sound, and a refused change leaves the tree and the grant exactly as they
+  were.
+- If each node's open grants added up to what it holds, they still do. A grant starts full, and is
+  never refilled, moved or removed.
+- A change of usage alters no limit or reserve, and a change of limits alters no usage.
+
+Of each kind of call, on a sound tree whose grants add up:
+
+- A limit is accepted exactly when the tree would be sound with it. A refusal names a rule that it
+  would break, and the node where it would. Which one it names, if there are several, isn't promised.
+- A request is granted exactly when it fits at its node and at every node above. A report is accepted
+  exactly when the part that no grant covers fits, it frees no more than was metered, and any grant
+  that it names is its own node's.
+- A refusal for lack of room, of a request or a report, names the node with the least, and of those
+  the lowest. It gives the most that would have fitted.
+- A report uses up its grant first, and only the rest is new usage. A release is never refused, and
+  gives back just what's left, so a second one gives back nothing. A request, a report or a release
+  moves no other node's own usage.
+- None of these four calls panics, however large its amounts.
+
+Of the table of roles (src/access.stet): no key's role may manage, nobody below an admin may both
+view usage and change it, and only an owner may resize the organization or manage owners.
+
+The proofs stop at the database and at HTTP. They trust that what's loaded is what was saved, that no
+other program writes to the tables, and that a handler passes on the node, resource and amount that
+were sent, and asks for the right permission. They don't see a retry, so that one isn't counted twice
+rests on its idempotency key.
 
 ## What's checked at run time
 
 A change is rolled back if the tree that it saves isn't sound. The database refuses a commit in
-which a node's monthly figures don't add up to its usage, or a grant grows back.
+which a node's monthly figures don't add up to its usage, or a grant grows back. Nothing sums a node's
+open grants at run time, so another program's write could put that wrong unnoticed.
 
 ## What's only tested
 
-Loading, saving and locking; requests that race, on one server and on two; retries after lost
-replies and crashes; that every valid limit is accepted; that a node's open grants add up to what it
-holds; the rollup cache; the monthly report; roles; and keeping organizations apart. src/main.tests
-compares the service with a plain model of the spec, and test/largest.py runs it on an organization
-of 1,000 nodes.
+Loading, saving and locking; requests that race, on one server and on two; idempotency keys, and
+retries after lost replies and crashes; that a report's grant is of its own resource; the replies; the
+rollup cache; the monthly report; that each route asks for the right role; API keys; and keeping
+organizations apart.
+
+- src/model.tests compares the service with a plain model of the spec, on all three resources: each
+  refusal, the rollups, the open grants, and every figure of fifteen months' reports.
+- src/main.tests tries every route as other organizations and as lesser roles. src/secrecy.tests
+  checks that an outsider's reads and refusals don't change with an organization's data. Neither
+  covers timing, or the gaps in ids (see NOTES.md).
+- test/largest.py runs two built servers, in a race and on an organization of 1,000 nodes.
