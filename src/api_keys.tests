@@ -1,4 +1,5 @@
-import server/scenarios
+import tasks
+import server/scenarios { checkpoint }
 import ./scene { Org, join, new_org, sample, stored_usage, with_server }
 
 with scenarios
@@ -110,5 +111,24 @@ test "a workload sees and releases only its own grants, and an admin anyone's" {
     expect first.client.delete("{org.path}/grants/{a}").status() == 204
     expect org.client.delete("{org.path}/grants/{b}").status() == 204
     expect stored_usage() == "0/1 0/1 1/1 0/0"
+  })
+}
+
+test "a key is revoked while it's reporting, with no deadlock" {
+  with_server(() => {
+    (org, ids) = sample()
+    agent = org.as_new_key("meter")
+    id = org.client.get("{org.path}/keys").text_at("items.0.id")
+    since = checkpoint()
+    (reports, revoked) = tasks.all(
+      () => tasks.map_index(3, _ => agent.report(ids.search, 1).status()),
+      () => org.client.delete("{org.path}/keys/{id}").status(),
+    )
+    expect revoked == 204 and not since.was_logged("deadlock")
+
+    saved = reports.count(status => status == 200)
+    expect reports.all(status => status is 200 | 401)
+    expect agent.report(ids.search, 1).status() == 401
+    expect stored_usage() == "0/{saved} 0/{saved} {saved}/{saved} 0/0"
   })
 }
