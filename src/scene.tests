@@ -3,7 +3,7 @@
 import codec
 import json
 import server/db { Schema }
-import server/scenarios { Reply, TestClient, anonymous, as_user }
+import server/scenarios { Call, Reply, TestClient, anonymous, as_user, served_routes }
 import server/test_db
 import ./database
 import ./main
@@ -127,4 +127,19 @@ pub fn Org.as_new_key(self, role: Str, password_from: Str = "platform") -> Org {
     ..self,
     client: as_user("{password_from}_{role}").with_header("authorization", "Bearer {key}"),
   }
+}
+
+// The server's routes that none of `calls` is for.
+pub fn untried_routes(calls: [Call]) -> List<Text> {
+  served_routes()
+    .filter(((method, pattern)) => {
+      not calls.any(call => call.method == method and fits_pattern(call.path, pattern))
+    })
+    .map(((method, pattern)) => "{method} {pattern}")
+}
+
+fn fits_pattern(path: Str, pattern: Str) -> Bool {
+  (parts, wanted) = (path.split('/').list(), pattern.split('/').list())
+  parts.size == wanted.size
+    and every at, part in wanted { part.starts_with(":") or part == parts[at] }
 }
