@@ -55,3 +55,5 @@
   remove the platform team's account.
 - An API key covers its whole organization, and outlasts its creator. It gets 401 on a route that's
   only for people.
+- Revoking a key waits for the writes that it has under way. It can't save anything after that, and
+  can't put off being revoked by sending more.

@@ -89,8 +89,28 @@ pub Member is verbs.Caller<Text> {
 }
 
 pub fn admit(edit tx: Tx, caller: SignedIn<Text>, org_id: Str) -> Member {
-  (org, membership) = Seats.admit_in(edit tx, caller.owner(), org_id)
+  (org, membership) = Seats.admit_in(edit tx, caller.owner(), org_id, lock: true)
   Member { org, id: caller.id, role: membership.role }
+}
+
+// A member whose organization isn't locked yet. A key's write holds the key while it waits for that
+// lock, so revoking the key has to take the two in the same order, or they would deadlock.
+pub check Revoker { caller: SignedIn<Text>, org_id: Text, member: Member }
+
+pub Revoker is verbs.Caller<Text> {
+  checks = ["member"]
+  fn admit(take by: SignedIn<Text>, given: InOrganization, edit tx: Tx) -> Revoker {
+    (org, membership) = Seats.admit_in(edit tx, by.owner(), given.org, lock: false)
+    member = Member { org, id: by.id, role: membership.role }
+    Revoker { caller: by, org_id: given.org, member }
+  }
+}
+
+pub fn Revoker.revoke_key(self, edit tx: Tx, id: Str) {
+  api_keys_sql.revoke(edit tx, organization_to_manage(@member), id)
+
+  // They may have lost their role while that waited for the key's writes.
+  admit(edit tx, @caller, @org_id).must(:manage)
 }
 
 pub fn Member.must(self, action: Action) {

@@ -11,7 +11,7 @@ import server/idempotency_sql
 import server/members
 import server/members_sql
 import server/verbs { Verbs }
-import ./access { Member, Role }
+import ./access { Member, Revoker, Role }
 import ./accounts { accounts }
 import ./nodes { Paging }
 
@@ -42,6 +42,4 @@ fn list_keys(member: Member, paging: Paging) -> Page<Key> {
   api_keys_sql.list(access.organization_to_manage(member), paging.page(), members_sql.account_of)
 }
 
-fn revoke_key(member: Member, edit tx: Tx, id: Str) {
-  api_keys_sql.revoke(edit tx, access.organization_to_manage(member), id)
-}
+fn revoke_key(revoker: Revoker, edit tx: Tx, id: Str) { revoker.revoke_key(edit tx, id) }

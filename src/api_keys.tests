@@ -132,3 +132,19 @@ test "a key is revoked while it's reporting, with no deadlock" {
     expect stored_usage() == "0/{saved} 0/{saved} {saved}/{saved} 0/0"
   })
 }
+
+test "an admin who's demoted while waiting for a key's writes doesn't revoke it" {
+  with_server(() => {
+    ((org, ids), (ann, ann_id)) = (sample(), join("ann"))
+    _ = org.set_role(ann_id, "admin")
+    agent = org.as_new_key("meter")
+    id = org.client.get("{org.path}/keys").text_at("items.0.id")
+    (revoked, demoted, _) = tasks.all(
+      () => ann.delete("{org.path}/keys/{id}").status(),
+      () => org.set_role(ann_id, "finance").status(),
+      () => tasks.map_index(3, _ => agent.report(ids.search, 1).status()),
+    )
+    expect demoted == 204 and revoked == 403
+    expect agent.report(ids.search, 1).int_at("own") == 4
+  })
+}
