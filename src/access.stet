@@ -62,14 +62,20 @@ table may(role: Role, action: Action) -> Bool {
   _                      | _                                    => false
 }
 
-// A key that leaks can't change limits or let anyone in. Below an admin, nobody both reads the
-// figures and changes them. Only an owner can enlarge the organization or make an owner.
+// A key that leaks can't change limits or let anyone in. Below an admin, nobody who gets rollups
+// and reports can change usage. Only an owner can enlarge the organization or make an owner.
 claim every role: Role, action: Action {
   if may(role, action) {
     (not role.is_for_keys or action is :view | :ask | :meter)
       and (role is :owner | :admin or may(role, :view) == (action is :view))
       and (role is :owner or action is not :size_organization | :manage_owners)
   }
+}
+
+// Below an admin, nobody can make room for themselves, by raising a limit or by reporting that
+// usage was freed.
+claim every role: Role {
+  role is :owner | :admin or not (may(role, :manage) or (may(role, :ask) and may(role, :meter)))
 }
 
 data Membership is Row { role: Role }

@@ -135,6 +135,8 @@ pub fn Tree.add(edit self, id: Int, parent: Int?) {
   require not @nodes.has(id)
   require if parent is some(above) { 0 <= above < id and @nodes.has(above) }
   claim if (old self).is_sound() { @is_sound() }
+  claim @nodes.get(id) == Quota { parent, limit: 0, reserve: 0, metered: 0, held: 0, total: 0 }
+  claim every other: Int { other == id or @nodes.get(other) == (old @nodes).get(other) }
 
   @nodes[id] = Quota { parent }
 }
