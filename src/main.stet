@@ -22,6 +22,8 @@ import ./metering
 import ./usage
 import ./refusals
 import ./limits
+import ./history
+import ./trees
 
 fn add_routes(edit router: http.Router<Text>) {
   accounts.add_routes(edit router)
@@ -64,3 +66,15 @@ fn main() {
     }
   })
 }
+
+// Only these, and the libraries, write to the database. So a quota or a grant can't be changed
+// around the first three, which keep the proved rules.
+claim never uses Db.write except [
+  trees.update_limits,
+  trees.update_usage,
+  trees.add_grant,
+  history.record,
+  nodes.insert,
+  people.set_role,
+  people.remove_person,
+]
