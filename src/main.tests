@@ -1,12 +1,12 @@
 // Tests of every route, for leaks between organizations and between roles.
 import server/access_test { Customer }
-import server/scenarios
-import ./scene { Org, join, resources, sample, with_server }
+import server/scenarios { as_user }
+import ./scene { Org, join, new_org, resources, with_server }
 
 with scenarios
 
 fn set_up_organization(name: Str) -> Customer {
-  (platform, ids) = sample(name)
+  platform = new_org(name)
   (owner, owner_id) = join(name)
   _ = platform.set_role(owner_id, "owner")
   org = Org { ..platform, client: owner }
@@ -18,6 +18,9 @@ fn set_up_organization(name: Str) -> Customer {
   ((spare, spare_id), finance) =
     (join("{name}_spare"), org.as_new_person("{name}_finance", "finance"))
   _ = org.set_role(spare_id, "admin")
+  (agent, workload) = (org.as_new_key("meter", name), org.as_new_key("workload", name))
+  spare_key = org.add_key("workload", name)
+  ids = org.add_sample_nodes()
   _ = org.set_limit(ids.search, 25)
   _ = org.report(ids.search, 1, org.ask(ids.search, 3).int_at("id"))
   for resource in resources[1..] {
@@ -26,9 +29,10 @@ fn set_up_organization(name: Str) -> Customer {
   }
 
   _ = owner.get("{org.path}/nodes/{org.root}/reports/2027-03")
-  (agent, workload) = (org.as_new_key("meter", name), org.as_new_key("workload", name))
   _ = workload.ask(ids.ads, 1)
   _ = org.add(ids.research, "project", "{name} project")
+  spare_workload =
+    as_user("{name}_spare_key").with_header("authorization", "Bearer {spare_key.text_at("key")}")
 
   Customer {
     people: [owner, finance.client, agent.client, workload.client],
@@ -42,7 +46,13 @@ fn set_up_organization(name: Str) -> Customer {
         "/orgs/:org/* except /orgs/:org/nodes /orgs/:org/nodes/:node/grants /orgs/:org/grants/*",
       ),
     ],
-    leavers: [(spare, owner.new_request("DELETE", "{org.path}/people/{spare_id}", ""))],
+    leavers: [
+      (spare, owner.new_request("DELETE", "{org.path}/people/{spare_id}", "")),
+      (
+        spare_workload,
+        owner.new_request("DELETE", "{org.path}/keys/{spare_key.text_at("id")}", ""),
+      ),
+    ],
   }
 }
 

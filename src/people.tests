@@ -76,3 +76,29 @@ test "a new password ends the other sessions, and logging out ends this one" {
     expect again.get("/orgs").status() == 401
   })
 }
+
+// The access test can't try this route in full, since the platform team uses it in the set-up.
+test "nobody below an admin, or outside the organization, can give anyone a role" {
+  with_server(() => {
+    (org, other, (_, member), (_, stranger)) = (new_org(), new_org("Other"), join("cy"), join("di"))
+    expect org.set_role(member, "finance").status() == 204
+    callers = [
+      (org.as_new_person("fay", "finance").client, 403),
+      (other.as_new_person("bo", "owner").client, 404),
+      (org.as_new_key("meter").client, 401),
+      (org.as_new_key("workload").client, 401),
+      (org.as_new_key("dashboard").client, 401),
+    ]
+
+    seats = test_db.rows("select tenant, who, role from st_seat order by tenant, who")
+    for (client, status) in callers {
+      for id in [member, stranger] {
+        for role in ["finance", "admin", "owner"] {
+          expect Org { ..org, client }.set_role(id, role).status() == status
+        }
+      }
+    }
+
+    expect test_db.rows("select tenant, who, role from st_seat order by tenant, who") == seats
+  })
+}

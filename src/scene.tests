@@ -62,11 +62,16 @@ pub data Ids { research: Int, search: Int, ads: Int }
 // the projects Search and Ads under that have 20 each.
 pub fn sample(name: Str = "Acme") -> (Org, Ids) {
   org = new_org(name)
-  research = org.add(org.root, "department", "Research")
-  (search, ads) = (org.add(research, "project", "Search"), org.add(research, "project", "Ads"))
-  ids = Ids { research, search, ads }
-  org.set_sample_limits(ids)
+  ids = org.add_sample_nodes()
   (org, ids)
+}
+
+pub fn Org.add_sample_nodes(self) -> Ids {
+  research = @add(@root, "department", "Research")
+  (search, ads) = (@add(research, "project", "Search"), @add(research, "project", "Ads"))
+  ids = Ids { research, search, ads }
+  @set_sample_limits(ids)
+  ids
 }
 
 pub fn Org.set_sample_limits(self, ids: Ids) {

@@ -1,14 +1,17 @@
 // An organization's data mustn't show to outsiders, even through a count or the wording of a
 // refusal. server/two_worlds would find the requests itself, but takes five minutes on these
 // routes.
-import server/scenarios
-import ./scene { Org, join, new_org, with_server }
+import json
+import server/scenarios { fill_in_path, served_routes }
+import ./scene { Org, join, new_org, password_of, sample, with_key, with_server }
 
 with scenarios
 
 // The ids that the hidden node and grant get.
 const hidden_node = 3
 const hidden_grant = 1
+
+const unknown_path: Text = "/orgs/tenant:{"0".repeat(32)}"
 
 // Sends requests that leave the organization as it was, and returns each one's status and body.
 fn probe(org: Org, nodes: [Int]) -> List<Text> {
@@ -42,7 +45,7 @@ test "an outsider's replies don't depend on an organization's nodes, limits, usa
     nodes = [org.root, other.root, hidden_node]
 
     // Nor can he tell it from an organization that doesn't exist.
-    unknown = Org { ..outside, path: "/orgs/tenant:{"0".repeat(32)}" }
+    unknown = Org { ..outside, path: unknown_path }
     before = (probe(inside, nodes), probe(unknown, nodes))
     expect probe(outside, nodes) == before.1
 
@@ -56,5 +59,35 @@ test "an outsider's replies don't depend on an organization's nodes, limits, usa
     }
 
     expect (probe(inside, nodes), probe(outside, nodes)) == before
+  })
+}
+
+// This finds each route by itself, including any that's added later.
+test "on every route, an outsider can't tell an organization from one that doesn't exist" {
+  with_server(() => {
+    ((org, ids), (bo, _)) = (sample(), join("bo"))
+    _ = org.ask(ids.search, 1)
+    (key, foreign_key) = (org.add_key("meter").text_at("id"), new_org("Other").as_new_key("meter"))
+    owner = org.client.get("{org.path}/people").text_at("items.0.id")
+    values: List<Text> = ["1", "{ids.search}", "compute", "2027-03", key, owner]
+
+    // Adding a key is the one route that reads its body before it admits the caller.
+    body = json.object()
+      .put("label", "a")
+      .put("role", "meter")
+      .put("password", password_of("bo"))
+      .finish()
+    for (method, pattern) in served_routes() {
+      rest = pattern.strip_prefix("/orgs/:org") else continue
+      sent: Str = if method == "GET" { "" } else { body }
+      for path in fill_in_path(rest, values) {
+        for outsider in [bo, foreign_key.client] {
+          real = with_key(outsider).call(method, "{org.path}{path}", sent)
+          unknown = with_key(outsider).call(method, "{unknown_path}{path}", sent)
+          expect real.status() is 401 | 404
+          expect real.status() == unknown.status() and real.body == unknown.body
+        }
+      }
+    }
   })
 }
