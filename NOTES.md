@@ -4,6 +4,8 @@
 - **What becomes of a metering report that doesn't fit the quota?** The usage has already happened,
   but the spec lets nothing go past limit and reserve. The report is refused as a request would be,
   and its amount shows in the monthly report's `refused` columns, so that finance still sees it.
+  It's refused whole, even if its grant covers all but one unit, and releasing that grant then gives
+  back what was really used. The alternative is to record the part that fits.
 - **Is granted usage counted again when an agent reports it?** A grant counts as usage at once. A
   report that names the grant uses that up first, and only the rest is new. One that names no grant
   is all new.
@@ -15,6 +17,16 @@
 - **May one organization tell how busy the others are?** It can. The ids of nodes and of grants come
   from counters that all share, so the gaps in its own show roughly how many the others have made.
   They don't show whose those are, or any name or amount.
+- **May a meter or a workload see usage?** They can, though they get no rollups or reports. A report
+  of 0 on any node returns its own and rolled-up usage, and a request that's too large returns its
+  room. The alternative is to leave those figures out of their replies.
+- **Who sets an organization's own limit?** Its owners, who can raise it at will and can remove the
+  platform team. The alternative is that only the platform team may.
+- **Should a key end when its creator is removed?** It doesn't, so that agents keep running. A removed
+  admin who kept a key's secret can use it until it's revoked. The list of keys shows who made each.
+- **How much may one organization ask of the service?** Nothing limits its rate, and every grant is
+  kept for good. Its writes take turns, and are slower the deeper the node, so a flood of them also
+  delays other organizations. The alternative is a limit on each one's calls, or on a tree's depth.
 
 ## Rules that must always hold
 1. A node's rolled-up usage is its own usage plus its children's rolled-up usage, and a dashboard is
@@ -24,8 +36,9 @@
 3. The limits that a parent hands to its children, plus its reserve, never exceed its own limit.
 4. A refused request changes no usage anywhere.
 5. A request that fits is granted, and a refusal names a node that really ran out.
-6. Nothing is counted twice or given back twice, however often a call is retried.
+6. Nothing is counted twice or given back twice, however often its sender retries a call within a day.
 7. Nobody sees or changes an organization that they aren't in, or does more than their role allows.
+8. A key can be revoked however busy it is, and saves nothing after that.
 
 ## Other rules that a user would notice
 - A child borrows only from its own parent's reserve, and not from a sibling's unused limit or what
@@ -55,5 +68,5 @@
   remove the platform team's account.
 - An API key covers its whole organization, and outlasts its creator. It gets 401 on a route that's
   only for people.
-- Revoking a key waits for the writes that it has under way. It can't save anything after that, and
-  can't put off being revoked by sending more.
+- Revoking a key waits for the writes that it has under way. A call that's retried with a new key is
+  counted again.

@@ -83,7 +83,9 @@ its children's. Children go over their limits only by borrowing, and together by
 parent's reserve. The root never goes over its limit. A parent's reserve and its children's limits fit
 within its own limit.
 
-Of every change that the service makes, including any that's added later:
+Of every change that goes through `update_limits`, `update_usage` or `add_grant`, including any that's
+added later (src/main.stet lists the functions that may write, and no other of them can reach a quota
+or a grant except through these):
 
 - It leaves a sound tree sound, and a refused change leaves the tree and the grant exactly as they
   were.
@@ -104,14 +106,18 @@ Of each kind of call, on a sound tree whose grants add up:
   gives back just what's left, so a second one gives back nothing. A request, a report or a release
   moves no other node's own usage.
 - None of these four calls panics, however large its amounts.
+- A new node starts under its parent with no limit, reserve or usage, and changes no other.
 
-Of the table of roles (src/access.stet): no key's role may manage, nobody below an admin may both
-view usage and change it, and only an owner may resize the organization or manage owners.
+Of the table of roles (src/access.stet): nobody below an admin may manage, or both ask for grants and
+report usage, or both get rollups and change usage. Only an owner may resize the organization or
+manage owners. That doesn't keep figures from a meter or a workload, whose replies show some (see
+NOTES.md).
 
 The proofs stop at the database and at HTTP. They trust that what's loaded is what was saved, that no
-other program writes to the tables, and that a handler passes on the node, resource and amount that
-were sent, and asks for the right permission. They don't see a retry, so that one isn't counted twice
-rests on its idempotency key.
+other program writes to the tables, that those three functions run each change under the rules and
+save just what it left, and that a handler passes on the node, resource and amount that were sent, and
+asks for the right permission. They don't see a retry, so that one isn't counted twice rests on its
+idempotency key.
 
 ## What's checked at run time
 
@@ -131,4 +137,5 @@ organizations apart.
 - src/main.tests tries every route as other organizations and as lesser roles. src/secrecy.tests
   checks that an outsider's reads and refusals don't change with an organization's data. Neither
   covers timing, or the gaps in ids (see NOTES.md).
+- src/locks.tests sends every kind of write at once, in twenty orders, and checks that none deadlocks.
 - test/largest.py runs two built servers, in a race and on an organization of 1,000 nodes.
