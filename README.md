@@ -84,8 +84,8 @@ parent's reserve. The root never goes over its limit. A parent's reserve and its
 within its own limit.
 
 Of every change that goes through `update_limits`, `update_usage` or `add_grant`, including any that's
-added later (src/main.stet lists the functions that may write, and no other of them can reach a quota
-or a grant except through these):
+added later (src/main.stet lists the other functions that may write, and today none of those changes
+a quota or a grant in another way):
 
 - It leaves a sound tree sound, and a refused change leaves the tree and the grant exactly as they
   were.

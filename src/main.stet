@@ -67,8 +67,8 @@ fn main() {
   })
 }
 
-// Only these, and the libraries, write to the database. So a quota or a grant can't be changed
-// around the first three, which keep the proved rules.
+// Only these, what they call and the libraries write to the database. The first three keep the
+// proved rules, so the others mustn't change a quota or a grant except through them.
 claim never uses Db.write except [
   trees.update_limits,
   trees.update_usage,
