@@ -2,7 +2,7 @@
 // the one that it names, and the node's `held` has to move by just as much as that grant's does.
 import maps
 import sql { Row }
-import ./quota { Amount, Change, Refusal, Tree, only_usage_moved }
+import ./quota { Amount, Change, Refusal, Tree, is_counted_or_full, only_usage_moved }
 
 // `held` is what's left of `amount`.
 pub data Grant { node: Int, holder: Text, amount: Amount, held: Amount }
@@ -49,6 +49,13 @@ pub fn Ledger.draw(edit self, node: Int, amount: Amount) -> Amount {
       and (succeeds
         or (fails Refusal(refusal)
           and (old @tree).accounts_for(refusal, node, amount, beyond(was, amount))))
+  }
+
+  // If any of the report goes uncounted, a release has nothing to give back.
+  claim if (old @tree).is_sound() and (old @tree).nodes.has(node) and (old @grant)?.node == node {
+    is_counted_or_full(old @tree, @tree, node, amount)
+      and (@tree.nodes[node].metered == (old @tree).nodes[node].metered + amount
+        or @grant?.held == 0)
   }
 
   was = copy @grant else fail Refusal.no_such_grant

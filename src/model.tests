@@ -122,11 +122,23 @@ fn ask(org: Org, ids: [Int], model: Model, node: Int, amount: Int) -> Step {
   Step { node, next, reply, reasons: [model.first_to_run_out(node)] }
 }
 
-fn report(org: Org, ids: [Int], model: Model, node: Int, amount: Int, grant: Int? = none) -> Step {
-  var next = copy model
+fn Model.with_metered(self, node: Int, amount: Int, grant: Int?) -> Model {
+  var next = copy self
   next.nodes[node].metered += amount
-  if grant is some(at) {
-    next.grants[at].held = max(model.grants[at].held - amount, 0)
+  if grant is some(at) { next.grants[at].held = max(@grants[at].held - amount, 0) }
+
+  next
+}
+
+fn report(org: Org, ids: [Int], model: Model, node: Int, amount: Int, grant: Int? = none) -> Step {
+  // A report of usage counts as far as the rules allow, and is refused if they don't allow even 1.
+  var counted = amount
+  while counted > 1 and not model.with_metered(node, counted, grant).is_allowed() { counted -= 1 }
+  next = model.with_metered(node, counted, grant)
+  reason = if amount < 0 {
+    Reason { error: "frees_too_much", node }
+  } else {
+    model.first_to_run_out(node)
   }
 
   reply = org.report(ids[node], amount, grant.map(at => model.grants[at].id))
@@ -134,12 +146,6 @@ fn report(org: Org, ids: [Int], model: Model, node: Int, amount: Int, grant: Int
     expect reply.int_at("from_grant") == model.held(node) - next.held(node)
     expect reply.int_at("own") == next.own(node)
     expect reply.int_at("rolled_up") == next.rolled_up(node)
-  }
-
-  reason = if amount < 0 {
-    Reason { error: "frees_too_much", node }
-  } else {
-    model.first_to_run_out(node)
   }
 
   Step { node, next, reply, reasons: [reason], reported: max(amount, 0) }
@@ -173,13 +179,10 @@ fn random_step(edit rng: random.Rng, org: Org, ids: [Int], model: Model) -> Step
 data Entry { month: YearMonth, resource: Text, node: Int, change: Int, metered: Int, refused: Int }
 
 fn Step.entry(self, month: YearMonth, resource: Str, was: Model) -> Entry {
-  (change, metered, refused) = if @next.is_allowed() {
-    (@next.own(@node) - was.own(@node), @reported, 0)
-  } else {
-    (0, 0, @reported)
-  }
-
-  Entry { month, resource, node: @node, change, metered, refused }
+  now = if @next.is_allowed() { @next } else { was }
+  change = now.own(@node) - was.own(@node)
+  metered = max(now.nodes[@node].metered - was.nodes[@node].metered, 0)
+  Entry { month, resource, node: @node, change, metered, refused: @reported - metered }
 }
 
 fn is_under(node: Int, top: Int) -> Bool {

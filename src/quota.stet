@@ -223,6 +223,10 @@ pub fn Tree.meter(edit self, id: Int, amount: Change, covered: Amount) {
     fails Refusal(refusal) and (old self).accounts_for(refusal, id, amount, amount - covered)
   }
 
+  claim if (old self).is_sound() and (old @nodes).has(id) and amount >= 0 {
+    is_counted_or_full(old self, self, id, amount)
+  }
+
   @move_usage(id, amount, -covered)
 }
 
@@ -332,6 +336,15 @@ pub proof fn no_child_runs_away(tree: Tree, id: Int, child: Quota, above: Int, p
   claim child.total <= child.limit + parent.reserve
   claim child.total <= parent.limit
   claim child.metered + child.held <= child.total <= parent.total
+}
+
+// Usage never goes uncounted while there's quota left to hand out. Whether a report of `used` was
+// accepted or not, either all of it is metered, or the node can't be granted one more unit.
+pub spec fn is_counted_or_full(was: Tree, now: Tree, id: Int, used: Int) -> Bool {
+  before = was.nodes.get(id) else return false
+  after = now.nodes.get(id) else return false
+  counted = after.metered - before.metered
+  counted == used or (0 <= counted < used and not now.fits(id, 1))
 }
 
 // The claims on a call say nothing of one that panics, so this rules that out.
