@@ -41,16 +41,17 @@ test "a month ends at midnight in UTC" {
   })
 }
 
-test "a report that doesn't fit is noted once, and changes no usage" {
+test "a report of which nothing fits is noted once, and changes no usage" {
   with_server(() => {
     (org, ids) = sample()
+    _ = org.ask(ids.search, 30)
     for _ in 0..2 {
       refused = org.report(ids.search, 31, key: "once")
       expect refused.status() == 409 and refused.text_at("node.name") == "Search"
     }
 
     expect org.report(ids.search, -1).status() == 409
-    expect stored_history() == [["2027-03-01", "0", "0", "0", "31"]]
-    expect stored_usage() == "0/0 0/0 0/0 0/0"
+    expect stored_history() == [["2027-03-01", "30", "0", "0", "31"]]
+    expect stored_usage() == "0/30 0/30 30/30 0/0"
   })
 }

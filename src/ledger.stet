@@ -2,7 +2,7 @@
 // the one that it names, and the node's `held` has to move by just as much as that grant's does.
 import maps
 import sql { Row }
-import ./quota { Amount, Change, Refusal, Tree, is_counted_or_full, only_usage_moved }
+import ./quota { Amount, Change, Outcome, Refusal, Tree, is_counted_or_full, only_usage_moved }
 
 // `held` is what's left of `amount`.
 pub data Grant { node: Int, holder: Text, amount: Amount, held: Amount }
@@ -30,25 +30,29 @@ pub fn Ledger.open(edit self, node: Int, holder: Str, amount: Amount) {
   @grant = Grant { node, holder, amount, held: amount }
 }
 
-// Records a report that names the grant, and returns how much of it the grant covered.
-pub fn Ledger.draw(edit self, node: Int, amount: Amount) -> Amount {
+// Records a report that names the grant.
+pub fn Ledger.draw(edit self, node: Int, amount: Amount) -> Outcome {
   claim if (old @tree).is_sound() { @tree.is_sound() }
   claim if fails { identical(self, old self) }
   claim if (old @grant)?.node != node { fails Refusal.no_such_grant }
 
-  // The grant is used up first, and all of the report is metered.
+  // The grant is used up first, and all of the report that isn't refused is metered.
   claim if succeeds and old @grant is some(was) {
-    @grant == Grant { ..was, held: was.held - result }
-      and result == amount - beyond(was, amount)
-      and only_usage_moved(old @tree, @tree, node, amount, -result)
+    @grant == Grant { ..was, held: was.held - result.covered }
+      and result.covered == amount - beyond(was, amount)
+      and only_usage_moved(old @tree, @tree, node, amount - result.refused, -result.covered)
   }
 
-  // Only what's beyond the grant needs room.
+  // Only what's beyond the grant needs room, and the call fails only if not even 1 can be counted.
   claim if (old @tree).is_sound() and old @grant is some(was) and was.node == node {
-    succeeds == ((old @tree).nodes.has(node) and (old @tree).fits(node, beyond(was, amount)))
-      and (succeeds
-        or (fails Refusal(refusal)
-          and (old @tree).accounts_for(refusal, node, amount, beyond(was, amount))))
+    succeeds
+        == ((old @tree).nodes.has(node) and (old @tree).fits(node, beyond(was, min(amount, 1))))
+      and if succeeds {
+        (old @tree).justifies(result, node, beyond(was, amount))
+      } else {
+        fails Refusal(refusal)
+          and (old @tree).accounts_for(refusal, node, amount, beyond(was, amount))
+      }
   }
 
   // If any of the report goes uncounted, a release has nothing to give back.
@@ -61,9 +65,9 @@ pub fn Ledger.draw(edit self, node: Int, amount: Amount) -> Amount {
   was = copy @grant else fail Refusal.no_such_grant
   if was.node != node { fail Refusal.no_such_grant }
   covered = min(amount, was.held)
-  @tree.meter(node, amount, covered)
+  outcome = @tree.meter(node, amount, covered)
   @grant = Grant { ..was, held: was.held - covered }
-  covered
+  outcome
 }
 
 // Gives back what's left of the grant, and returns how much that was.
@@ -141,9 +145,9 @@ pub fn nothing_comes_back_twice(
   claim if succeeds { result }
 
   held = ledger.grant?.held else return true
-  drawn = ledger.draw(node, early)
+  drawn = ledger.draw(node, early).covered
   released = ledger.release()
-  drawn + released == held and ledger.release() == 0 and ledger.draw(node, late) == 0
+  drawn + released == held and ledger.release() == 0 and ledger.draw(node, late).covered == 0
 }
 
 // The claims on a call say nothing of one that panics, so these rule that out.
@@ -159,7 +163,7 @@ pub fn any_report_is_answered(edit tree: Tree, node: Int, amount: Change) {
   proved require tree.is_sound()
   claim never panics
 
-  tree.meter(node, amount, 0)
+  _ = tree.meter(node, amount, 0)
 }
 
 pub fn any_draw_is_answered(edit ledger: Ledger, node: Int, amount: Amount) {

@@ -6,8 +6,8 @@ import server/http { Response }
 import server/verbs { Verbs }
 import ./access { Member }
 import ./history { Flows }
-import ./quota { Amount, Change }
-import ./refusals
+import ./quota { Amount, Change, Outcome }
+import ./refusals { Named }
 import ./trees { Resource }
 
 // Without an idempotency key, a retry would be counted twice.
@@ -16,7 +16,15 @@ pub fn add_routes(edit router: http.Router<Text>) {
 }
 
 data Report is Json { resource: Resource, amount: Change, grant: Int? = none }
-data Recorded is Json { from_grant: Amount, own: Int, rolled_up: Amount }
+
+// `refused` is the part of the report that wasn't counted, because `ran_out` had no room for it.
+data Recorded is Json {
+  from_grant: Amount,
+  refused: Amount,
+  ran_out: Named?,
+  own: Int,
+  rolled_up: Amount,
+}
 
 // A repeat gets the first response whole, which an `http.Attempt` wouldn't keep. That's safe since
 // a node is never deleted.
@@ -24,28 +32,35 @@ fn report_usage(member: Member, edit tx: Tx, node: Int, report: Report) -> Respo
   Report { resource, amount, grant } = report
   member.must(:meter)
   error.check(grant is none or amount >= 0, "a report that frees usage can't name a grant")
-  (covered, saved) = trees.update_usage(edit tx, member, :meter, resource, grant, ledger => {
-    if grant is not none { return ledger.draw(node, amount) }
-    ledger.tree.meter(node, amount, 0)
-    0
+  (outcome, saved) = trees.update_usage(edit tx, member, :meter, resource, grant, ledger => {
+    if grant is none { ledger.tree.meter(node, amount, 0) } else { ledger.draw(node, amount) }
   }) catch failure {
     refusal = refusals.explained(failure) else fail failure
     if amount < 0 { fail failure }
 
-    // This was used, although it doesn't fit, so finance has to be able to see it.
+    // This was used, although none of it fits, so finance has to be able to see it.
     history.record(edit tx, member, :meter, node, resource, Flows { refused: amount })
     return refusal.as_saved_refusal().any_repeat()
   }
 
+  Outcome { covered, refused, ran_out } = outcome
+  counted = amount - refused
   flows = if amount < 0 {
     Flows { freed: -amount }
   } else {
-    Flows { added: amount - covered, metered: amount }
+    Flows { added: counted - covered, metered: counted, refused }
   }
 
   history.record(edit tx, member, :meter, node, resource, flows)
 
   now = saved.tree.nodes[node]
-  recorded = Recorded { from_grant: covered, own: now.own(), rolled_up: now.total }
+  recorded = Recorded {
+    from_grant: covered,
+    refused,
+    ran_out: ran_out.map(id => refusals.named(edit tx, member, id)),
+    own: now.own(),
+    rolled_up: now.total,
+  }
+
   http.json(200, json.encode(recorded)).any_repeat()
 }

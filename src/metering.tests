@@ -11,10 +11,13 @@ test "reports add and free usage, within the same quota as grants" {
     expect org.report(ids.research, 2).int_at("rolled_up") == 27
     expect org.report(ids.search, -5).status() == 200
 
-    expect org.report(ids.search, 11).text_at("node.name") == "Search"
     expect org.report(ids.search, -21).text_at("error") == "frees_too_much"
     expect org.report(ids.search, Int.min_value()).status() == 400
     expect stored_usage() == "0/22 2/22 20/20 0/0"
+
+    expect org.report(ids.search, 11).text_at("ran_out.name") == "Search"
+    expect org.report(ids.search, 1).text_at("node.name") == "Search"
+    expect stored_usage() == "0/32 2/32 30/30 0/0"
   })
 }
 
@@ -24,8 +27,6 @@ test "usage that was granted isn't counted again when it's reported" {
     grant = org.ask(ids.search, 10).int_at("id")
     expect org.report(ids.search, 6, grant).int_at("own") == 10
 
-    // What a refused report would have taken from the grant stays there.
-    expect org.report(ids.search, 25, grant).status() == 409
     beyond = org.report(ids.search, 7, grant)
     expect beyond.int_at("from_grant") == 4 and beyond.int_at("own") == 13
 

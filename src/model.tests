@@ -144,6 +144,9 @@ fn report(org: Org, ids: [Int], model: Model, node: Int, amount: Int, grant: Int
   reply = org.report(ids[node], amount, grant.map(at => model.grants[at].id))
   if reply.status() == 200 {
     expect reply.int_at("from_grant") == model.held(node) - next.held(node)
+    expect reply.int_at("refused") == amount - counted
+    ran_out: Int? = if counted < amount { ids[reason.node] } else { none }
+    expect json.parse(reply.body).at("ran_out").at("id").opt_int() == ran_out
     expect reply.int_at("own") == next.own(node)
     expect reply.int_at("rolled_up") == next.rolled_up(node)
   }

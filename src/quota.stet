@@ -194,6 +194,9 @@ pub fn Tree.grant(edit self, id: Int, amount: Amount) {
     fails Refusal.ran_out(room) and (old self).explains(room, id, amount)
   }
 
+  if not @nodes.has(id) { fail Refusal.no_such_node }
+  room = @least_room(id)
+  if amount > room.available { fail Refusal.ran_out(room) }
   @move_usage(id, 0, amount)
 }
 
@@ -204,21 +207,33 @@ pub fn Tree.release(edit self, id: Int, amount: Amount) {
   claim if succeeds { only_usage_moved(old self, self, id, 0, -amount) }
   claim if (old self).is_sound() and (old @nodes).has(id) { succeeds }
 
+  if not @nodes.has(id) { fail Refusal.no_such_node }
+  proof less_always_fits(self, id, amount)
   @move_usage(id, 0, -amount)
 }
 
 // A change in usage, which is negative when something is freed.
 pub type Change = Int where -max_amount <= it <= max_amount
 
-// Records an agent's report. `covered` is the part of it that a grant already holds.
-pub fn Tree.meter(edit self, id: Int, amount: Change, covered: Amount) {
+// What became of a report. `covered` is the part that a grant already held. `refused` is the part
+// that wasn't counted, and `ran_out` is the node that had no room for it.
+pub data Outcome { covered: Amount, refused: Amount, ran_out: Int? }
+
+// Records an agent's report, of which a grant already holds `covered`. The usage has happened, so
+// it counts as far as it fits, and this fails for lack of room only if none of it does.
+pub fn Tree.meter(edit self, id: Int, amount: Change, covered: Amount) -> Outcome {
   claim if (old self).is_sound() { @is_sound() }
   claim if fails { identical(self, old self) }
-  claim if succeeds { only_usage_moved(old self, self, id, amount, -covered) }
-  claim if (old self).is_sound() and (old @nodes).get(id) is some(node) {
-    succeeds == (node.metered + amount >= 0 and (old self).fits(id, amount - covered))
+  claim if succeeds {
+    result.covered == covered
+      and only_usage_moved(old self, self, id, amount - result.refused, -covered)
   }
 
+  claim if (old self).is_sound() and (old @nodes).get(id) is some(node) {
+    succeeds == (node.metered + amount >= 0 and (old self).fits(id, min(amount, 1) - covered))
+  }
+
+  claim if (old self).is_sound() and succeeds { (old self).justifies(result, id, amount - covered) }
   claim if (old self).is_sound() and fails {
     fails Refusal(refusal) and (old self).accounts_for(refusal, id, amount, amount - covered)
   }
@@ -227,27 +242,36 @@ pub fn Tree.meter(edit self, id: Int, amount: Change, covered: Amount) {
     is_counted_or_full(old self, self, id, amount)
   }
 
-  @move_usage(id, amount, -covered)
+  metered = @nodes.get(id)?.metered else fail Refusal.no_such_node
+  if metered + amount < 0 { fail Refusal.frees_too_much(id) }
+  room = @least_room(id)
+  counted = min(amount, covered + room.available)
+  if amount > 0 and counted == 0 { fail Refusal.ran_out(room) }
+
+  @move_usage(id, counted, -covered)
+  proof full_node_blocks_those_below(old self, self, id, room.node)
+  ran_out: Int? = if counted < amount { room.node } else { none }
+  Outcome { covered, refused: amount - counted, ran_out }
 }
 
+// Changes a node's own usage, and the totals from there up to the root.
 fn Tree.move_usage(edit self, id: Int, metered: Change, held: Change) {
+  require @nodes.has(id)
+  proved require if @is_sound() { @fits(id, metered + held) }
   claim if (old self).is_sound() { @is_sound() }
-  claim if fails { identical(self, old self) }
-  claim if succeeds { only_usage_moved(old self, self, id, metered, held) }
-  claim if (old self).is_sound() and (old @nodes).get(id) is some(node) {
-    succeeds == (node.metered + metered >= 0 and (old self).fits(id, metered + held))
+  claim only_usage_moved(old self, self, id, metered, held)
+
+  // A node whose room is all taken has none left.
+  claim if (old self).is_sound() and metered + held >= 0 {
+    every top: Int {
+      if (old self).is_under(id, top) and (old self).would_overrun(top, metered + held + 1) {
+        @would_overrun(top, 1)
+      }
+    }
   }
 
-  claim if (old self).is_sound() and fails {
-    fails Refusal(refusal) and (old self).accounts_for(refusal, id, metered, metered + held)
-  }
-
-  was = copy @nodes.get(id) else fail Refusal.no_such_node
-  if was.metered + metered < 0 { fail Refusal.frees_too_much(id) }
+  was = copy @nodes[id]
   growth = metered + held
-  room = @least_room(id)
-  if growth > room.available { fail Refusal.ran_out(room) }
-
   proof stays_in_range(self, id, growth)
   @nodes[id] = Quota { ..was, metered: was.metered + metered, held: was.held + held }
   spec is_sound = (old self).is_sound()
@@ -269,6 +293,15 @@ fn Tree.move_usage(edit self, id: Int, metered: Change, held: Change) {
       @nodes.has(lowest) and (old self).fits(lowest, growth) and every key, node in @nodes {
         (key > lowest or node.total == (old @nodes)[key].total)
           and (key >= lowest or @lent_by(key) == (old self).lent_by(key))
+      }
+    }
+
+    // A node whose room is all taken is either still to come, or has none left.
+    invariant if is_sound and growth >= 0 {
+      every top: Int {
+        if (old self).is_under(id, top) and (old self).would_overrun(top, growth + 1) {
+          (next is some(lowest) and (old self).is_under(lowest, top)) or @would_overrun(top, 1)
+        }
       }
     }
 
@@ -361,6 +394,25 @@ proof fn stays_in_range(tree: Tree, id: Int, growth: Int) {
   }
 }
 
+proof fn less_always_fits(tree: Tree, id: Int, amount: Amount) {
+  claim if tree.is_sound() { tree.fits(id, -amount) }
+  decreases max(id, 0)
+
+  if tree.nodes.get(id)?.parent is some(parent) and 0 <= parent < id {
+    less_always_fits(tree, parent, amount)
+  }
+}
+
+proof fn full_node_blocks_those_below(was: Tree, now: Tree, id: Int, top: Int) {
+  require every key: Int { was.nodes.get(key)?.parent == now.nodes.get(key)?.parent }
+  claim if was.is_under(id, top) and now.would_overrun(top, 1) { not now.fits(id, 1) }
+  decreases max(id, 0)
+
+  if was.nodes.get(id)?.parent is some(parent) and 0 <= parent < id {
+    full_node_blocks_those_below(was, now, parent, top)
+  }
+}
+
 // ## Terms for the claims
 // These are written from the spec's words, apart from the code that they judge.
 
@@ -429,6 +481,15 @@ pub spec fn Tree.accounts_for(self, refusal: Refusal, id: Int, metered: Int, gro
   node = @nodes.get(id) else return refusal is :no_such_node
   if node.metered + metered < 0 { return refusal is :frees_too_much(named) and named == id }
   refusal is :ran_out(room) and @explains(room, id, growth)
+}
+
+// Whether `outcome` refuses just the part of `growth` that doesn't fit at `id`, and names the node
+// that a refusal of all of it would.
+pub spec fn Tree.justifies(self, outcome: Outcome, id: Int, growth: Int) -> Bool {
+  node = outcome.ran_out else return outcome.refused == 0 and @fits(id, growth)
+  outcome.refused > 0
+    and 0 <= growth - outcome.refused <= max_amount
+    and @explains(Room { node, available: growth - outcome.refused }, id, growth)
 }
 
 // Whether neither the node nor any above it would overrun.

@@ -63,7 +63,7 @@ test "a burst borrows the parent's unused reserve, and no more" {
 
 test "a project that's within its limit is refused if its department has run out" {
   var tree = sample()
-  tree.meter(department, 55, 0)
+  expect tree.meter(department, 55, 0).refused == 0
   expect tree.grant(search, 6) fails :ran_out(Room { node: 2, available: 5 })
 
   // Now the department can borrow from the organization.
@@ -84,9 +84,9 @@ test "limits and reserves can't be taken from under what's in use" {
 test "a report can't free what a grant holds" {
   var tree = sample()
   tree.grant(search, 10)
-  tree.meter(search, 4, 4)
+  expect tree.meter(search, 4, 4).refused == 0
   expect tree.meter(search, -5, 0) fails :frees_too_much(3)
-  tree.meter(search, -4, 0)
+  expect tree.meter(search, -4, 0).refused == 0
   expect tree.nodes[org].total == 6
 }
 
@@ -96,7 +96,7 @@ test "the largest amounts don't overflow" {
   tree.set_limit(org, max_amount, max_amount)
   tree.grant(department, max_amount)
   expect tree.grant(department, max_amount) fails :ran_out(Room { available: 0, .. })
-  tree.meter(department, max_amount, max_amount)
-  tree.meter(department, -max_amount, 0)
+  expect tree.meter(department, max_amount, max_amount).refused == 0
+  expect tree.meter(department, -max_amount, 0).refused == 0
   expect tree.nodes[org].total == 0
 }

@@ -7,7 +7,7 @@ import server/row
 import ./access { Member }
 import ./quota { Refusal }
 
-data Named is Json { id: Int, name: Text }
+pub data Named is Json { id: Int, name: Text }
 data Explanation is Json { error: Text, message: Text, node: Named, available: Int? }
 
 const attachment_name: Str = "explanation"
@@ -28,7 +28,7 @@ pub fn explain(edit tx: Tx, member: Member, refusal: Refusal) -> error.Error {
   conflict(Explanation { error: code, message: "{node.name} {reason}", node, available })
 }
 
-fn named(edit tx: Tx, member: Member, id: Int) -> Named {
+pub fn named(edit tx: Tx, member: Member, id: Int) -> Named {
   name = row.required(tx.one<Text>("select name from {access.nodes(member)} where id = {id}"))
   Named { id, name }
 }

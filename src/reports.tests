@@ -20,12 +20,12 @@ test "a report rolls a month up its subtree, and the next month opens where it c
     _ = agent.report(ids.ads, -2)
 
     expect compute_rows(finance, ids.research, "2027-03") == [
-      "Research,department,2,1,2027-03,compute,0,1,0,1,1,0,0,18,0,18,8,50",
+      "Research,department,2,1,2027-03,compute,0,1,0,1,1,0,0,41,0,41,31,27",
       "Search,project,3,2,2027-03,compute,0,10,0,10,0,0,0,10,0,10,0,0",
-      "Ads,project,4,2,2027-03,compute,0,7,0,7,7,50,0,7,0,7,7,50",
+      "Ads,project,4,2,2027-03,compute,0,30,0,30,30,27,0,30,0,30,30,27",
     ]
     expect compute_rows(finance, org.root, "2027-04")[0]
-      == "Acme,organization,1,,2027-04,compute,30,0,0,30,0,0,48,0,2,46,0,0"
+      == "Acme,organization,1,,2027-04,compute,30,0,0,30,0,0,71,0,2,69,0,0"
     expect compute_rows(finance, ids.ads, "2027-02")
       == ["Ads,project,4,2,2027-02,compute,0,0,0,0,0,0,0,0,0,0,0,0"]
   })

@@ -23,13 +23,14 @@ test "a refused request for a grant is judged afresh under the same key" {
 test "a report that didn't fit stays refused once there's room" {
   with_server(() => {
     (org, ids) = sample()
-    refused = org.report(ids.search, 31, key: "once")
+    _ = org.ask(ids.search, 30)
+    refused = org.report(ids.search, 10, key: "once")
     expect org.set_limit(ids.search, 30).status() == 200
 
-    again = org.report(ids.search, 31, key: "once")
+    again = org.report(ids.search, 10, key: "once")
     expect again.status() == 409 and again.body == refused.body
-    expect stored_usage() == "0/0 0/0 0/0 0/0"
-    expect org.report(ids.search, 31, key: "another").status() == 200
+    expect stored_usage() == "0/30 0/30 30/30 0/0"
+    expect org.report(ids.search, 10, key: "another").int_at("refused") == 0
   })
 }
 

@@ -52,6 +52,7 @@ test "an outsider's replies don't depend on an organization's nodes, limits, usa
     expect org.add(org.root, "project", "Merger") == hidden_node
     expect org.set_limit(org.root, 100, 50).status() == 200
     expect org.ask(hidden_node, 20, key: "a").int_at("id") == hidden_grant
+    expect org.report(hidden_node, 99).text_at("ran_out.name") == "Merger"
     expect org.report(hidden_node, 99, key: "b").status() == 409
     expect org.report(hidden_node, 5, hidden_grant, key: "c").status() == 200
     for member in [org.as_new_person("fay", "finance"), org.as_new_key("dashboard")] {

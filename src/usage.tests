@@ -48,9 +48,14 @@ test "of the nodes that lack room, a refusal names the one with the least, and t
       (org.root, 1, "Acme", 28),
     ] {
       expect org.report(node, used).status() == 200
-      for refused in [org.ask(ids.search, 99), org.report(ids.search, 99)] {
-        expect refused.text_at("node.name") == named and refused.int_at("available") == available
-      }
+      refused = org.ask(ids.search, 99)
+      expect refused.text_at("node.name") == named and refused.int_at("available") == available
+
+      // The first of these takes all the room, which is then given back for the next row.
+      (partly, wholly) = (org.report(ids.search, 99), org.report(ids.search, 99))
+      expect partly.text_at("ran_out.name") == named and partly.int_at("refused") == 99 - available
+      expect wholly.text_at("node.name") == named and wholly.int_at("available") == 0
+      expect org.report(ids.search, -available).status() == 200
     }
   })
 }
