@@ -29,6 +29,13 @@ data Recorded is Json {
 // A repeat gets the first response whole, which an `http.Attempt` wouldn't keep. That's safe since
 // a node is never deleted.
 fn report_usage(member: Member, edit tx: Tx, node: Int, report: Report) -> Response {
+  // Each unit that's reported as used goes to finance once, as either metered or refused.
+  claim if succeeds { history.record returned _ }
+  claim history.record.calls.size <= 1
+  claim before history.record(flows: noted) {
+    noted.metered + noted.refused == max(report.amount, 0)
+  }
+
   Report { resource, amount, grant } = report
   member.must(:meter)
   error.check(grant is none or amount >= 0, "a report that frees usage can't name a grant")
