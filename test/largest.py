@@ -1,6 +1,6 @@
 #!/usr/bin/env python3
-"""Runs two copies of the built server on one database: first racing for one reserve, and then on
-the largest trees that are allowed."""
+"""Runs two copies of the built server on one database: first racing for one reserve and for
+one limit, and then on the largest trees that are allowed."""
 import csv
 import io
 import json
@@ -96,6 +96,20 @@ def race():
     assert rolled_up(org, root, 0) == rolled_up(org, root, 1) == 100
 
 
+def race_of_reports():
+    org, root = new_org("Reports")
+    set_limit(org, root, 50)
+
+    def report(n):
+        return call("POST", f"{org}/nodes/{root}/usage", {"resource": "compute", "amount": 7}, copy=n % 2)
+
+    with ThreadPoolExecutor(20) as pool:
+        answers = sorted((status, body.get("refused")) for status, body in pool.map(report, range(20)))
+
+    assert answers == [(200, 0)] * 7 + [(200, 6)] + [(409, None)] * 12, answers
+    assert rolled_up(org, root, 0) == rolled_up(org, root, 1) == 50
+
+
 def largest():
     """Half of the nodes are a chain under the root, and the rest are the root's children."""
     org, root = new_org("Largest")
@@ -123,6 +137,12 @@ def largest():
     rows = list(csv.DictReader(io.StringIO(report)))
     assert len(rows) == MAX_NODES * 3 and rows[0]["rolled_up_closing"] == "5"
 
+    overrun = timed("an overrun", 200, "POST", f"{deepest}/usage", everything)
+    assert (overrun["refused"], overrun["own"]) == (5, MAX_AMOUNT), overrun
+    assert overrun["ran_out"] == {"id": chain[-1], "name": "𝄞" * 100}, overrun
+    assert timed("a refused report", 409, "POST", f"{deepest}/usage", everything)["available"] == 0
+    assert rolled_up(org, root, 1) == MAX_AMOUNT
+
 
 servers = []
 try:
@@ -133,6 +153,7 @@ try:
         wait_until_up(copy)
     token = must(200, "POST", "/login", LOGIN)["token"]
     race()
+    race_of_reports()
     largest()
 finally:
     for server in servers:
