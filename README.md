@@ -50,7 +50,8 @@ the last page's `next`.
 
 The rest are under `/orgs/:org`. People are an `owner`, an `admin` or `finance`, and keys are for a
 `meter`, a `workload` or a `dashboard`. Owners and admins may use every route, but only an owner may
-change the root's limit, or who is an owner.
+change the root's limit, or who is an owner. So a platform team that wants to cap an organization
+stays its only owner, and makes its people admins.
 
 | Route | Body | Who else |
 |-|-|-|
@@ -71,9 +72,24 @@ change the root's limit, or who is an owner.
 - A rollup has the totals of a node and of each of its children.
 - A monthly report is CSV, with a row for each resource of each node in the subtree. For own and for
   rolled-up usage it gives `opening` + `added` − `freed` = `closing`, which include grants. `metered`
-  is what agents reported as used, and `refused` is what they reported that didn't fit.
+  is the reported usage that was counted, and `refused` is the reported usage that didn't fit.
 
-NOTES.md has the finer rules, and the questions that the spec leaves open.
+### Writing a metering agent
+
+A report counts as far as it fits. Its grant, if it names one, covers what it can. Of the rest, as
+much is counted as fits at the node and at every node above, borrowing included. If Search has a
+limit of 10, nothing to borrow and a grant of 10, a report of 11 that names the grant gets 200:
+
+    {"from_grant":10,"refused":1,"ran_out":{"id":2,"name":"Search"},"own":10,"rolled_up":10}
+
+- `refused` is the part that wasn't counted, and is usually 0. When it's more, `ran_out` is the node
+  that had no room for it. A report of 1 or more, of which nothing can be counted, gets 409.
+- The refused part goes to finance, and is never counted later, so don't report it again.
+- **Free only the part that was counted,** which is `amount` − `refused`, and nothing after a 409
+  `quota_exceeded`. Freeing more takes away the node's other metered usage, or gets 409
+  `frees_too_much`.
+
+NOTES.md has the finer rules, and the question that the spec leaves open.
 
 ## What's proved
 
@@ -97,16 +113,22 @@ Of each kind of call, on a sound tree whose grants add up:
 
 - A limit is accepted exactly when the tree would be sound with it. A refusal names a rule that it
   would break, and the node where it would. Which one it names, if there are several, isn't promised.
-- A request is granted exactly when it fits at its node and at every node above. A report is accepted
-  exactly when the part that no grant covers fits, it frees no more than was metered, and any grant
-  that it names is its own node's.
-- A refusal for lack of room, of a request or a report, names the node with the least, and of those
-  the lowest. It gives the most that would have fitted.
-- A report uses up its grant first, and only the rest is new usage. A release is never refused, and
-  gives back just what's left, so a second one gives back nothing. A request, a report or a release
-  moves no other node's own usage.
+- A request is granted exactly when it fits at its node and at every node above.
+- A report of usage uses up its grant first, and as much of the rest is counted as fits. If any of it
+  goes uncounted, its grant is empty and its node can't be granted one more unit.
+- A report is refused whole exactly when it's of 1 or more and not one unit can be counted, it frees
+  more than was metered, its node doesn't exist, or it names a grant that isn't its own node's.
+- A refusal for lack of room, of a request or of all or part of a report, names the node with the
+  least, and of those the lowest. A whole refusal gives the most that would have fitted.
+- A release is never refused, and gives back just what's left, so a second one gives back nothing. A
+  request, a report or a release moves no other node's own usage.
 - None of these four calls panics, however large its amounts.
 - A new node starts under its parent with no limit, reserve or usage, and changes no other.
+
+Of the handler of reports (src/metering.stet): it makes at most one entry in the monthly figures, and
+never accepts a report without one. An entry's `metered` and `refused` add up to the usage that was
+reported. That a report of which nothing fits gets its entry too, and that the entry and the reply
+split a report as the tree did, are only tested.
 
 Of the table of roles (src/access.stet): nobody below an admin may manage, or both ask for grants and
 report usage, or both get rollups and change usage. Only an owner may resize the organization or
@@ -133,9 +155,11 @@ rollup cache; the monthly report; that each route asks for the right role; API k
 organizations apart.
 
 - src/model.tests compares the service with a plain model of the spec, on all three resources: each
-  refusal, the rollups, the open grants, and every figure of fifteen months' reports.
+  refusal, how much of each report counts, the rollups, the open grants, and every figure of fifteen
+  months' reports.
+- src/overruns.tests has reports that don't all fit, including ones that race or are retried.
 - src/main.tests tries every route as other organizations and as lesser roles. src/secrecy.tests
   checks that an outsider's reads and refusals don't change with an organization's data. Neither
   covers timing, or the gaps in ids (see NOTES.md).
 - src/locks.tests sends every kind of write at once, in twenty orders, and checks that none deadlocks.
-- test/largest.py runs two built servers, in a race and on an organization of 1,000 nodes.
+- test/largest.py runs two built servers, in races and on an organization of 1,000 nodes.
