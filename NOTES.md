@@ -1,8 +1,7 @@
 # Notes
 
 ## Open questions about the spec
-- **Does usage start again each month?** No, for any of the three resources. It falls only when an
-  agent reports a negative amount or a grant is released.
+None.
 
 ## Rules that must always hold
 1. A node's rolled-up usage is its own usage plus its children's rolled-up usage, and a dashboard is
@@ -19,6 +18,11 @@
    once. A call that's turned away for another reason, such as naming a wrong grant, is in neither.
 10. No part of a report is refused while there's room for it, and no report takes a node past its
     limit and what it can borrow.
+11. A restart happens once a month, to the whole tree at once. It takes away just what was metered
+    before that midnight, and nothing that a grant holds or that was reported after it.
+12. A month's figures never change once it has ended, and a call that arrives around midnight is
+    judged against the quota of the month whose figures show it.
+13. No dashboard is shown last month's totals after a restart, and the rules above hold across it.
 
 ## Other rules that a user would notice
 - A child borrows only from its own parent's reserve, and not from a sibling's unused limit or what
@@ -36,14 +40,21 @@
   reserve can't be lowered under what has been borrowed.
 - A grant never expires. Releasing it gives back only what agents haven't reported against it, and
   releasing it again does nothing. An admin releases the grants of a key that has been revoked.
-- A report can free only metered usage, and not what a grant holds. One that would free more is
-  refused whole.
+- A report can free only metered usage, and not what a grant holds or a restart has taken away. One
+  that would free more is refused whole.
 - An idempotency key lasts a day, and belongs to the person or API key that sent it. A refused request
   for a grant is judged afresh under the same key, and so is a report that freed too much. Whatever
   part of a report didn't fit stays refused, even once there's room. A repeat gets the first reply,
-  even if its grant has been released.
-- Usage belongs to the month, in UTC, when the service saved it. A report on any month lists the nodes
-  that exist now, and one on a month that isn't over shows the figures so far.
+  even if its grant has been released or its month has ended.
+- Usage belongs to the month, in UTC, when the service saved it, even if it names an older grant. An
+  organization's changes take turns, and each goes by the database's clock as its turn begins. If one
+  is still being saved at midnight, the new month's rollups and monthly reports wait for it.
+- A report on any month lists the nodes that exist now, and one on a month that isn't over shows the
+  figures so far. A month that hasn't begun shows no restart yet.
+- Whether a resource restarts goes by how its setting stood when the month ended. Changing that alters
+  no usage, and doesn't undo or skip a restart whose time has passed.
+- A restart shows in the month that it began, even if nobody called until months later.
+- `restarts_at` doesn't promise room. What open grants hold stays, and a request may exceed the limit.
 - An organization has at most 1,000 nodes, at any depth. A project has no children, and siblings have
   different names. A node can't be renamed, moved or deleted.
 - Each organization is a tree of its own, and nothing limits the sum of their limits.
