@@ -254,6 +254,29 @@ pub fn Tree.meter(edit self, id: Int, amount: Change, covered: Amount) -> Outcom
   Outcome { covered, refused: amount - counted, ran_out }
 }
 
+// Starts a new month, by taking away every node's metered usage.
+pub fn Tree.restart(edit self) {
+  claim if (old self).is_sound() { @is_sound() }
+  claim only_metered_went(old self, self)
+
+  ids = @nodes.keys()
+  for at, id in ids {
+    invariant if (old self).is_sound() { @is_sound() }
+    invariant every key: Int {
+      match ((old @nodes).get(key), @nodes.get(key)) {
+        (some(was), some(now)) => now == Quota { ..was, metered: now.metered, total: now.total }
+          and (now.metered == 0 or not ids[..at].has(key))
+        (none, none) => true
+        else => false
+      }
+    }
+
+    metered = @nodes[id].metered
+    proof less_always_fits(self, id, metered)
+    @move_usage(id, -metered, 0)
+  }
+}
+
 // Changes a node's own usage, and the totals from there up to the root.
 fn Tree.move_usage(edit self, id: Int, metered: Change, held: Change) {
   require @nodes.has(id)
@@ -386,6 +409,13 @@ pub fn any_limit_is_answered(edit tree: Tree, id: Int, limit: Amount, reserve: A
   claim never panics
 
   tree.set_limit(id, limit, reserve)
+}
+
+pub fn any_restart_is_answered(edit tree: Tree) {
+  proved require tree.is_sound()
+  claim never panics
+
+  tree.restart()
 }
 
 proof fn stays_in_range(tree: Tree, id: Int, growth: Int) {
@@ -522,6 +552,17 @@ pub spec fn only_usage_moved(was: Tree, now: Tree, id: Int, metered: Int, held: 
         and b.metered == a.metered + (if key == id { metered } else { 0 })
         and b.held == a.held + (if key == id { held } else { 0 })
       (none, none) => key != id
+      else => false
+    }
+  }
+}
+
+// Whether no node has any metered usage left, and all else but totals is as it was.
+pub spec fn only_metered_went(was: Tree, now: Tree) -> Bool {
+  every key: Int {
+    match (was.nodes.get(key), now.nodes.get(key)) {
+      (some(a), some(b)) => b == Quota { ..a, metered: 0, total: b.total }
+      (none, none) => true
       else => false
     }
   }

@@ -90,6 +90,19 @@ test "a report can't free what a grant holds" {
   expect tree.nodes[org].total == 6
 }
 
+test "a restart takes away metered usage and pays back borrowing, and leaves what grants hold" {
+  var tree = sample(), expected = sample()
+  tree.grant(ads, 22)
+  for (id, amount) in [(search, 28), (department, 3), (org, 5)] {
+    expect tree.meter(id, amount, 0).refused == 0
+  }
+
+  tree.restart()
+  expected.grant(ads, 22)
+  expect tree == expected
+  expect tree.nodes[org].total == 22 and tree.nodes[search].borrowed() == 0
+}
+
 test "the largest amounts don't overflow" {
   var tree = sample()
   for id in [search, ads, department] { tree.set_limit(id, 0, 0) }
