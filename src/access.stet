@@ -142,6 +142,11 @@ pub fn organization_to_view(member: Member) -> Tenant {
   member.org
 }
 
+pub fn organization_to_change(member: Member, action: Action) -> Tenant {
+  member.must(action)
+  member.org
+}
+
 pub fn organization_to_manage(member: Member) -> Tenant {
   member.must(:manage)
   member.org

@@ -2,6 +2,7 @@
 import sql { Row }
 import server/db { Tx }
 import ./access { Action, Member }
+import ./months
 import ./trees { Resource }
 
 // `added` and `freed` are the rises and falls of usage. `metered` is what agents reported as used,
@@ -18,8 +19,7 @@ pub fn Flows.plus(self, other: Flows) -> Flows {
   }
 }
 
-// Adds to this month's figures. `now()` is from before the wait for the organization's lock, so
-// with that a release could be dated to an earlier month than its grant.
+// Adds to this month's figures.
 pub fn record(
   edit tx: Tx,
   member: Member,
@@ -28,11 +28,12 @@ pub fn record(
   resource: Resource,
   flows: Flows,
 ) {
+  month = months.for_change(edit tx, access.organization_to_change(member, action))
   tx.execute("""
     insert into {access.editable_history(member, action)}
       (resource, node, month, added, freed, metered, refused)
     values (
-      {resource}, {node}, date_trunc('month', clock_timestamp() at time zone 'UTC')::date,
+      {resource}, {node}, {month.first_day()},
       {flows.added}, {flows.freed}, {flows.metered}, {flows.refused})
     on conflict (org, resource, node, month) do update set
       added = monthly_usage.added + excluded.added,

@@ -1,7 +1,7 @@
 import time
 import server/scenarios { day, move_clock }
 import server/test_db
-import ./scene { sample, stored_usage, with_server }
+import ./scene { across_midnight, sample, stored_usage, with_server }
 
 with scenarios
 
@@ -53,5 +53,23 @@ test "a report of which nothing fits is noted once, and changes no usage" {
     expect org.report(ids.search, -1).status() == 409
     expect stored_history() == [["2027-03-01", "30", "0", "0", "31"]]
     expect stored_usage() == "0/30 0/30 30/30 0/0"
+  })
+}
+
+test "a month that has ended isn't shown until its last change is saved" {
+  with_server(() => {
+    (org, ids) = sample()
+    (agent, finance) = (org.as_new_key("meter"), org.as_new_key("dashboard"))
+    _ = agent.report(ids.search, 1)
+    march = "{org.path}/nodes/{ids.search}/reports/2027-03"
+    (reported, first) = across_midnight(
+      "2027-04-01",
+      () => agent.report(ids.search, 2),
+      () => finance.client.get(march),
+    )
+
+    expect reported.status() == 200
+    expect stored_history() == [["2027-03-01", "3", "0", "3", "0"]]
+    expect first.body == finance.client.get(march).body
   })
 }

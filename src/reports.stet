@@ -10,11 +10,12 @@ import server/sheets
 import server/verbs { Verbs }
 import ./access { Member }
 import ./history { Flows }
+import ./months
 import ./nodes { Node }
 import ./trees { Resource }
 
 pub fn add_routes(edit router: http.Router<Text>) {
-  router.query("GET /orgs/:org/nodes/:node/reports/:month", download_report)
+  router.read("GET /orgs/:org/nodes/:node/reports/:month", download_report)
 }
 
 // `opening` is the usage when the month began.
@@ -34,13 +35,15 @@ fn Figures.cells(self) -> List<Text> {
 // The keys are a node's id and a resource. One that has never had usage has no entry.
 type FiguresByNode = Map<(Int, Resource), Figures>
 
-fn download_report(member: Member, edit tx: Tx, node: Int, month: YearMonth) -> Response {
+fn download_report(member: Member, node: Int, month: YearMonth) -> Response {
   org = access.organization_to_view(member)
   if month.year < 1 { fail error.not_found("there was no such year") }
-  listed = subtree(tx.all<Node>("select * from {access.nodes_of(org)} order by id"), node)
-  if listed.is_empty() { fail error.not_found() }
+  (listed, own) = months.read(org, (tx, _) => {
+    found = subtree(tx.all<Node>("select * from {access.nodes_of(org)} order by id"), node)
+    if found.is_empty() { fail error.not_found() }
+    (found, own_figures(edit tx, org, month))
+  })
 
-  own = own_figures(edit tx, org, month)
   sheets.download("usage-{node}-{month}.csv", sheet_of(month, listed, own, roll_up(listed, own)))
 }
 

@@ -2,8 +2,10 @@
 // and clock.
 import codec
 import json
-import server/db { Schema }
-import server/scenarios { Call, Reply, TestClient, anonymous, as_user, served_routes }
+import tasks
+import time
+import server/db { Db, Schema }
+import server/scenarios { Call, Reply, TestClient, anonymous, as_user, move_clock, served_routes }
 import server/test_db
 import ./database
 import ./main
@@ -132,6 +134,42 @@ pub fn Org.as_new_key(self, role: Str, password_from: Str = "platform") -> Org {
     ..self,
     client: as_user("{password_from}_{role}").with_header("authorization", "Bearer {key}"),
   }
+}
+
+// Moves the clock to a time in UTC, such as "2027-03-31T23:59:30".
+pub fn go_to(when: Str) {
+  move_clock((time.parse("{when}Z") else panic("that isn't a time")) - Clock.now())
+}
+
+// Sends `early` just before the midnight that begins `day`, and holds it up as it saves. Sends
+// `late` just after midnight, and then lets `early` go on.
+pub fn across_midnight(
+  day: Str,
+  early: concurrent fn() -> Reply,
+  late: concurrent fn() -> Reply,
+) -> (Reply, Reply) {
+  go_to("{day}T00:00:00")
+  move_clock(-1s)
+  (_, first, second) =
+    tasks.all(() => hold_up_saves(2s), () => after(500ms, early), () => after(1500ms, late))
+  (first, second)
+}
+
+// A transaction can't sleep, so this passes the time with calls to the database.
+fn hold_up_saves(length: Duration) {
+  end = Clock.now() + length
+  with db.Pool = db.new_pool(), Db = test_db.of_scene() {
+    db.transaction(tx => {
+      while Clock.now() < end {
+        _ = tx.execute_and_count(db.unchecked("lock table monthly_usage in share mode"))
+      }
+    })
+  }
+}
+
+fn after(delay: Duration, send: fn() -> Reply) -> Reply {
+  _ = tasks.sleep(delay)
+  send()
 }
 
 // The server's routes that none of `calls` is for.
