@@ -105,5 +105,20 @@ pub Migrations is db.Schema {
           where m.org = quota.org and m.resource = quota.resource and m.node = quota.node)
         """,
     ),
+    // An older build would take no notice of restarts, and give finance the wrong figures.
+    db.step(
+      "add_restarted",
+      "alter table monthly_usage add restarted bigint not null default 0 check (restarted >= 0)",
+    ).block_rollback(),
+    db_rules.always(
+      "history_adds_up_with_restarts",
+      "quota",
+      """
+        metered + held = (
+          select coalesce(sum(m.added - m.freed - m.restarted), 0) from monthly_usage m
+          where m.org = quota.org and m.resource = quota.resource and m.node = quota.node)
+        """,
+    ),
+    db_rules.drop("history_adds_up"),
   ]
 }

@@ -1,4 +1,5 @@
 import time
+import server/db { Db }
 import server/scenarios { day, move_clock }
 import server/test_db
 import ./scene { across_midnight, sample, stored_usage, with_server }
@@ -71,5 +72,17 @@ test "a month that has ended isn't shown until its last change is saved" {
     expect reported.status() == 200
     expect stored_history() == [["2027-03-01", "3", "0", "3", "0"]]
     expect first.body == finance.client.get(march).body
+  })
+}
+
+test "the database refuses monthly figures that don't add up to a node's usage" {
+  with_server(() => {
+    (org, ids) = sample()
+    _ = org.report(ids.search, 5)
+    with db.Pool = db.new_pool(), Db = test_db.of_scene() {
+      expect db.execute(db.unchecked("update monthly_usage set freed = 1")) fails _
+      expect db.execute(db.unchecked("update monthly_usage set restarted = 1")) fails _
+      expect db.execute(db.unchecked("update monthly_usage set added = 6, restarted = 1")) == 1
+    }
   })
 }

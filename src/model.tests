@@ -203,7 +203,7 @@ fn figures(entries: [Entry], month: YearMonth) -> Text {
 }
 
 const report_header: Str = """
-  name,kind,node,parent,month,resource,own_opening,own_added,own_freed,own_closing,own_metered,own_refused,rolled_up_opening,rolled_up_added,rolled_up_freed,rolled_up_closing,rolled_up_metered,rolled_up_refused
+  name,kind,node,parent,month,resource,own_opening,own_added,own_freed,own_closing,own_metered,own_refused,rolled_up_opening,rolled_up_added,rolled_up_freed,rolled_up_closing,rolled_up_metered,rolled_up_refused,own_restarted,rolled_up_restarted
   """
 
 fn report_rows(ids: [Int], entries: [Entry], top: Int, month: YearMonth) -> List<Text> {
@@ -218,7 +218,7 @@ fn report_rows(ids: [Int], entries: [Entry], top: Int, month: YearMonth) -> List
     for resource in resources {
       below = entries.filter(entry => entry.resource == resource and is_under(entry.node, node))
       own = figures(below.filter(entry => entry.node == node), month)
-      rows.push("{described},{month},{resource},{own},{figures(below, month)}")
+      rows.push("{described},{month},{resource},{own},{figures(below, month)},0,0")
     }
   }
 

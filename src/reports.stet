@@ -18,18 +18,23 @@ pub fn add_routes(edit router: http.Router<Text>) {
   router.read("GET /orgs/:org/nodes/:node/reports/:month", download_report)
 }
 
-// `opening` is the usage when the month began.
-data Figures is Row { opening: i128 = 0, flows: Flows = Flows {} }
+// `opening` is the usage when last month ended, and `restarted` is what a restart then took away.
+data Figures is Row { opening: i128 = 0, restarted: i128 = 0, flows: Flows = Flows {} }
 
 fn Figures.plus(self, other: Figures) -> Figures {
-  Figures { opening: @opening + other.opening, flows: @flows.plus(other.flows) }
+  Figures {
+    opening: @opening + other.opening,
+    restarted: @restarted + other.restarted,
+    flows: @flows.plus(other.flows),
+  }
 }
 
 const figure_names: List<Text> = ["opening", "added", "freed", "closing", "metered", "refused"]
 
 fn Figures.cells(self) -> List<Text> {
   Flows { added, freed, metered, refused } = @flows
-  [@opening, added, freed, @opening + added - freed, metered, refused].map(figure => "{figure}")
+  closing = @opening - @restarted + added - freed
+  [@opening, added, freed, closing, metered, refused].map(figure => "{figure}")
 }
 
 // The keys are a node's id and a resource. One that has never had usage has no entry.
@@ -66,7 +71,8 @@ fn own_figures(edit tx: Tx, org: Tenant, month: YearMonth) -> FiguresByNode {
   first_day = month.first_day()
   rows = tx.all<Stored>("""
     select node, resource,
-      coalesce(sum(added - freed) filter (where month < {first_day}), 0) as opening,
+      coalesce(sum(added - freed - restarted) filter (where month < {first_day}), 0) as opening,
+      coalesce(sum(restarted) filter (where month = {first_day}), 0) as restarted,
       coalesce(sum(added) filter (where month = {first_day}), 0) as added,
       coalesce(sum(freed) filter (where month = {first_day}), 0) as freed,
       coalesce(sum(metered) filter (where month = {first_day}), 0) as metered,
@@ -103,16 +109,20 @@ fn sheet_of(
     ["name", "kind", "node", "parent", "month", "resource"]
       + figure_names.map(name => "own_{name}")
       + figure_names.map(name => "rolled_up_{name}")
+      + ["own_restarted", "rolled_up_restarted"]
   )
 
   for node in listed {
     id = node.id.value
     parent = if node.parent is some(above) { "{above}" } else { "" }
     for resource in Resource.all {
+      alone = own.get((id, resource)) else Figures {}
+      rolled_up = totals.get((id, resource)) else Figures {}
       sheet.write_row(
         [node.name, node.kind.name, "{id}", parent, "{month}", resource.name]
-          + (own.get((id, resource)) else Figures {}).cells()
-          + (totals.get((id, resource)) else Figures {}).cells()
+          + alone.cells()
+          + rolled_up.cells()
+          + ["{alone.restarted}", "{rolled_up.restarted}"]
       )
     }
   }

@@ -20,14 +20,14 @@ test "a report rolls a month up its subtree, and the next month opens where it c
     _ = agent.report(ids.ads, -2)
 
     expect compute_rows(finance, ids.research, "2027-03") == [
-      "Research,department,2,1,2027-03,compute,0,1,0,1,1,0,0,41,0,41,31,27",
-      "Search,project,3,2,2027-03,compute,0,10,0,10,0,0,0,10,0,10,0,0",
-      "Ads,project,4,2,2027-03,compute,0,30,0,30,30,27,0,30,0,30,30,27",
+      "Research,department,2,1,2027-03,compute,0,1,0,1,1,0,0,41,0,41,31,27,0,0",
+      "Search,project,3,2,2027-03,compute,0,10,0,10,0,0,0,10,0,10,0,0,0,0",
+      "Ads,project,4,2,2027-03,compute,0,30,0,30,30,27,0,30,0,30,30,27,0,0",
     ]
     expect compute_rows(finance, org.root, "2027-04")[0]
-      == "Acme,organization,1,,2027-04,compute,30,0,0,30,0,0,71,0,2,69,0,0"
+      == "Acme,organization,1,,2027-04,compute,30,0,0,30,0,0,71,0,2,69,0,0,0,0"
     expect compute_rows(finance, ids.ads, "2027-02")
-      == ["Ads,project,4,2,2027-02,compute,0,0,0,0,0,0,0,0,0,0,0,0"]
+      == ["Ads,project,4,2,2027-02,compute,0,0,0,0,0,0,0,0,0,0,0,0,0,0"]
   })
 }
 
@@ -38,7 +38,7 @@ test "a report on an earlier month lists a node that was added since" {
     owner = Org { ..org, client: log_in("platform") }
     _ = owner.report(owner.add(org.root, "project", "Maps"), 1)
     expect compute_rows(owner, org.root, "2027-03")[1]
-      == "Maps,project,2,1,2027-03,compute,0,0,0,0,0,0,0,0,0,0,0,0"
+      == "Maps,project,2,1,2027-03,compute,0,0,0,0,0,0,0,0,0,0,0,0,0,0"
   })
 }
 
@@ -67,6 +67,6 @@ test "a month's figures can outgrow 64 bits" {
     }
 
     _ = org.report(org.root, 1)
-    expect compute_rows(org, org.root, "2027-03")[0].ends_with("9223372036854775808")
+    expect compute_rows(org, org.root, "2027-03")[0].ends_with("9223372036854775808,0,0")
   })
 }
