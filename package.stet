@@ -14,4 +14,5 @@ limits src/main.stet
 
   // Every write to a quota or a grant goes through trees.stet, whose rules are proved.
   only src/trees may use src/access.editable_quotas, src/access.editable_grants, server/db_group
+  only src/restarts may use src/access.editable_schedules, src/trees.restart
   nobody may use db.unchecked

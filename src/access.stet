@@ -49,7 +49,7 @@ pub type Action =
   | ask   // for a grant
   | meter
   | manage             // nodes, limits, people, keys and others' grants
-  | size_organization  // by changing the root's limit
+  | size_organization  // by changing the root's limit, or what restarts
   | manage_owners
 
 table may(role: Role, action: Action) -> Bool {
@@ -232,6 +232,21 @@ pub fn history_of(org: Tenant) -> sql.Rows<History> { History.readable(org) }
 pub fn editable_history(member: Member, action: Action) -> sql.Writable<History> {
   member.must(action)
   History.writable(member.org)
+}
+
+pub type Schedules {}
+
+Schedules is tables.OfTenant {
+  name = "restart_schedule"
+  tenant_column = "org"
+}
+
+pub fn schedules_of(org: Tenant) -> sql.Rows<Schedules> { Schedules.readable(org) }
+
+// package.stet lets only restarts.stet call this.
+pub fn editable_schedules(member: Member, action: Action) -> sql.Writable<Schedules> {
+  member.must(action)
+  Schedules.writable(member.org)
 }
 
 pub fn seats(member: Member) -> sql.Writable<Seats> {

@@ -120,5 +120,17 @@ pub Migrations is db.Schema {
         """,
     ),
     db_rules.drop("history_adds_up"),
+    // A resource has no row until its setting is first changed. A month is written as 2027-03.
+    db.step(
+      "create_restart_schedule",
+      """
+        create table restart_schedule (
+          org text not null,
+          resource text not null,
+          is_monthly boolean not null,
+          month text not null,
+          primary key (org, resource))
+        """,
+    ),
   ]
 }

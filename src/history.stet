@@ -1,8 +1,9 @@
 // What happened to each node's own usage in each month, for finance's reports.
 import sql { Row }
+import time { YearMonth }
 import server/db { Tx }
 import ./access { Action, Member }
-import ./months
+import ./restarts { Period }
 import ./trees { Resource }
 
 // `added` and `freed` are the rises and falls of usage. `metered` is what agents reported as used,
@@ -19,26 +20,43 @@ pub fn Flows.plus(self, other: Flows) -> Flows {
   }
 }
 
-// Adds to this month's figures.
+// Adds to the figures of the month that the change was judged in.
 pub fn record(
   edit tx: Tx,
   member: Member,
   action: Action,
   node: Int,
-  resource: Resource,
+  period: Period,
   flows: Flows,
 ) {
-  month = months.for_change(edit tx, access.organization_to_change(member, action))
   tx.execute("""
     insert into {access.editable_history(member, action)}
       (resource, node, month, added, freed, metered, refused)
     values (
-      {resource}, {node}, {month.first_day()},
+      {period.resource}, {node}, {period.month.first_day()},
       {flows.added}, {flows.freed}, {flows.metered}, {flows.refused})
     on conflict (org, resource, node, month) do update set
       added = monthly_usage.added + excluded.added,
       freed = monthly_usage.freed + excluded.freed,
       metered = monthly_usage.metered + excluded.metered,
       refused = monthly_usage.refused + excluded.refused
+    """)
+}
+
+// Notes that the restart which began `month` takes all that's metered, so call it before that goes.
+pub fn record_restart(
+  edit tx: Tx,
+  member: Member,
+  action: Action,
+  resource: Resource,
+  month: YearMonth,
+) {
+  quotas = access.quotas_of(access.organization_to_change(member, action))
+  tx.execute("""
+    insert into {access.editable_history(member, action)}
+      (resource, node, month, added, freed, metered, refused, restarted)
+    select quota.resource, quota.node, {month.first_day()}::date, 0, 0, 0, 0, quota.metered
+    from {quotas} where quota.resource = {resource} and quota.metered > 0
+    on conflict (org, resource, node, month) do update set restarted = excluded.restarted
     """)
 }

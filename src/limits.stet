@@ -5,6 +5,7 @@ import server/http
 import server/verbs { Verbs }
 import ./access { Member }
 import ./quota { Amount }
+import ./restarts
 import ./trees { Resource }
 
 pub fn add_routes(edit router: http.Router<Text>) {
@@ -14,7 +15,8 @@ pub fn add_routes(edit router: http.Router<Text>) {
 data Limit is Json { limit: Amount, reserve: Amount = 0 }
 
 fn set_limit(member: Member, edit tx: Tx, node: Int, resource: Resource, new: Limit) -> Limit {
-  trees.update_limits(edit tx, member, resource, tree => {
+  period = restarts.catch_up(edit tx, member, :manage, resource)
+  trees.update_limits(edit tx, member, period, tree => {
     // An admin who could raise the root's limit would have no quota at all.
     if tree.nodes.get(node) is some(was) and was.parent is none and was.limit != new.limit {
       member.must(:size_organization)

@@ -45,6 +45,7 @@ fn every_write() -> List<Call> {
       admin.new_request("POST", "{org.path}/keys", new_key),
       admin.new_request("POST", "{org.path}/nodes", new_node.finish()),
       admin.new_request("PUT", "{node}/limits/compute", `{"limit":21}`),
+      owner.new_request("PUT", "{org.path}/restarts/compute", `{"monthly":true}`),
       with_key(admin).new_request("POST", "{node}/usage", one),
       match name {
         "removed" => owner.new_request("DELETE", seat, "")

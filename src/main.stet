@@ -22,7 +22,9 @@ import ./metering
 import ./usage
 import ./refusals
 import ./limits
+import ./restarts
 import ./history
+import ./months
 import ./trees
 
 fn add_routes(edit router: http.Router<Text>) {
@@ -31,6 +33,7 @@ fn add_routes(edit router: http.Router<Text>) {
   api_keys.add_routes(edit router)
   nodes.add_routes(edit router)
   limits.add_routes(edit router)
+  restarts.add_routes(edit router)
   router.with(access.keys_too, group => {
     usage.add_routes(edit group)
     metering.add_routes(edit group)
@@ -67,13 +70,17 @@ fn main() {
   })
 }
 
-// Only these, what they call and the libraries write to the database. The first three keep the
+// Only these, what they call and the libraries write to the database. The first four keep the
 // proved rules, so the others mustn't change a quota or a grant except through them.
 claim never uses Db.write except [
   trees.update_limits,
   trees.update_usage,
   trees.add_grant,
+  trees.restart,
   history.record,
+  history.record_restart,
+  months.for_change,
+  restarts.save,
   nodes.insert,
   people.set_role,
   people.remove_person,

@@ -21,7 +21,7 @@ fn set_up_organization(name: Str) -> Customer {
   (agent, workload) = (org.as_new_key("meter", name), org.as_new_key("workload", name))
   spare_key = org.add_key("workload", name)
   ids = org.add_sample_nodes()
-  _ = org.set_limit(ids.search, 25)
+  _ = (org.set_limit(ids.search, 25), org.set_restarts(true))
   _ = org.report(ids.search, 1, org.ask(ids.search, 3).int_at("id"))
   for resource in resources[1..] {
     org.on(resource).set_sample_limits(ids)

@@ -8,6 +8,7 @@ import ./access { Member }
 import ./history { Flows }
 import ./quota { Amount, Change, Outcome }
 import ./refusals { Named }
+import ./restarts
 import ./trees { Resource }
 
 // Without an idempotency key, a retry would be counted twice.
@@ -39,14 +40,15 @@ fn report_usage(member: Member, edit tx: Tx, node: Int, report: Report) -> Respo
   Report { resource, amount, grant } = report
   member.must(:meter)
   error.check(grant is none or amount >= 0, "a report that frees usage can't name a grant")
-  (outcome, saved) = trees.update_usage(edit tx, member, :meter, resource, grant, ledger => {
+  period = restarts.catch_up(edit tx, member, :meter, resource)
+  (outcome, saved) = trees.update_usage(edit tx, member, :meter, period, grant, ledger => {
     if grant is none { ledger.tree.meter(node, amount, 0) } else { ledger.draw(node, amount) }
   }) catch failure {
     refusal = refusals.explained(failure) else fail failure
     if amount < 0 { fail failure }
 
     // This was used, although none of it fits, so finance has to be able to see it.
-    history.record(edit tx, member, :meter, node, resource, Flows { refused: amount })
+    history.record(edit tx, member, :meter, node, period, Flows { refused: amount })
     return refusal.as_saved_refusal().any_repeat()
   }
 
@@ -58,7 +60,7 @@ fn report_usage(member: Member, edit tx: Tx, node: Int, report: Report) -> Respo
     Flows { added: counted - covered, metered: counted, refused }
   }
 
-  history.record(edit tx, member, :meter, node, resource, flows)
+  history.record(edit tx, member, :meter, node, period, flows)
 
   now = saved.tree.nodes[node]
   recorded = Recorded {

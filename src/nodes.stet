@@ -9,6 +9,7 @@ import server/row
 import server/row_ids { Id }
 import server/verbs { Verbs }
 import ./access { Member, Nodes, Staff }
+import ./restarts
 import ./trees { Resource }
 
 pub fn add_routes(edit router: http.Router<Text>) {
@@ -79,7 +80,8 @@ fn insert(edit tx: Tx, member: Member, parent: Int?, kind: Kind, name: Str) -> N
 
   id = node.id.value
   for resource in Resource.all {
-    trees.update_limits(edit tx, member, resource, tree => tree.add(id, parent))
+    period = restarts.catch_up(edit tx, member, :manage, resource)
+    trees.update_limits(edit tx, member, period, tree => tree.add(id, parent))
   }
 
   node

@@ -58,6 +58,10 @@ pub fn Org.set_limit(self, node: Int, limit: Int, reserve: Int = 0) -> Reply {
   @client.put("{@path}/nodes/{node}/limits/{@resource}", body)
 }
 
+pub fn Org.set_restarts(self, monthly: Bool) -> Reply {
+  @client.put("{@path}/restarts/{@resource}", json.object().put("monthly", monthly).finish())
+}
+
 pub data Ids { research: Int, search: Int, ads: Int }
 
 // The organization has 100 of compute. Its department Research has 60, of which 10 is reserve, and

@@ -11,6 +11,7 @@ import ./access { Action, Member }
 import ./ledger { Grant, Ledger, holds_follow_grant, only_shrinks }
 import ./quota { Amount, Quota, Refusal, Tree }
 import ./refusals
+import ./restarts { Period }
 
 pub type Resource = compute | storage | requests
 pub Resource is Json
@@ -35,10 +36,10 @@ fn tree_key(member: Member, action: Action, resource: Resource) -> db_group.Key 
 pub fn update_limits(
   edit tx: Tx,
   member: Member,
-  resource: Resource,
+  period: Period,
   change: pure fn(edit Tree) fails Refusal | error.Error,
 ) {
-  key = tree_key(member, :manage, resource)
+  key = tree_key(member, :manage, period.resource)
   _ = db_group.update(edit tx, key, Tree {}, tables, Tree.passes_check, tree => {
     keep_limit_rules(edit tree, change)
   }) catch Refusal(refusal) {
@@ -51,11 +52,11 @@ pub fn update_usage<T: Owned>(
   edit tx: Tx,
   member: Member,
   action: Action,
-  resource: Resource,
+  period: Period,
   grant_id: Int?,
   change: pure fn(edit Ledger) -> T fails Refusal,
 ) -> (T, Ledger) {
-  key = tree_key(member, action, resource)
+  key = tree_key(member, action, period.resource)
   grants = db_group.owned_tables(access.editable_grants(member, action))
   db_group.update_several(
     edit tx,
@@ -64,7 +65,7 @@ pub fn update_usage<T: Owned>(
       groups.add(key, edit ledger.tree, tables, Tree.passes_check)
       if grant_id is some(id) {
         groups.add(
-          grants.key([resource.name, "{id}"]),
+          grants.key([period.resource.name, "{id}"]),
           edit ledger.grant,
           grant_tables,
           is_valid_grant,
@@ -81,11 +82,11 @@ pub fn update_usage<T: Owned>(
 pub fn add_grant<R: Row + Owned>(
   edit tx: Tx,
   member: Member,
-  resource: Resource,
+  period: Period,
   node: Int,
   amount: Amount,
 ) -> R {
-  key = tree_key(member, :ask, resource)
+  key = tree_key(member, :ask, period.resource)
   (grant, _) = db_group.update_several(
     edit tx,
     Ledger {},
@@ -100,9 +101,15 @@ pub fn add_grant<R: Row + Owned>(
 
   row.required(tx.execute_one<R>("""
     insert into {access.editable_grants(member, :ask)} (node, resource, holder, amount, held)
-    values ({grant.node}, {resource}, {grant.holder}, {grant.amount}, {grant.held})
+    values ({grant.node}, {period.resource}, {grant.holder}, {grant.amount}, {grant.held})
     returning *
     """))
+}
+
+// Locks and loads a tree, and saves its restart. package.stet lets only restarts.stet call this.
+pub fn restart(edit tx: Tx, member: Member, action: Action, resource: Resource) {
+  key = tree_key(member, action, resource)
+  _ = db_group.update(edit tx, key, Tree {}, tables, Tree.passes_check, tree => tree.restart())
 }
 
 // ## The rules

@@ -9,6 +9,7 @@ import ./access { Member }
 import ./history { Flows }
 import ./nodes { Paging }
 import ./quota { Amount }
+import ./restarts
 import ./trees { Resource }
 
 // Without an idempotency key, a retry would be counted twice. A release is safe to repeat as it is.
@@ -32,8 +33,9 @@ type Wanted = Int where 1 <= it <= quota.max_amount
 data NewGrant is Json { resource: Resource, amount: Wanted }
 
 fn ask_for_grant(member: Member, edit tx: Tx, node: Int, new: NewGrant) -> Created<Grant> {
-  grant = trees.add_grant<Grant>(edit tx, member, new.resource, node, new.amount)
-  history.record(edit tx, member, :ask, node, new.resource, Flows { added: new.amount })
+  period = restarts.catch_up(edit tx, member, :ask, new.resource)
+  grant = trees.add_grant<Grant>(edit tx, member, period, node, new.amount)
+  history.record(edit tx, member, :ask, node, period, Flows { added: new.amount })
   Created(grant)
 }
 
@@ -44,7 +46,7 @@ fn list_open_grants(member: Member, edit tx: Tx, paging: Paging) -> Page<Grant> 
 fn release(member: Member, edit tx: Tx, id: Int) {
   grant = error.found(tx.find<Grant>(access.own_grants(member), id))
   if grant.held == 0 { return }
-  (freed, _) =
-    trees.update_usage(edit tx, member, :ask, grant.resource, id, ledger => ledger.release())
-  history.record(edit tx, member, :ask, grant.node, grant.resource, Flows { freed })
+  period = restarts.catch_up(edit tx, member, :ask, grant.resource)
+  (freed, _) = trees.update_usage(edit tx, member, :ask, period, id, ledger => ledger.release())
+  history.record(edit tx, member, :ask, grant.node, period, Flows { freed })
 }

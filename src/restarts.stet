@@ -1,0 +1,59 @@
+// An organization's owner chooses which resources restart each month. Nothing runs at midnight: the
+// next change to a tree saves its restart first.
+import json { Json }
+import time { YearMonth }
+import server/db { Tx }
+import server/http
+import server/owned { Tenant }
+import server/verbs { Verbs }
+import ./access { Action, Member }
+import ./history
+import ./months
+import ./schedule { Schedule }
+import ./trees { Resource }
+
+pub fn add_routes(edit router: http.Router<Text>) {
+  router.change("PUT /orgs/:org/restarts/:resource", set_restarts)
+}
+
+data Setting is Json { monthly: Bool }
+
+// A restart hands out more quota, as raising the organization's limit does.
+fn set_restarts(member: Member, edit tx: Tx, resource: Resource, new: Setting) -> Setting {
+  period = catch_up(edit tx, member, :size_organization, resource)
+  schedule = Schedule { is_monthly: new.monthly, month: period.month }
+  save(edit tx, member, :size_organization, resource, schedule)
+  new
+}
+
+// A resource whose tree is up to date, and the month that a change to it is judged and counted in.
+// Changing a tree or its history takes one of these, so no change can miss a restart.
+pub check Period { pub readonly resource: Resource, pub readonly month: YearMonth }
+
+// Saves the resource's restart, if one is due. A change that's refused takes that back with it, and
+// leaves it due.
+pub fn catch_up(edit tx: Tx, member: Member, action: Action, resource: Resource) -> Period {
+  org = access.organization_to_change(member, action)
+  now = months.for_change(edit tx, org)
+  var schedule = load(edit tx, org, resource, now)
+  if schedule.advance(now) is some(due) {
+    history.record_restart(edit tx, member, action, resource, due)
+    trees.restart(edit tx, member, action, resource)
+    save(edit tx, member, action, resource, schedule)
+  }
+
+  Period { resource, month: schedule.month }
+}
+
+fn load(edit tx: Tx, org: Tenant, resource: Resource, now: YearMonth) -> Schedule {
+  tx.one<Schedule>("select * from {access.schedules_of(org)} where resource = {resource}")
+    else Schedule { is_monthly: false, month: now }
+}
+
+fn save(edit tx: Tx, member: Member, action: Action, resource: Resource, schedule: Schedule) {
+  tx.execute("""
+    insert into {access.editable_schedules(member, action)} (resource, is_monthly, month)
+    values ({resource}, {schedule.is_monthly}, {schedule.month})
+    on conflict (org, resource) do update set is_monthly = excluded.is_monthly, month = excluded.month
+    """)
+}
