@@ -12,6 +12,7 @@ import ./access { Member }
 import ./history { Flows }
 import ./months
 import ./nodes { Node }
+import ./restarts
 import ./trees { Resource }
 
 pub fn add_routes(edit router: http.Router<Text>) {
@@ -43,10 +44,10 @@ type FiguresByNode = Map<(Int, Resource), Figures>
 fn download_report(member: Member, node: Int, month: YearMonth) -> Response {
   org = access.organization_to_view(member)
   if month.year < 1 { fail error.not_found("there was no such year") }
-  (listed, own) = months.read(org, (tx, _) => {
+  (listed, own) = months.read(org, (tx, now) => {
     found = subtree(tx.all<Node>("select * from {access.nodes_of(org)} order by id"), node)
     if found.is_empty() { fail error.not_found() }
-    (found, own_figures(edit tx, org, month))
+    (found, own_figures(edit tx, org, month, now))
   })
 
   sheets.download("usage-{node}-{month}.csv", sheet_of(month, listed, own, roll_up(listed, own)))
@@ -66,8 +67,9 @@ fn subtree(all: [Node], top: Int) -> List<Node> {
 }
 
 data Stored is Row { node: Int, resource: Resource, figures: Figures }
+data Metered is Row { node: Int, metered: Int }
 
-fn own_figures(edit tx: Tx, org: Tenant, month: YearMonth) -> FiguresByNode {
+fn own_figures(edit tx: Tx, org: Tenant, month: YearMonth, now: YearMonth) -> FiguresByNode {
   first_day = month.first_day()
   rows = tx.all<Stored>("""
     select node, resource,
@@ -80,7 +82,21 @@ fn own_figures(edit tx: Tx, org: Tenant, month: YearMonth) -> FiguresByNode {
     from {access.history_of(org)} group by node, resource
     """)
 
-  Map.of(rows, row => ((row.node, row.resource), row.figures))
+  var own = Map.of(rows, row => ((row.node, row.resource), row.figures))
+
+  // A restart shows in the same way whether or not a change has saved it yet.
+  for resource, standing in restarts.standings(edit tx, org, now) {
+    began = standing.unsaved else continue
+    if month < began { continue }
+    for row in tx.all<Metered>(
+      "select node, metered from {access.quotas_of(org)} where resource = {resource}"
+    ) {
+      edit figures = own.get_or_insert((row.node, resource), Figures {})
+      if month == began { figures.restarted += row.metered } else { figures.opening -= row.metered }
+    }
+  }
+
+  own
 }
 
 // Going backward, each node is complete before it's added to its parent.

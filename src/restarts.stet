@@ -1,6 +1,7 @@
 // An organization's owner chooses which resources restart each month. Nothing runs at midnight: the
-// next change to a tree saves its restart first.
+// next change to a tree saves its restart first, and until then each read works it out.
 import json { Json }
+import sql { Row }
 import time { YearMonth }
 import server/db { Tx }
 import server/http
@@ -35,9 +36,9 @@ pub check Period { pub readonly resource: Resource, pub readonly month: YearMont
 pub fn catch_up(edit tx: Tx, member: Member, action: Action, resource: Resource) -> Period {
   org = access.organization_to_change(member, action)
   now = months.for_change(edit tx, org)
-  var schedule = load(edit tx, org, resource, now)
-  if schedule.advance(now) is some(due) {
-    history.record_restart(edit tx, member, action, resource, due)
+  Standing { schedule, unsaved } = standings(edit tx, org, now)[resource]
+  if unsaved is some(month) {
+    history.record_restart(edit tx, member, action, resource, month)
     trees.restart(edit tx, member, action, resource)
     save(edit tx, member, action, resource, schedule)
   }
@@ -45,9 +46,20 @@ pub fn catch_up(edit tx: Tx, member: Member, action: Action, resource: Resource)
   Period { resource, month: schedule.month }
 }
 
-fn load(edit tx: Tx, org: Tenant, resource: Resource, now: YearMonth) -> Schedule {
-  tx.one<Schedule>("select * from {access.schedules_of(org)} where resource = {resource}")
-    else Schedule { is_monthly: false, month: now }
+// A resource's schedule as of now, and the month of a restart that has happened but isn't saved.
+// All of the metered usage that's stored is from before that one.
+pub data Standing { schedule: Schedule, unsaved: YearMonth? }
+
+data Stored is Row { resource: Resource, schedule: Schedule }
+
+pub fn standings(edit tx: Tx, org: Tenant, now: YearMonth) -> Map<Resource, Standing> {
+  rows = tx.all<Stored>("select * from {access.schedules_of(org)}")
+  Map.of(Resource.all, resource => {
+    var schedule = rows.first_where(row => row.resource == resource)?.schedule
+      else Schedule { is_monthly: false, month: now }
+    unsaved = schedule.advance(now)
+    (resource, Standing { schedule, unsaved })
+  })
 }
 
 fn save(edit tx: Tx, member: Member, action: Action, resource: Resource, schedule: Schedule) {

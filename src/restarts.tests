@@ -1,7 +1,7 @@
 // Usage that starts again each month.
 import tasks
-import server/scenarios { Reply }
-import ./scene { Org, go_to, join, log_in, new_org, with_server }
+import server/scenarios { Reply, kill, move_clock, start }
+import ./scene { Org, across_midnight, go_to, join, log_in, new_org, with_server }
 
 with scenarios
 
@@ -35,6 +35,79 @@ fn figures(org: Org, node: Int, month: Str, whose: Str = "own") -> Text {
   names: List<Text> = ["opening", "restarted", "added", "freed", "closing", "metered", "refused"]
   shown = names.map(name => cells[columns.find("{whose}_{name}") else panic("there's no {name}")])
   "{shown[0]} - {shown[1]} + {shown[2]} - {shown[3]} = {shown[4]}, metered {shown[5]}, refused {shown[6]}"
+}
+
+// One figure of a node's rollup.
+fn shown(org: Org, node: Int, figure: Str) -> Int {
+  org.client.get("{org.path}/nodes/{node}/rollup").int_at("node.usage.{org.resource}.{figure}")
+}
+
+test "what a grant holds outlasts a restart, and a report against it counts in the new month" {
+  with_server(() => {
+    var org = acme()
+    search = add_search(org, 20)
+    grant = org.ask(search, 10).int_at("id")
+    _ = (org.report(search, 4, grant), org.report(search, 3))
+
+    skip_to(edit org, "2027-04-10T12:00:00")
+    expect shown(org, search, "own") == 6 and shown(org, search, "held") == 6
+    refused = org.ask(search, 15)
+    expect refused.status() == 409 and refused.int_at("available") == 14
+    expect org.report(search, 8, grant).body == `{"from_grant":6,"refused":0,"own":8,"rolled_up":8}`
+    expect figures(org, search, "2027-03") == "0 - 0 + 13 - 0 = 13, metered 7, refused 0"
+    expect figures(org, search, "2027-04") == "13 - 7 + 2 - 0 = 8, metered 8, refused 0"
+  })
+}
+
+test "a restart shows in the month that it began, although the server was stopped for months" {
+  with_server(() => {
+    var org = acme()
+    eng = org.add(org.root, "department", "Eng")
+    expect org.set_limit(eng, 50).status() == 200
+    search = add_search(org, 20, parent: eng)
+    _ = (org.report(eng, 5), org.report(search, 12))
+    expect figures(org, eng, "2027-04", "rolled_up") == "17 - 0 + 0 - 0 = 17, metered 0, refused 0"
+
+    kill()
+    go_to("2027-07-10T12:00:00")
+    start([])
+    org.client = log_in("platform")
+    nothing: Text = "0 - 0 + 0 - 0 = 0, metered 0, refused 0"
+    expect figures(org, eng, "2027-03", "rolled_up") == "0 - 0 + 17 - 0 = 17, metered 17, refused 0"
+    expect figures(org, eng, "2027-04") == "5 - 5 + 0 - 0 = 0, metered 0, refused 0"
+    expect figures(org, eng, "2027-04", "rolled_up") == "17 - 17 + 0 - 0 = 0, metered 0, refused 0"
+    for month in ["2027-05", "2027-06", "2027-07"] {
+      expect figures(org, eng, month) == nothing
+        and figures(org, eng, month, "rolled_up") == nothing
+    }
+
+    ended = [3, 4, 5, 6].map(month => "{org.path}/nodes/{eng}/reports/2027-0{month}")
+    before = ended.map(path => copy org.client.get(path).body)
+    expect org.report(search, 3).status() == 200
+    expect ended.map(path => copy org.client.get(path).body) == before
+    expect figures(org, eng, "2027-07", "rolled_up") == "0 - 0 + 3 - 0 = 3, metered 3, refused 0"
+    expect figures(org, eng, "2027-08", "rolled_up") == "3 - 0 + 0 - 0 = 3, metered 0, refused 0"
+  })
+}
+
+test "a retry from before midnight gets its first reply, and counts nothing in the new month" {
+  with_server(() => {
+    var org = acme()
+    search = add_search(org, 10)
+    skip_to(edit org, "2027-03-31T23:59:30")
+    (first, second) = (org.report(search, 12, key: "a"), org.report(search, 5, key: "b"))
+    expect first.status() == 200 and first.int_at("refused") == 2 and second.status() == 409
+
+    move_clock(1m)
+    (again, refused) = (org.report(search, 12, key: "a"), org.report(search, 5, key: "b"))
+    expect again.status() == 200 and again.body == first.body
+    expect refused.status() == 409 and refused.body == second.body
+    expect shown(org, search, "own") == 0
+    freeing = org.report(search, -1)
+    expect freeing.status() == 409 and freeing.text_at("error") == "frees_too_much"
+    expect figures(org, search, "2027-03") == "0 - 0 + 10 - 0 = 10, metered 10, refused 7"
+    expect figures(org, search, "2027-04") == "10 - 10 + 0 - 0 = 0, metered 0, refused 0"
+  })
 }
 
 test "a limit can be lowered as a month's first call, since the usage has gone" {
@@ -80,5 +153,36 @@ test "a clock that's set back over midnight doesn't reopen the month or restart 
 
     expect figures(org, search, "2027-03") == "0 - 0 + 20 - 0 = 20, metered 20, refused 0"
     expect figures(org, search, "2027-04") == "20 - 20 + 7 - 0 = 7, metered 7, refused 0"
+  })
+}
+
+test "a report that's being saved at midnight is judged in the month that shows it" {
+  with_server(() => {
+    var org = acme()
+    search = add_search(org, 10)
+    _ = org.report(search, 8)
+    skip_to(edit org, "2027-03-31T23:00:00")
+    (early, late) =
+      across_midnight("2027-04-01", () => org.report(search, 5), () => org.report(search, 6))
+
+    expect early.int_at("refused") == 3 and late.int_at("own") == 6
+    expect figures(org, search, "2027-03") == "0 - 0 + 10 - 0 = 10, metered 10, refused 3"
+    expect figures(org, search, "2027-04") == "10 - 10 + 6 - 0 = 6, metered 6, refused 0"
+  })
+}
+
+test "the month's first rollup waits for a setting that's being saved at midnight" {
+  monthly = each(true, false)
+  with_server(() => {
+    var org = acme(monthly: not monthly)
+    search = add_search(org, 10)
+    _ = org.report(search, 8)
+    skip_to(edit org, "2027-03-31T23:00:00")
+    path = "{org.path}/nodes/{search}/rollup"
+    (_, first) =
+      across_midnight("2027-04-01", () => org.set_restarts(monthly), () => org.client.get(path))
+
+    expect first.int_at("node.usage.compute.own") == (if monthly { 0 } else { 8 })
+    expect org.client.get(path).body == first.body
   })
 }

@@ -2,18 +2,21 @@
 import error
 import json { Json }
 import sql { Row }
+import time { YearMonth }
 import server/cached
 import server/db { Tx }
 import server/http
 import server/owned { Tenant }
 import server/verbs { Verbs }
 import ./access { Member }
+import ./months
 import ./nodes { Kind, Node }
-import ./quota { Amount, Quota }
+import ./quota { Amount, Quota, Tree }
+import ./restarts
 import ./trees { Resource }
 
 pub fn add_routes(edit router: http.Router<Text>) {
-  router.query("GET /orgs/:org/nodes/:node/rollup", show_rollup)
+  router.read("GET /orgs/:org/nodes/:node/rollup", show_rollup)
 }
 
 // `held` is the part of `own` that's in open grants.
@@ -30,22 +33,24 @@ data Usage {
 data Totals { id: Int, kind: Kind, name: Text, usage: Map<Text, Usage> }
 data Rollup is Json { node: Totals, children: List<Totals> }
 
-fn show_rollup(member: Member, edit tx: Tx, node: Int) -> Rollup {
-  cached.get(edit tx, access.organization_to_view(member), RollupOf { node })
+fn show_rollup(member: Member, node: Int) -> Rollup {
+  org = access.organization_to_view(member)
+  months.read(org, (tx, now) => cached.get(edit tx, org, RollupOf { node, now }))
 }
 
-data RollupOf is Json { node: Int }
+// A restart writes nothing at midnight, so the month is part of the question.
+data RollupOf is Json { node: Int, now: YearMonth }
 
 // An entry ends, on every copy of the server, as soon as a change to its organization commits.
 RollupOf is cached.Question<Tenant> {
   name = "rollups"
   ttl = 10m
-  fn answer(self, org: Tenant, edit tx: Tx) -> Rollup { load(edit tx, org, @node) }
+  fn answer(self, org: Tenant, edit tx: Tx) -> Rollup { load(edit tx, org, @node, @now) }
 }
 
 data Stored is Row { node: Int, resource: Resource, quota: Quota }
 
-fn load(edit tx: Tx, org: Tenant, id: Int) -> Rollup {
+fn load(edit tx: Tx, org: Tenant, id: Int, now: YearMonth) -> Rollup {
   family = tx.all<Node>(
     "select * from {access.nodes_of(org)} where id = {id} or parent = {id} order by id"
   )
@@ -56,11 +61,24 @@ fn load(edit tx: Tx, org: Tenant, id: Int) -> Rollup {
     quotas[(row.node, row.resource)] = row.quota
   }
 
+  for resource, standing in restarts.standings(edit tx, org, now) {
+    if standing.unsaved is none { continue }
+    for node, quota in restarted(edit tx, org, resource).nodes { quotas[(node, resource)] = quota }
+  }
+
   // A parent's id is less than its children's, so it comes first.
   Rollup {
     node: totals(family[0], quotas),
     children: family[1..].map(node => totals(node, quotas)),
   }
+}
+
+// The tree as the next change will find it. Its totals depend on the grants of every node below.
+fn restarted(edit tx: Tx, org: Tenant, resource: Resource) -> Tree {
+  rows = tx.all<Stored>("select * from {access.quotas_of(org)} where resource = {resource}")
+  var tree = Tree { nodes: Map.of(rows, row => (row.node, row.quota)) }
+  tree.restart()
+  tree
 }
 
 fn totals(node: Node, quotas: Map<(Int, Resource), Quota>) -> Totals {

@@ -165,7 +165,9 @@ fn hold_up_saves(length: Duration) {
   with db.Pool = db.new_pool(), Db = test_db.of_scene() {
     db.transaction(tx => {
       while Clock.now() < end {
-        _ = tx.execute_and_count(db.unchecked("lock table monthly_usage in share mode"))
+        _ = tx.execute_and_count(
+          db.unchecked("lock table monthly_usage, restart_schedule in share mode")
+        )
       }
     })
   }
