@@ -8,11 +8,18 @@ import ./access { Member }
 import ./quota { Refusal }
 
 pub data Named is Json { id: Int, name: Text }
-data Explanation is Json { error: Text, message: Text, node: Named, available: Int? }
+
+data Explanation is Json {
+  error: Text,
+  message: Text,
+  node: Named,
+  available: Int?,
+  restarts_at: Text?,
+}
 
 const attachment_name: Str = "explanation"
 
-pub fn explain(edit tx: Tx, member: Member, refusal: Refusal) -> error.Error {
+pub fn explain(edit tx: Tx, member: Member, refusal: Refusal, next_restart: Text?) -> error.Error {
   (id, code, reason) = match refusal {
     :no_such_node => return error.not_found()
     :no_such_grant => return error.not_found("the node has no such grant")
@@ -25,7 +32,14 @@ pub fn explain(edit tx: Tx, member: Member, refusal: Refusal) -> error.Error {
 
   node = named(edit tx, member, id)
   available: Int? = if refusal is :ran_out(room) { room.available } else { none }
-  conflict(Explanation { error: code, message: "{node.name} {reason}", node, available })
+  restarts_at = if refusal is :ran_out(_) { next_restart } else { none }
+  conflict(Explanation {
+    error: code,
+    message: "{node.name} {reason}",
+    node,
+    available,
+    restarts_at,
+  })
 }
 
 pub fn named(edit tx: Tx, member: Member, id: Int) -> Named {

@@ -29,7 +29,11 @@ fn set_restarts(member: Member, edit tx: Tx, resource: Resource, new: Setting) -
 
 // A resource whose tree is up to date, and the month that a change to it is judged and counted in.
 // Changing a tree or its history takes one of these, so no change can miss a restart.
-pub check Period { pub readonly resource: Resource, pub readonly month: YearMonth }
+pub check Period {
+  pub readonly resource: Resource,
+  pub readonly month: YearMonth,
+  pub readonly restarts_at: Text?,
+}
 
 // Saves the resource's restart, if one is due. A change that's refused takes that back with it, and
 // leaves it due.
@@ -43,7 +47,7 @@ pub fn catch_up(edit tx: Tx, member: Member, action: Action, resource: Resource)
     save(edit tx, member, action, resource, schedule)
   }
 
-  Period { resource, month: schedule.month }
+  Period { resource, month: schedule.month, restarts_at: schedule.next_restart() }
 }
 
 // A resource's schedule as of now, and the month of a restart that has happened but isn't saved.

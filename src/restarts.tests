@@ -1,4 +1,5 @@
 // Usage that starts again each month.
+import json
 import tasks
 import server/scenarios { Reply, kill, move_clock, start }
 import ./scene { Org, across_midnight, go_to, join, log_in, new_org, with_server }
@@ -40,6 +41,90 @@ fn figures(org: Org, node: Int, month: Str, whose: Str = "own") -> Text {
 // One figure of a node's rollup.
 fn shown(org: Org, node: Int, figure: Str) -> Int {
   org.client.get("{org.path}/nodes/{node}/rollup").int_at("node.usage.{org.resource}.{figure}")
+}
+
+fn restarts_at(org: Org, node: Int) -> Text? {
+  rollup = json.parse(org.client.get("{org.path}/nodes/{node}/rollup").body)
+  copy rollup.at("node").at("usage").at(org.resource).at("restarts_at").opt_text()
+}
+
+test "usage and borrowing fall at midnight with no call, and a refusal says when that will be" {
+  with_server(() => {
+    var org = acme(reserve: 10)
+    search = add_search(org, 20)
+    _ = (org.on("storage").set_limit(org.root, 100), org.on("storage").set_limit(search, 20))
+    _ = (org.report(search, 30), org.on("storage").report(search, 15))
+
+    skip_to(edit org, "2027-03-31T23:59:30")
+    refused = org.ask(search, 1, key: "once")
+    expect refused.status() == 409 and refused.int_at("available") == 0
+    expect refused.text_at("restarts_at") == "2027-04-01T00:00:00Z"
+    expect shown(org, search, "own") == 30 and shown(org, search, "borrowed") == 10
+    expect shown(org, org.root, "rolled_up") == 30
+
+    move_clock(1m)
+    rollup = org.client.get("{org.path}/nodes/{search}/rollup")
+    expect rollup.json_at("node.usage.compute")
+      == `{"limit":20,"reserve":0,"own":0,"held":0,"rolled_up":0,"borrowed":0,"restarts_at":"2027-05-01T00:00:00Z"}`
+    expect rollup.json_at("node.usage.storage")
+      == `{"limit":20,"reserve":0,"own":15,"held":0,"rolled_up":15,"borrowed":0}`
+    above = org.client.get("{org.path}/nodes/{org.root}/rollup")
+    expect above.int_at("node.usage.compute.rolled_up") == 0
+    expect above.json_at("children.0") == rollup.json_at("node")
+    expect org.ask(search, 1, key: "once").status() == 201
+  })
+}
+
+test "what matters is how the setting stood when a month ended" {
+  with_server(() => {
+    var org = acme(monthly: false)
+    search = add_search(org, 20)
+    _ = org.report(search, 8)
+
+    skip_to(edit org, "2027-04-10T12:00:00")
+    expect org.set_restarts(true).status() == 200
+    expect shown(org, search, "own") == 8 and restarts_at(org, search) == "2027-05-01T00:00:00Z"
+    _ = (org.report(search, 2), org.set_restarts(false), org.set_restarts(true))
+    expect shown(org, search, "own") == 10
+
+    skip_to(edit org, "2027-05-10T12:00:00")
+    expect org.set_restarts(false).body == `{"monthly":false}`
+    expect shown(org, search, "own") == 0 and restarts_at(org, search) is none
+    _ = org.report(search, 4)
+
+    skip_to(edit org, "2027-06-10T12:00:00")
+    expect shown(org, search, "own") == 4
+    expect figures(org, search, "2027-04") == "8 - 0 + 2 - 0 = 10, metered 2, refused 0"
+    expect figures(org, search, "2027-05") == "10 - 10 + 4 - 0 = 4, metered 4, refused 0"
+    expect figures(org, search, "2027-06") == "4 - 0 + 0 - 0 = 4, metered 0, refused 0"
+  })
+}
+
+test "only an organization's own owner can make it restart" {
+  with_server(() => {
+    var org = acme(monthly: false)
+    search = add_search(org, 20)
+    _ = org.report(search, 8)
+    (other, (bo, id)) = (new_org("Other"), join("bo"))
+    expect other.set_role(id, "owner").status() == 204
+
+    for role in ["admin", "finance"] {
+      expect org.as_new_person(role, role).set_restarts(true).status() == 403
+    }
+
+    for role in ["meter", "workload", "dashboard"] {
+      expect org.as_new_key(role).set_restarts(true).status() == 401
+    }
+
+    expect Org { ..org, client: bo }.set_restarts(true).status() == 404
+    expect org.client.put("{org.path}/restarts/compute", `{}`).status() == 400
+    expect org.on("gpu").set_restarts(true).status() == 404
+    expect Org { ..other, client: bo }.set_restarts(true).status() == 200
+
+    skip_to(edit org, "2027-04-10T12:00:00")
+    expect shown(org, search, "own") == 8 and restarts_at(org, search) is none
+    expect figures(org, search, "2027-04") == "8 - 0 + 0 - 0 = 8, metered 0, refused 0"
+  })
 }
 
 test "what a grant holds outlasts a restart, and a report against it counts in the new month" {

@@ -12,7 +12,7 @@ import ./access { Member }
 import ./months
 import ./nodes { Kind, Node }
 import ./quota { Amount, Quota, Tree }
-import ./restarts
+import ./restarts { Standing }
 import ./trees { Resource }
 
 pub fn add_routes(edit router: http.Router<Text>) {
@@ -27,6 +27,7 @@ data Usage {
   held: Amount,
   rolled_up: Amount,
   borrowed: Int,
+  restarts_at: Text?,
 }
 
 // `usage` has an entry for each resource.
@@ -61,15 +62,16 @@ fn load(edit tx: Tx, org: Tenant, id: Int, now: YearMonth) -> Rollup {
     quotas[(row.node, row.resource)] = row.quota
   }
 
-  for resource, standing in restarts.standings(edit tx, org, now) {
+  standings = restarts.standings(edit tx, org, now)
+  for resource, standing in standings {
     if standing.unsaved is none { continue }
     for node, quota in restarted(edit tx, org, resource).nodes { quotas[(node, resource)] = quota }
   }
 
   // A parent's id is less than its children's, so it comes first.
   Rollup {
-    node: totals(family[0], quotas),
-    children: family[1..].map(node => totals(node, quotas)),
+    node: totals(family[0], quotas, standings),
+    children: family[1..].map(node => totals(node, quotas, standings)),
   }
 }
 
@@ -81,13 +83,20 @@ fn restarted(edit tx: Tx, org: Tenant, resource: Resource) -> Tree {
   tree
 }
 
-fn totals(node: Node, quotas: Map<(Int, Resource), Quota>) -> Totals {
+fn totals(
+  node: Node,
+  quotas: Map<(Int, Resource), Quota>,
+  standings: Map<Resource, Standing>,
+) -> Totals {
   id = node.id.value
-  usage = Map.of(Resource.all, resource => (copy resource.name, usage_of(quotas[(id, resource)])))
+  usage = Map.of(Resource.all, resource => {
+    (copy resource.name, usage_of(quotas[(id, resource)], standings[resource]))
+  })
+
   Totals { id, kind: node.kind, name: node.name, usage }
 }
 
-fn usage_of(stored: Quota) -> Usage {
+fn usage_of(stored: Quota, standing: Standing) -> Usage {
   Usage {
     limit: stored.limit,
     reserve: stored.reserve,
@@ -95,5 +104,6 @@ fn usage_of(stored: Quota) -> Usage {
     held: stored.held,
     rolled_up: stored.total,
     borrowed: stored.borrowed(),
+    restarts_at: standing.schedule.next_restart(),
   }
 }

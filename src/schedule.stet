@@ -21,6 +21,11 @@ pub fn Schedule.advance(edit self, now: YearMonth) -> YearMonth? {
   if @is_monthly { due } else { none }
 }
 
+// As the API writes it, which is without the milliseconds that a Moment's JSON has.
+pub fn Schedule.next_restart(self) -> Text? {
+  if @is_monthly { "{month_after(@month).first_day()}T00:00:00Z" } else { none }
+}
+
 fn month_after(month: YearMonth) -> YearMonth {
   month.plus_months(1) else panic("the clock is before the end of the year 9999")
 }

@@ -43,7 +43,7 @@ pub fn update_limits(
   _ = db_group.update(edit tx, key, Tree {}, tables, Tree.passes_check, tree => {
     keep_limit_rules(edit tree, change)
   }) catch Refusal(refusal) {
-    fail refusals.explain(edit tx, member, refusal)
+    fail refusals.explain(edit tx, member, refusal, period.restarts_at)
   }
 }
 
@@ -74,7 +74,7 @@ pub fn update_usage<T: Owned>(
     },
     ledger => keep_usage_rules(edit ledger, change),
   ) catch Refusal(refusal) {
-    fail refusals.explain(edit tx, member, refusal)
+    fail refusals.explain(edit tx, member, refusal, period.restarts_at)
   }
 }
 
@@ -96,7 +96,7 @@ pub fn add_grant<R: Row + Owned>(
       ledger.grant.take() else panic("a request that isn't refused makes a grant")
     },
   ) catch Refusal(refusal) {
-    fail refusals.explain(edit tx, member, refusal)
+    fail refusals.explain(edit tx, member, refusal, period.restarts_at)
   }
 
   row.required(tx.execute_one<R>("""
