@@ -17,7 +17,7 @@ data ModelNode { limit: Int = 0, reserve: Int = 0, metered: Int = 0 }
 data ModelGrant { id: Int, node: Int, held: Int }
 
 // There's one of these for each resource.
-data Model { nodes: List<ModelNode> = [], grants: List<ModelGrant> = [] }
+data Model { nodes: List<ModelNode> = [], grants: List<ModelGrant> = [], is_monthly: Bool = false }
 
 fn children(node: Int) -> List<Int> {
   var found = List<Int>()
@@ -178,8 +178,29 @@ fn random_step(edit rng: random.Rng, org: Org, ids: [Int], model: Model) -> Step
 
 // ## Its months
 
-// What one step did to a node's own usage of a resource.
-data Entry { month: YearMonth, resource: Text, node: Int, change: Int, metered: Int, refused: Int }
+// What one step or restart did to a node's own usage of a resource.
+data Entry {
+  month: YearMonth,
+  resource: Text,
+  node: Int,
+  change: Int = 0,
+  metered: Int = 0,
+  refused: Int = 0,
+  restarted: Int = 0,
+}
+
+// The model restarts at midnight, where the service waits for a change.
+fn Model.begin_month(edit self, month: YearMonth, resource: Str, edit entries: List<Entry>) {
+  if not @is_monthly { return }
+  for node in 0..@nodes.size {
+    entries.push(Entry { month, resource, node, restarted: @nodes[node].metered })
+    @nodes[node].metered = 0
+  }
+}
+
+fn Model.restarts_at(self, month: YearMonth) -> Text? {
+  if @is_monthly { "{try month.last_day().plus_days(1)}T00:00:00Z" } else { none }
+}
 
 fn Step.entry(self, month: YearMonth, resource: Str, was: Model) -> Entry {
   now = if @next.is_allowed() { @next } else { was }
@@ -194,12 +215,18 @@ fn is_under(node: Int, top: Int) -> Bool {
 
 fn figures(entries: [Entry], month: YearMonth) -> Text {
   during = entries.filter(entry => entry.month == month)
-  opening = entries.filter(entry => entry.month < month).sum(entry => entry.change)
+  opening =
+    entries.filter(entry => entry.month < month).sum(entry => entry.change - entry.restarted)
   added = during.sum(entry => max(entry.change, 0))
   freed = during.sum(entry => max(-entry.change, 0))
-  closing = entries.filter(entry => entry.month <= month).sum(entry => entry.change)
+  closing =
+    entries.filter(entry => entry.month <= month).sum(entry => entry.change - entry.restarted)
   (metered, refused) = (during.sum(entry => entry.metered), during.sum(entry => entry.refused))
   "{opening},{added},{freed},{closing},{metered},{refused}"
+}
+
+fn restarted(entries: [Entry], month: YearMonth) -> Int {
+  entries.filter(entry => entry.month == month).sum(entry => entry.restarted)
 }
 
 const report_header: Str = """
@@ -217,8 +244,11 @@ fn report_rows(ids: [Int], entries: [Entry], top: Int, month: YearMonth) -> List
 
     for resource in resources {
       below = entries.filter(entry => entry.resource == resource and is_under(entry.node, node))
-      own = figures(below.filter(entry => entry.node == node), month)
-      rows.push("{described},{month},{resource},{own},{figures(below, month)},0,0")
+      own = below.filter(entry => entry.node == node)
+      restarts = "{restarted(own, month)},{restarted(below, month)}"
+      rows.push(
+        "{described},{month},{resource},{figures(own, month)},{figures(below, month)},{restarts}"
+      )
     }
   }
 
@@ -246,9 +276,10 @@ data Usage is json.Json {
   held: Int,
   rolled_up: Int,
   borrowed: Int,
+  restarts_at: Text?,
 }
 
-fn Model.usage(self, node: Int) -> Text {
+fn Model.usage(self, node: Int, month: YearMonth) -> Text {
   json.encode(Usage {
     limit: @nodes[node].limit,
     reserve: @nodes[node].reserve,
@@ -256,17 +287,19 @@ fn Model.usage(self, node: Int) -> Text {
     held: @held(node),
     rolled_up: @rolled_up(node),
     borrowed: @over(node),
+    restarts_at: @restarts_at(month),
   })
 }
 
-fn expect_same_rollups(org: Org, ids: [Int], models: [Model]) {
+fn expect_same_rollups(org: Org, ids: [Int], models: [Model], month: YearMonth) {
   for node, id in ids {
     shown = org.client.get("{org.path}/nodes/{id}/rollup")
     expect shown.int_at("children.size") == children(node).size
     for at, resource in resources {
-      expect shown.json_at("node.usage.{resource}") == models[at].usage(node)
+      expect shown.json_at("node.usage.{resource}") == models[at].usage(node, month)
       for position, child in children(node) {
-        expect shown.json_at("children.{position}.usage.{resource}") == models[at].usage(child)
+        expect shown.json_at("children.{position}.usage.{resource}")
+          == models[at].usage(child, month)
       }
     }
   }
@@ -293,14 +326,30 @@ fn add_nodes(org: Org) -> (List<Int>, Model) {
   (ids, model)
 }
 
+// Sometimes sets whether a resource restarts. Storage is never set.
+fn change_setting(edit rng: random.Rng, org: Org, edit model: Model) {
+  if org.resource == "storage" or rng.below(8) != 0 { return }
+  model.is_monthly = rng.below(3) != 0
+  expect org.set_restarts(model.is_monthly).status() == 200
+}
+
 // Takes a random step on the service and on the model, and returns it.
-fn take_step(edit rng: random.Rng, org: Org, ids: [Int], edit model: Model) -> Step {
+fn take_step(
+  edit rng: random.Rng,
+  org: Org,
+  ids: [Int],
+  edit model: Model,
+  month: YearMonth,
+) -> Step {
   step = random_step(edit rng, org, ids, model)
   if step.next.is_allowed() {
     expect step.reply.status() is 200 | 201 | 204
     model = step.next
   } else {
     expect step.reply.status() == 409 and step.reasons.has(reason_in(step.reply, ids))
+    is_full = step.reply.text_at("error") == "quota_exceeded"
+    expect json.parse(step.reply.body).at("restarts_at").opt_text()
+      == (if is_full { model.restarts_at(month) } else { none })
   }
 
   step
@@ -321,20 +370,27 @@ test "the service agrees with the model" {
       month = months[passed + 1]
       for round in 1..=rounds {
         for at, resource in resources {
+          change_setting(edit rng, org.on(resource), edit models[at])
           was = copy models[at]
-          step = take_step(edit rng, org.on(resource), ids, edit models[at])
+          step = take_step(edit rng, org.on(resource), ids, edit models[at], month)
           entries.push(step.entry(month, resource, was))
           if step.reply.status() == 409 { errors.add(step.reply.text_at("error")) }
         }
 
         if round % 10 != 0 { continue }
-        expect_same_rollups(org, ids, models)
+        expect_same_rollups(org, ids, models, month)
         expect_same_report(org, ids, entries, 0, month)
         for at, resource in resources { expect_same_grants(org.on(resource), ids, models[at]) }
       }
 
       move_clock(day * month.last_day().day)
       org.client = log_in("platform")
+
+      // No change has been made in the new month yet.
+      next = months[passed + 2]
+      for at, resource in resources { models[at].begin_month(next, resource, edit entries) }
+      expect_same_rollups(org, ids, models, next)
+      for shown in months[passed + 1..] { expect_same_report(org, ids, entries, 0, shown) }
     }
 
     // No month has changed since it ended. The first and the last of these had no steps.
@@ -342,7 +398,7 @@ test "the service agrees with the model" {
       for top in 0..ids.size { expect_same_report(org, ids, entries, top, month) }
     }
 
-    // The steps reached every kind of refusal.
-    expect errors.size == 5
+    // The steps reached every kind of refusal, and some restarts.
+    expect errors.size == 5 and entries.any(entry => entry.restarted > 0)
   })
 }

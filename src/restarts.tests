@@ -1,7 +1,7 @@
 // Usage that starts again each month.
 import json
 import tasks
-import server/scenarios { Reply, kill, move_clock, start }
+import server/scenarios { Reply, becomes_true, kill, move_clock, start }
 import ./scene { Org, across_midnight, go_to, join, log_in, new_org, with_server }
 
 with scenarios
@@ -269,5 +269,21 @@ test "the month's first rollup waits for a setting that's being saved at midnigh
 
     expect first.int_at("node.usage.compute.own") == (if monthly { 0 } else { 8 })
     expect org.client.get(path).body == first.body
+  })
+}
+
+test "a month's first report is retried after any fault, and it and the restart each count once" {
+  set_time_limit(5m)
+  with_server(() => {
+    var org = acme()
+    search = add_search(org, 10)
+    _ = (org.report(search, 8), org.report(org.root, 3))
+    skip_to(edit org, "2027-04-01T00:00:00")
+    _ = simulate(() => org.report(search, 6, key: "once"))
+    expect becomes_true(2m, () => org.report(search, 6, key: "once").end is :status(200))
+
+    expect shown(org, search, "own") == 6 and shown(org, org.root, "rolled_up") == 6
+    expect figures(org, org.root, "2027-04", "rolled_up")
+      == "11 - 11 + 6 - 0 = 6, metered 6, refused 0"
   })
 }
