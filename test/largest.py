@@ -1,6 +1,6 @@
 #!/usr/bin/env python3
 """Runs two copies of the built server on one database: first racing for one reserve and for
-one limit, and then on the largest trees that are allowed."""
+one limit, and then on the largest trees that are allowed, across a restart too."""
 import csv
 import io
 import json
@@ -74,6 +74,10 @@ def rolled_up(org, node, copy):
     return must(200, "GET", f"{org}/nodes/{node}/rollup", copy=copy)["node"]["usage"]["compute"]["rolled_up"]
 
 
+def sql(statement):
+    subprocess.run(["psql", "-qX", "-v", "ON_ERROR_STOP=1", os.environ["DATABASE_URL"]], input=statement, text=True, check=True)
+
+
 def race():
     org, root = new_org("Race")
     children = [add(org, root, f"child {n}") for n in range(4)]
@@ -142,6 +146,45 @@ def largest():
     assert overrun["ran_out"] == {"id": chain[-1], "name": "𝄞" * 100}, overrun
     assert timed("a refused report", 409, "POST", f"{deepest}/usage", everything)["available"] == 0
     assert rolled_up(org, root, 1) == MAX_AMOUNT
+    return org, chain
+
+
+def restart(org, chain):
+    """The real clock can't be moved, so this stores what January 2020 would have left: storage
+    restarts, and every node has metered 1 of it."""
+    tenant, root = org.removeprefix("/orgs/"), chain[0]
+    timed("a setting", 200, "PUT", f"{org}/restarts/storage", {"monthly": True})
+    totals = {node: len(chain) - depth for depth, node in enumerate(chain)} | {root: MAX_NODES}
+    total = f"coalesce(('{json.dumps(totals)}'::jsonb ->> node::text)::bigint, 1)"
+    rows = f"org = '{tenant}' and resource = 'storage'"
+    sql(f"""
+        begin;
+        update restart_schedule set month = '2020-01' where {rows};
+        update quota set metered = 1, total = {total}, usage_limit = {total} where {rows};
+        insert into monthly_usage (org, resource, node, month, added, freed, metered, refused)
+          select org, resource, node, '2020-01-01', 1, 0, 1, 0 from quota where {rows};
+        commit""")
+
+    path = f"{org}/nodes/{root}"
+    assert timed("a rollup with a restart due", 200, "GET", f"{path}/rollup")["node"]["usage"]["storage"]["rolled_up"] == 0
+    february = timed("a monthly report with a restart due", 200, "GET", f"{path}/reports/2020-02")
+    row = list(csv.DictReader(io.StringIO(february)))[1]
+    assert [row[f"rolled_up_{name}"] for name in ("opening", "restarted", "closing")] == ["1000", "1000", "0"], row
+    too_much = {"resource": "storage", "amount": MAX_NODES + 1}
+    assert timed("a refusal with a restart due", 409, "POST", f"{path}/grants", too_much)["available"] == MAX_NODES
+
+    def report(n):
+        return call("POST", f"{path}/usage", {"resource": "storage", "amount": 300}, copy=n % 2)
+
+    start = time.monotonic()
+    with ThreadPoolExecutor(6) as pool:
+        answers = sorted((status, body.get("refused")) for status, body in pool.map(report, range(6)))
+    print(f"a restart and six reports: {(time.monotonic() - start) * 1000:.0f} ms")
+
+    assert answers == [(200, 0)] * 3 + [(200, 200)] + [(409, None)] * 2, answers
+    for copy in range(2):
+        assert must(200, "GET", f"{path}/rollup", copy=copy)["node"]["usage"]["storage"]["rolled_up"] == MAX_NODES
+        assert must(200, "GET", f"{path}/reports/2020-02", copy=copy) == february
 
 
 servers = []
@@ -154,7 +197,7 @@ try:
     token = must(200, "POST", "/login", LOGIN)["token"]
     race()
     race_of_reports()
-    largest()
+    restart(*largest())
 finally:
     for server in servers:
         server.terminate()
