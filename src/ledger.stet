@@ -134,6 +134,19 @@ pub fn granted_usage_is_paid_for(edit ledger: Ledger, amount: Amount) -> ProofOn
   proof_only(every id, now in ledger.tree.nodes { now.own() == (old ledger).tree.nodes[id].own() })
 }
 
+// A job that runs over midnight keeps its grant, and can use all of it in the new month.
+pub fn grant_outlasts_restart(edit ledger: Ledger, amount: Amount) -> Bool {
+  proved require ledger.tree.is_sound()
+  proved require ledger.grant is some(grant)
+    and ledger.tree.nodes.has(grant.node)
+    and amount <= grant.held
+  claim succeeds and result
+
+  node = (ledger.grant else panic("there's a grant")).node
+  ledger.tree.restart()
+  ledger.draw(node, amount).covered == amount and ledger.tree.nodes[node].metered == amount
+}
+
 // What was reported against a grant and what was released never come to more than it held, in
 // either order, and a second release gets nothing.
 pub fn nothing_comes_back_twice(

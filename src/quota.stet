@@ -259,9 +259,13 @@ pub fn Tree.restart(edit self) {
   claim if (old self).is_sound() { @is_sound() }
   claim only_metered_went(old self, self)
 
+  // Nobody begins the month with more rolled-up usage, or more borrowed, than they ended the last.
+  claim no_total_rose(old self, self)
+
   ids = @nodes.keys()
   for at, id in ids {
     invariant if (old self).is_sound() { @is_sound() }
+    invariant no_total_rose(old self, self)
     invariant every key: Int {
       match ((old @nodes).get(key), @nodes.get(key)) {
         (some(was), some(now)) => now == Quota { ..was, metered: now.metered, total: now.total }
@@ -283,6 +287,7 @@ fn Tree.move_usage(edit self, id: Int, metered: Change, held: Change) {
   proved require if @is_sound() { @fits(id, metered + held) }
   claim if (old self).is_sound() { @is_sound() }
   claim only_usage_moved(old self, self, id, metered, held)
+  claim if metered + held <= 0 { no_total_rose(old self, self) }
 
   // A node whose room is all taken has none left.
   claim if (old self).is_sound() and metered + held >= 0 {
@@ -301,6 +306,7 @@ fn Tree.move_usage(edit self, id: Int, metered: Change, held: Change) {
   var next: Int? = id
   while next is some(at) {
     invariant only_usage_moved(old self, self, id, metered, held)
+    invariant if growth <= 0 { no_total_rose(old self, self) }
     invariant if is_sound { @has_parents_first() and @hands_out_within_limits() }
     invariant if is_sound { @borrows_within_reserves() }
 
@@ -565,5 +571,11 @@ pub spec fn only_metered_went(was: Tree, now: Tree) -> Bool {
       (none, none) => true
       else => false
     }
+  }
+}
+
+spec fn no_total_rose(was: Tree, now: Tree) -> Bool {
+  every id, after in now.nodes {
+    was.nodes.get(id) is some(before) and after.total <= before.total
   }
 }
