@@ -73,4 +73,5 @@ None.
   They don't show whose those are, or any name or amount.
 - There's no rate limit, and every grant is kept for good, so one organization's flood of calls can
   delay the others'.
-- Nothing need guard against hand edits to the database.
+- Nothing need guard against hand edits to the database. If its clock is set back over the start of a
+  month, the last one may reopen, but a restart that a change has saved is never undone or repeated.

@@ -2,12 +2,15 @@
 
 An HTTP service on Postgres that shares compute, storage and request quota among a tree of
 organizations, departments and projects. Usage rolls up the tree, and a child may burst past its
-limit by borrowing its parent's unused reserve. A refusal names the node that ran out.
+limit by borrowing its parent's unused reserve. A refusal names the node that ran out. Each
+organization chooses which resources start again each month.
 
 ## Running it
 
 `stet build` writes tmp/main, and `stet release` writes a build to ship. Any number of copies can
-share one database, on Postgres 14 or later.
+share one database, on Postgres 14 or later. A build from before monthly restarts won't start on a
+database that this one has opened, and any that's still running has to be stopped before an
+organization turns a restart on.
 
     export ADMIN_NAME=platform ADMIN_PASSWORD='choose a long one'
     kit/bin/with-database tmp/main
@@ -50,8 +53,8 @@ the last page's `next`.
 
 The rest are under `/orgs/:org`. People are an `owner`, an `admin` or `finance`, and keys are for a
 `meter`, a `workload` or a `dashboard`. Owners and admins may use every route, but only an owner may
-change the root's limit, or who is an owner. So a platform team that wants to cap an organization
-stays its only owner, and makes its people admins.
+change the root's limit, what restarts, or who is an owner. So a platform team that wants to cap an
+organization stays its only owner, and makes its people admins.
 
 | Route | Body | Who else |
 |-|-|-|
@@ -60,6 +63,7 @@ stays its only owner, and makes its people admins.
 | `POST /nodes` | `parent`, `kind` (`department` or `project`), `name` | |
 | `GET /nodes` | | every role |
 | `PUT /nodes/:node/limits/:resource` | `limit`, `reserve` (0 if left out) | |
+| `PUT /restarts/:resource` | `monthly` (`true` or `false`) | |
 | `POST /nodes/:node/grants` | `resource`, `amount` | workload |
 | `GET /grants`, `DELETE /grants/:id` | | workload, for its own |
 | `POST /nodes/:node/usage` | `resource`, `amount` (negative to free), optional `grant` | meter |
@@ -71,8 +75,27 @@ stays its only owner, and makes its people admins.
 - Asking for a grant and reporting usage need an `Idempotency-Key` header. Retry under the same one.
 - A rollup has the totals of a node and of each of its children.
 - A monthly report is CSV, with a row for each resource of each node in the subtree. For own and for
-  rolled-up usage it gives `opening` + `added` − `freed` = `closing`, which include grants. `metered`
-  is the reported usage that was counted, and `refused` is the reported usage that didn't fit.
+  rolled-up usage it gives `opening` − `restarted` + `added` − `freed` = `closing`, which include
+  grants. `opening` is last month's `closing`, and `restarted`, in the last two columns, is what the
+  restart at the start of the month took away. `metered` is the reported usage that was counted, and
+  `refused` is the reported usage that didn't fit.
+
+### Starting again each month
+
+A limit is an allowance for life, until an owner sets its resource to restart:
+
+    api -X PUT $org/restarts/compute --json '{"monthly":true}'
+
+That suits what's used up, such as requests and compute hours. It doesn't suit bytes on disk, which
+are still there when the month ends.
+
+- At 00:00 UTC on the first of each month, every node's metered usage of that resource falls to 0, and
+  rolled-up usage and borrowing fall with it. That needs no call and no running server.
+- What open grants hold stays, and counts against the new month. Limits and reserves stay, and unused
+  quota isn't carried over.
+- Changing the setting alters no usage, so turning it on restarts nothing until the next month.
+- The resource's entries in a rollup, and a 409 `quota_exceeded`, have `restarts_at`, such as
+  `2027-04-01T00:00:00Z`. It's left out for a resource that doesn't restart.
 
 ### Writing a metering agent
 
@@ -88,8 +111,10 @@ limit of 10, nothing to borrow and a grant of 10, a report of 11 that names the 
 - **Free only the part that was counted,** which is `amount` − `refused`, and nothing after a 409
   `quota_exceeded`. Freeing more takes away the node's other metered usage, or gets 409
   `frees_too_much`.
+- **There's no need to free a resource that restarts.** A negative report can free only what's been
+  metered since the restart, so never send one for last month's usage.
 
-NOTES.md has the finer rules, and the question that the spec leaves open.
+NOTES.md has the finer rules.
 
 ## What's proved
 
@@ -101,7 +126,7 @@ within its own limit.
 
 Of every change that goes through `update_limits`, `update_usage` or `add_grant`, including any that's
 added later (src/main.stet lists the other functions that may write, and today none of those changes
-a quota or a grant in another way):
+a quota or a grant in another way, apart from a restart, which is covered below):
 
 - It leaves a sound tree sound, and a refused change leaves the tree and the grant exactly as they
   were.
@@ -124,6 +149,16 @@ Of each kind of call, on a sound tree whose grants add up:
   request, a report or a release moves no other node's own usage.
 - None of these four calls panics, however large its amounts.
 - A new node starts under its parent with no limit, reserve or usage, and changes no other.
+
+Of a restart (src/quota.stet, src/ledger.stet, src/schedule.stet):
+
+- It leaves a sound tree sound, and doesn't panic on one. Every node's metered usage falls to 0, no
+  rolled-up usage rises, and limits, reserves and what grants hold stay as they were. All that's left
+  of a grant can still be used.
+- One is due exactly when the setting is on and the clock is in a later month than the tree was last
+  brought up to, and it belongs to the month after that one. Whatever the clock does, bringing a tree
+  up to date again never repeats a restart. That each change and each read applies the restart that's
+  due, and saves or shows it in the right month, is only tested.
 
 Of the handler of reports (src/metering.stet): it makes at most one entry in the monthly figures, and
 never accepts a report without one. An entry's `metered` and `refused` add up to the usage that was
@@ -151,15 +186,18 @@ open grants at run time, so another program's write could put that wrong unnotic
 
 Loading, saving and locking; requests that race, on one server and on two; idempotency keys, and
 retries after lost replies and crashes; that a report's grant is of its own resource; the replies; the
-rollup cache; the monthly report; that each route asks for the right role; API keys; and keeping
-organizations apart.
+rollup cache; the monthly report; `restarts_at`; calls around midnight; that each route asks for the
+right role; API keys; and keeping organizations apart.
 
 - src/model.tests compares the service with a plain model of the spec, on all three resources: each
   refusal, how much of each report counts, the rollups, the open grants, and every figure of fifteen
-  months' reports.
+  months' reports, while restarts are turned on and off.
+- src/restarts.tests has restarts, including after months with no server, and calls that race, are
+  retried after faults or are still being saved at midnight.
 - src/overruns.tests has reports that don't all fit, including ones that race or are retried.
 - src/main.tests tries every route as other organizations and as lesser roles. src/secrecy.tests
   checks that an outsider's reads and refusals don't change with an organization's data. Neither
   covers timing, or the gaps in ids (see NOTES.md).
 - src/locks.tests sends every kind of write at once, in twenty orders, and checks that none deadlocks.
-- test/largest.py runs two built servers, in races and on an organization of 1,000 nodes.
+- test/largest.py runs two built servers, in races and on an organization of 1,000 nodes. It
+  can't move their clock, so it makes a restart due by storing an earlier month's rows.
