@@ -279,7 +279,9 @@ test "a month's first report is retried after any fault, and it and the restart 
     search = add_search(org, 10)
     _ = (org.report(search, 8), org.report(org.root, 3))
     skip_to(edit org, "2027-04-01T00:00:00")
-    _ = simulate(() => org.report(search, 6, key: "once"))
+
+    // A clock that jumps back would make this a report in March, like any other.
+    _ = simulate(except: [:clock_jump], () => org.report(search, 6, key: "once"))
     expect becomes_true(2m, () => org.report(search, 6, key: "once").end is :status(200))
 
     expect shown(org, search, "own") == 6 and shown(org, org.root, "rolled_up") == 6
