@@ -23,6 +23,9 @@ None.
 12. A month's figures never change once it has ended, and a call that arrives around midnight is
     judged against the quota of the month whose figures show it.
 13. No dashboard is shown last month's totals after a restart, and the rules above hold across it.
+14. A node that has usage or children is never removed, and a removed node never gains either, even
+    when the calls arrive together.
+15. Removing a node changes no other node's limit, reserve or usage, and no month's figures.
 
 ## Other rules that a user would notice
 - A child borrows only from its own parent's reserve, and not from a sibling's unused limit or what
@@ -45,18 +48,24 @@ None.
 - An idempotency key lasts a day, and belongs to the person or API key that sent it. A refused request
   for a grant is judged afresh under the same key, and so is a report that freed too much. Whatever
   part of a report didn't fit stays refused, even once there's room. A repeat gets the first reply,
-  even if its grant has been released or its month has ended.
+  even if its grant has been released, its month has ended or its node has been removed.
 - Usage belongs to the month, in UTC, when the service saved it, even if it names an older grant. An
   organization's changes take turns, and each goes by the database's clock as its turn begins. If one
   is still being saved at midnight, the new month's rollups and monthly reports wait for it.
-- A report on any month lists the nodes that exist now, and one on a month that isn't over shows the
-  figures so far. A month that hasn't begun shows no restart yet.
+- A report on any month lists the nodes that exist now, and those that were removed in that month or
+  since. So two rows may have one name, and their ids tell them apart. One on a month that isn't over
+  shows the figures so far. A month that hasn't begun shows no restart yet.
+- A removed node's own monthly report can still be downloaded, for any month.
 - Whether a resource restarts goes by how its setting stood when the month ended. Changing that alters
   no usage, and doesn't undo or skip a restart whose time has passed.
 - A restart shows in the month that it began, even if nobody called until months later.
 - `restarts_at` doesn't promise room. What open grants hold stays, and a request may exceed the limit.
 - An organization has at most 1,000 nodes, at any depth. A project has no children, and siblings have
-  different names. A node can't be renamed, moved or deleted.
+  different names. Removed nodes count for neither. A node can't be renamed or moved.
+- Only usage that a node has right now keeps it from being removed. What was freed, refused or taken
+  by a restart doesn't, and nor does a limit, a reserve or a grant that holds nothing.
+- A late report on a removed node gets 404, even if it names one of that node's grants, and finance
+  isn't shown it. Releasing such a grant again still does nothing.
 - Each organization is a tree of its own, and nothing limits the sum of their limits.
 - Anyone can make an account, which reaches nothing until an admin adds it by its id. The account
   isn't asked, and may be in several organizations.
@@ -71,7 +80,7 @@ None.
   and rolled-up usage, and a request that's too large returns its room.
 - The ids of nodes and of grants have gaps, which show roughly how many other organizations have made.
   They don't show whose those are, or any name or amount.
-- There's no rate limit, and every grant is kept for good, so one organization's flood of calls can
-  delay the others'.
+- There's no rate limit, and every grant and removed node is kept for good, so one organization's
+  flood of calls can delay the others'.
 - Nothing need guard against hand edits to the database. If its clock is set back over the start of a
   month, the last one may reopen, but a restart that a change has saved is never undone or repeated.
