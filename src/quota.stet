@@ -124,11 +124,14 @@ pub type Refusal =
   | limit_in_use(Int)    // This node uses more than the new limit and what it could borrow.
   | ran_out(Room)        // This node, which is the one that asked or is above it, has too little.
   | frees_too_much(Int)  // This node has less metered usage than a report gives back.
+  | is_root              // The organization itself can't be removed.
+  | has_children(Int)    // This node can't be removed before its children.
+  | in_use(Int)          // This node can't be removed while it has usage of its own.
 
 // How much a node's rolled-up usage may grow, under its limit and by borrowing.
 pub data Room { node: Int, available: Int }
 
-// ## Changing limits
+// ## Changing nodes and limits
 
 // Adds a node that has no limit and no usage.
 pub fn Tree.add(edit self, id: Int, parent: Int?) {
@@ -139,6 +142,15 @@ pub fn Tree.add(edit self, id: Int, parent: Int?) {
   claim every other: Int { other == id or @nodes.get(other) == (old @nodes).get(other) }
 
   @nodes[id] = Quota { parent }
+}
+
+// Removes a node that has no children and no usage, which frees its limit for its parent.
+pub fn Tree.remove(edit self, id: Int) {
+  node = @nodes.get(id) else fail Refusal.no_such_node
+  if node.parent is none { fail Refusal.is_root }
+  if @nodes.any((_, child) => child.parent == id) { fail Refusal.has_children(id) }
+  if node.own() > 0 { fail Refusal.in_use(id) }
+  @nodes.swap_remove(id)
 }
 
 // A limit may go below what the node uses if the parent's unused reserve covers the difference.

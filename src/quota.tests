@@ -103,6 +103,33 @@ test "a restart takes away metered usage and pays back borrowing, and leaves wha
   expect tree.nodes[org].total == 22 and tree.nodes[search].borrowed() == 0
 }
 
+test "a removal is refused for the first reason that applies, and changes nothing" {
+  var tree = sample()
+  tree.grant(search, 1)
+  for id in [org, department, ads] { expect tree.meter(id, 1, 0).refused == 0 }
+  before = copy tree
+
+  expect tree.remove(9) fails :no_such_node
+  expect tree.remove(org) fails :is_root
+  expect tree.remove(department) fails :has_children(2)
+  expect tree.remove(search) fails :in_use(3)
+  expect tree.remove(ads) fails :in_use(4)
+  expect tree == before
+}
+
+test "a removed node's limit can be handed out again, and nothing else changes" {
+  var tree = sample()
+  tree.grant(ads, 25)
+  before = copy tree
+
+  tree.remove(search)
+  expect tree.is_sound() and tree.nodes.size == 3
+  expect every id, node in tree.nodes { node == before.nodes[id] }
+  expect tree.grant(search, 1) fails :no_such_node
+  expect tree.set_limit(ads, 51, 0) fails :over_allocated(2)
+  tree.set_limit(ads, 50, 0)
+}
+
 test "the largest amounts don't overflow" {
   var tree = sample()
   for id in [search, ads, department] { tree.set_limit(id, 0, 0) }

@@ -23,11 +23,14 @@ pub fn explain(edit tx: Tx, member: Member, refusal: Refusal, next_restart: Text
   (id, code, reason) = match refusal {
     :no_such_node => return error.not_found()
     :no_such_grant => return error.not_found("the node has no such grant")
+    :is_root => return error.bad_request("an organization can't be removed", code: "wrong_kind")
     :over_allocated(id) => (id, "over_allocated", "would hand out and reserve more than its limit")
     :reserve_in_use(id) => (id, "reserve_in_use", "has lent more than that reserve")
     :limit_in_use(id) => (id, "limit_in_use", "uses more than that limit and what it can borrow")
     :ran_out(room) => (room.node, "quota_exceeded", "ran out of quota and of reserve to borrow")
     :frees_too_much(id) => (id, "frees_too_much", "has less metered usage than that")
+    :has_children(id) => (id, "has_children", "still has children")
+    :in_use(id) => (id, "in_use", "still has usage, which is metered or held by a grant")
   }
 
   node = named(edit tx, member, id)
