@@ -171,13 +171,16 @@ pub Nodes is row_ids.Table {
   fn column() -> row_ids.Column { Nodes.whole().ids_in("id") }
 }
 
-pub fn nodes(member: Member) -> sql.Rows<Nodes> { Nodes.readable(member.org) }
+pub fn nodes(member: Member) -> sql.Rows<Nodes> { nodes_of(member.org) }
 
-pub fn nodes_of(org: Tenant) -> sql.Rows<Nodes> { Nodes.readable(org) }
+pub fn nodes_of(org: Tenant) -> sql.Rows<Nodes> { Nodes.readable(org).where("removed_in is null") }
+
+// For the monthly figures, which outlast a node.
+pub fn nodes_even_if_removed(org: Tenant) -> sql.Rows<Nodes> { Nodes.readable(org) }
 
 pub fn editable_nodes(member: Member) -> sql.Writable<Nodes> {
   member.must(:manage)
-  Nodes.writable(member.org)
+  Nodes.writable(member.org).where("removed_in is null")
 }
 
 // The nodes of every organization that the caller is in.
@@ -205,6 +208,7 @@ pub type Grants {}
 Grants is tables.OfTenant {
   name = "usage_grant"
   tenant_column = "org"
+  outlives = ["resource"]  // A removed node has no quotas, and its grants stay.
 }
 
 // An admin reaches everyone's, so that a lost workload's grants can be released.
@@ -225,6 +229,7 @@ pub type History {}
 History is tables.OfTenant {
   name = "monthly_usage"
   tenant_column = "org"
+  outlives = ["resource"]  // A removed node has no quotas, and its figures stay.
 }
 
 pub fn history_of(org: Tenant) -> sql.Rows<History> { History.readable(org) }

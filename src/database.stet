@@ -132,5 +132,30 @@ pub Migrations is db.Schema {
           primary key (org, resource))
         """,
     ),
+    // A removed node keeps its row, for the monthly reports, and gives up its name. An older build
+    // would list it.
+    db.step(
+      "add_removed_in",
+      """
+        alter table node add removed_in date, drop constraint node_org_parent_name_key;
+        create unique index sibling_names on node (org, parent, name) where removed_in is null
+        """,
+    ).block_rollback(),
+    // Its quotas are deleted, and its grants and figures aren't. The rows that are already in those
+    // tables needn't be scanned, since each has a quota, and so a node.
+    db.step(
+      "grants_outlast_quotas",
+      """
+        alter table usage_grant drop constraint usage_grant_org_resource_node_fkey,
+          add foreign key (org, node) references node (org, id) not valid
+        """,
+    ),
+    db.step(
+      "figures_outlast_quotas",
+      """
+        alter table monthly_usage drop constraint monthly_usage_org_resource_node_fkey,
+          add foreign key (org, node) references node (org, id) not valid
+        """,
+    ),
   ]
 }

@@ -37,6 +37,7 @@ fn every_write() -> List<Call> {
     password = json.object().put("password", password_of(name))
     new_key = (copy password).put("label", name).put("role", "meter").finish()
     new_node = json.object().put("parent", org.root).put("kind", "project").put("name", name)
+    finished = org.add(org.root, "project", "finished by {name}")
     seat = "{org.path}/people/{admin_id}"
     calls.append([
       with_key(workload).new_request("POST", "{node}/grants", one),
@@ -44,6 +45,7 @@ fn every_write() -> List<Call> {
       admin.new_request("DELETE", "{org.path}/keys/{key_id}", ""),
       admin.new_request("POST", "{org.path}/keys", new_key),
       admin.new_request("POST", "{org.path}/nodes", new_node.finish()),
+      admin.new_request("DELETE", "{org.path}/nodes/{finished}", ""),
       admin.new_request("PUT", "{node}/limits/compute", `{"limit":21}`),
       owner.new_request("PUT", "{org.path}/restarts/compute", `{"monthly":true}`),
       with_key(admin).new_request("POST", "{node}/usage", one),

@@ -82,6 +82,7 @@ claim never uses Db.write except [
   months.for_change,
   restarts.save,
   nodes.insert,
+  nodes.mark_removed,
   people.set_role,
   people.remove_person,
 ]

@@ -31,6 +31,7 @@ fn set_up_organization(name: Str) -> Customer {
   _ = owner.get("{org.path}/nodes/{org.root}/reports/2027-03")
   _ = workload.ask(ids.ads, 1)
   _ = org.add(ids.research, "project", "{name} project")
+  _ = org.remove(org.add(ids.research, "project", "{name} finished project"))
   spare_workload =
     as_user("{name}_spare_key").with_header("authorization", "Bearer {spare_key.text_at("key")}")
 

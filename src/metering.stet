@@ -28,7 +28,7 @@ data Recorded is Json {
 }
 
 // A repeat gets the first response whole, which an `http.Attempt` wouldn't keep. That's safe since
-// a node is never deleted.
+// it shows only a node's name, which the monthly reports keep even if the node is removed.
 fn report_usage(member: Member, edit tx: Tx, node: Int, report: Report) -> Response {
   // Each unit that's reported as used goes to finance once, as either metered or refused.
   claim if succeeds { history.record returned _ }

@@ -9,6 +9,7 @@ import server/row
 import server/row_ids { Id }
 import server/verbs { Verbs }
 import ./access { Member, Nodes, Staff }
+import ./months
 import ./restarts
 import ./trees { Resource }
 
@@ -16,6 +17,7 @@ pub fn add_routes(edit router: http.Router<Text>) {
   router.change("POST /orgs", add_organization)
   router.read("GET /orgs", list_organizations)
   router.change("POST /orgs/:org/nodes", add_node)
+  router.change("DELETE /orgs/:org/nodes/:node", remove_node)
   router.with(access.keys_too, group => group.query("GET /orgs/:org/nodes", list_nodes))
 }
 
@@ -74,7 +76,7 @@ fn insert(edit tx: Tx, member: Member, parent: Int?, kind: Kind, name: Str) -> N
   node = tx.execute_one<Node>("""
     insert into {access.editable_nodes(member)} (parent, kind, name)
     values ({parent}, {kind}, {name})
-    on conflict (org, parent, name) do nothing returning *
+    on conflict (org, parent, name) where removed_in is null do nothing returning *
     """)
     else fail error.conflict("the parent has a child of that name", code: "name_taken")
 
@@ -85,6 +87,23 @@ fn insert(edit tx: Tx, member: Member, parent: Int?, kind: Kind, name: Str) -> N
   }
 
   node
+}
+
+// If any resource's tree refuses, the transaction takes back what was done to the others.
+fn remove_node(member: Member, edit tx: Tx, node: Int) {
+  for resource in Resource.all {
+    period = restarts.catch_up(edit tx, member, :manage, resource)
+    trees.update_limits(edit tx, member, period, tree => tree.remove(node))
+  }
+
+  mark_removed(edit tx, member, node)
+}
+
+fn mark_removed(edit tx: Tx, member: Member, id: Int) {
+  month = months.for_change(edit tx, access.organization_to_manage(member))
+  tx.must_change(
+    "update {access.editable_nodes(member)} set removed_in = {month.first_day()} where id = {id}"
+  )
 }
 
 fn list_nodes(member: Member, edit tx: Tx, paging: Paging) -> Page<Node> {

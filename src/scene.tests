@@ -53,6 +53,8 @@ pub fn Org.add(self, parent: Int, kind: Str, name: Str) -> Int {
   @try_to_add(parent, kind, name).int_at("id")
 }
 
+pub fn Org.remove(self, node: Int) -> Reply { @client.delete("{@path}/nodes/{node}") }
+
 pub fn Org.set_limit(self, node: Int, limit: Int, reserve: Int = 0) -> Reply {
   body = json.object().put("limit", limit).put("reserve", reserve).finish()
   @client.put("{@path}/nodes/{node}/limits/{@resource}", body)

@@ -26,6 +26,7 @@ fn probe(org: Org, nodes: [Int]) -> List<Text> {
       org.client.get("{org.path}/nodes/{node}/rollup"),
       org.client.get("{org.path}/nodes/{node}/reports/2027-03"),
       org.try_to_add(node, "organization", "Merger"),
+      org.remove(node),
       org.set_limit(node, 0, 1),
       org.ask(node, 9, key: "a"),
       org.report(node, -1, key: "b"),
