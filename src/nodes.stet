@@ -99,11 +99,18 @@ fn remove_node(member: Member, edit tx: Tx, node: Int) {
   mark_removed(edit tx, member, node)
 }
 
+// Reports on later months leave the node out. So even if the clock has been set back, its month is
+// no earlier than any that has its figures or lists its children.
 fn mark_removed(edit tx: Tx, member: Member, id: Int) {
-  month = months.for_change(edit tx, access.organization_to_manage(member))
-  tx.must_change(
-    "update {access.editable_nodes(member)} set removed_in = {month.first_day()} where id = {id}"
-  )
+  org = access.organization_to_manage(member)
+  now = months.for_change(edit tx, org)
+  tx.must_change("""
+    update {access.editable_nodes(member)} set removed_in = greatest(
+      {now.first_day()}::date,
+      (select max(m.month) from {access.history_of(org)} m where m.node = {id}),
+      (select max(c.removed_in) from {access.nodes_even_if_removed(org)} c where c.parent = {id}))
+    where id = {id}
+    """)
 }
 
 fn list_nodes(member: Member, edit tx: Tx, paging: Paging) -> Page<Node> {

@@ -1,7 +1,7 @@
 // Removing a project or a department.
 import json
 import server/scenarios { Reply }
-import ./scene { Org, join, new_org, resources, with_server }
+import ./scene { Org, across_midnight, go_to, join, log_in, new_org, resources, with_server }
 
 with scenarios
 
@@ -143,5 +143,113 @@ test "only an organization's own owners and admins can remove a node" {
     expect Org { ..org, client: bo }.remove(ids.search).status() == 404
     expect Org { ..other, client: bo }.remove(ids.search).status() == 404
     expect org.as_new_person("ann", "admin").remove(ids.search).status() == 204
+  })
+}
+
+// ## Months
+
+fn monthly_report(org: Org, node: Int, month: Str) -> Text {
+  report = org.client.get("{org.path}/nodes/{node}/reports/{month}")
+  expect report.status() == 200
+  copy report.body
+}
+
+fn compute_rows(org: Org, node: Int, month: Str) -> List<Text> {
+  monthly_report(org, node, month)
+    .lines()
+    .filter(row => row.contains(",compute,"))
+    .map(row => copy row)
+}
+
+// Moves the clock, and signs in again, since a session doesn't last that long.
+fn skip_to(edit org: Org, when: Str) {
+  go_to(when)
+  org.client = log_in("platform")
+}
+
+test "a removal changes no report up to its month, and later ones leave the node out" {
+  with_server(() => {
+    (first, ids) = acme()
+    var org = first
+    expect org.report(ids.search, 37).int_at("refused") == 7
+    skip_to(edit org, "2027-04-10T12:00:00")
+    expect org.report(ids.search, -30).status() == 200
+
+    asked = [org.root, ids.eng, ids.search].flat_map(node => {
+      [2, 3, 4].map(month => (node, "2027-0{month}"))
+    })
+
+    before = asked.map(((node, month)) => monthly_report(org, node, month))
+    for node in [ids.search, ids.ads, ids.eng] { expect org.remove(node).status() == 204 }
+    expect asked.map(((node, month)) => monthly_report(org, node, month)) == before
+
+    skip_to(edit org, "2027-05-10T12:00:00")
+    expect asked.map(((node, month)) => monthly_report(org, node, month)) == before
+    expect compute_rows(org, org.root, "2027-05")
+      == ["Acme,organization,1,,2027-05,compute,0,0,0,0,0,0,0,0,0,0,0,0,0,0"]
+    expect compute_rows(org, ids.eng, "2027-05")
+      == ["Eng,department,2,1,2027-05,compute,0,0,0,0,0,0,0,0,0,0,0,0,0,0"]
+  })
+}
+
+test "a node that takes a removed one's name has rows of its own" {
+  with_server(() => {
+    (org, ids) = acme()
+    _ = (org.report(ids.search, 32), org.report(ids.search, -30), org.remove(ids.search))
+    again = org.add(ids.eng, "project", "Search")
+    _ = (org.set_limit(again, 5), org.report(again, 1))
+    expect compute_rows(org, ids.eng, "2027-03") == [
+      "Eng,department,2,1,2027-03,compute,0,0,0,0,0,0,0,31,30,1,31,2,0,0",
+      "Search,project,3,2,2027-03,compute,0,30,30,0,30,2,0,30,30,0,30,2,0,0",
+      "Ads,project,4,2,2027-03,compute,0,0,0,0,0,0,0,0,0,0,0,0,0,0",
+      "Search,project,5,2,2027-03,compute,0,1,0,1,1,0,0,1,0,1,1,0,0,0",
+    ]
+  })
+}
+
+test "usage that a restart has taken doesn't keep a node, though no change has saved that yet" {
+  with_server(() => {
+    (first, ids) = acme()
+    var org = first
+    _ = (org.set_restarts(true), org.report(ids.search, 8), org.ask(ids.ads, 3))
+    expect refusal(org.remove(ids.search)) == "409 in_use"
+
+    skip_to(edit org, "2027-06-10T12:00:00")
+    before = [3, 4, 5, 6].map(month => monthly_report(org, org.root, "2027-0{month}"))
+    expect refusal(org.remove(ids.ads)) == "409 in_use"
+    expect org.remove(ids.search).status() == 204
+    expect [3, 4, 5, 6].map(month => monthly_report(org, org.root, "2027-0{month}")) == before
+    expect compute_rows(org, ids.search, "2027-04")
+      == ["Search,project,3,2,2027-04,compute,8,0,0,0,0,0,8,0,0,0,0,0,8,8"]
+  })
+}
+
+test "a removal waits for a report that's being saved at midnight, and then for its restart" {
+  with_server(() => {
+    (first, ids) = acme()
+    var org = first
+    _ = org.set_restarts(true)
+    skip_to(edit org, "2027-03-31T23:00:00")
+    (report, removal) =
+      across_midnight("2027-04-01", () => org.report(ids.search, 5), () => org.remove(ids.search))
+
+    expect report.status() == 200 and removal.status() == 204
+    expect compute_rows(org, org.root, "2027-04")[0]
+      == "Acme,organization,1,,2027-04,compute,0,0,0,0,0,0,5,0,0,0,0,0,0,5"
+  })
+}
+
+test "a removal on a clock that's been set back hides none of a later month's figures" {
+  with_server(() => {
+    (first, ids) = acme()
+    var org = first
+    _ = org.report(ids.search, 8)
+    skip_to(edit org, "2027-04-01T00:00:10")
+    _ = org.report(ids.search, -8)
+
+    go_to("2027-03-31T23:59:50")
+    for node in [ids.search, ids.ads, ids.eng] { expect org.remove(node).status() == 204 }
+    expect compute_rows(org, org.root, "2027-04")[0]
+      == "Acme,organization,1,,2027-04,compute,0,0,0,0,0,0,8,0,8,0,0,0,0,0"
   })
 }

@@ -45,7 +45,12 @@ fn download_report(member: Member, node: Int, month: YearMonth) -> Response {
   org = access.organization_to_view(member)
   if month.year < 1 { fail error.not_found("there was no such year") }
   (listed, own) = months.read(org, (tx, now) => {
-    all = tx.all<Node>("select * from {access.nodes_even_if_removed(org)} order by id")
+    // A removed node is listed up to the month of its removal, so no earlier report changes.
+    all = tx.all<Node>("""
+      select * from {access.nodes_even_if_removed(org)}
+      where removed_in is null or removed_in >= {month.first_day()} or id = {node} order by id
+      """)
+
     found = subtree(all, node)
     if found.is_empty() { fail error.not_found() }
     (found, own_figures(edit tx, org, month, now))
