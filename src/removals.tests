@@ -1,7 +1,11 @@
 // Removing a project or a department.
 import json
-import server/scenarios { Reply }
-import ./scene { Org, across_midnight, go_to, join, log_in, new_org, resources, with_server }
+import tasks
+import server/scenarios { Reply, becomes_true }
+import ./scene {
+  Org, across_midnight, after, go_to, join, log_in, new_org, resources, stored_usage, with_key,
+  with_server,
+}
 
 with scenarios
 
@@ -251,5 +255,111 @@ test "a removal on a clock that's been set back hides none of a later month's fi
     for node in [ids.search, ids.ads, ids.eng] { expect org.remove(node).status() == 204 }
     expect compute_rows(org, org.root, "2027-04")[0]
       == "Acme,organization,1,,2027-04,compute,0,0,0,0,0,0,8,0,8,0,0,0,0,0"
+  })
+}
+
+// ## Calls that race, or are repeated
+
+// Returns the removal's reply, and the rival's. Either may be sent a moment ahead of the other.
+fn race(org: Org, node: Int, rival: concurrent fn() -> Reply) -> (Reply, Reply) {
+  (removal_delay, rival_delay) = each((0ms, 0ms), (1ms, 0ms), (0ms, 1ms))
+  simulate(only: [], () => {
+    tasks.all(() => after(removal_delay, () => org.remove(node)), () => after(rival_delay, rival))
+  })
+}
+
+test "of a removal and a request that arrive together, just one succeeds" {
+  resource = each("compute", "requests")
+  with_server(() => {
+    (compute, ids) = acme()
+    org = compute.on(resource)
+    set_limits(org, ids)
+    workload = org.as_new_key("workload")
+    (removal, request) = race(org, ids.search, () => workload.ask(ids.search, 5))
+    if removal.status() == 204 {
+      expect request.status() == 404 and shown(org, ids.eng, "rolled_up") == 0
+    } else {
+      expect refusal(removal) == "409 in_use"
+      expect request.status() == 201 and shown(org, ids.eng, "rolled_up") == 5
+    }
+  })
+}
+
+test "of a removal and a report that arrive together, just one succeeds" {
+  with_server(() => {
+    (org, ids) = acme()
+    agent = org.as_new_key("meter")
+    (removal, report) = race(org, ids.search, () => agent.report(ids.search, 5))
+    if removal.status() == 204 {
+      expect report.status() == 404 and stored_usage() == "0/0 0/0 0/0"
+    } else {
+      expect refusal(removal) == "409 in_use"
+      expect report.status() == 200 and stored_usage() == "0/5 0/5 5/5 0/0"
+    }
+  })
+}
+
+test "of a removal and a new child that arrive together, just one succeeds" {
+  with_server(() => {
+    org = new_org()
+    (lab, admin) = (org.add(org.root, "department", "Lab"), org.as_new_person("ann", "admin"))
+    (removal, child) = race(org, lab, () => admin.try_to_add(lab, "project", "Maps"))
+    listed = names(org.client.get("{org.path}/nodes"), "items")
+    if removal.status() == 204 {
+      expect child.status() == 404 and listed == ["Acme"]
+    } else {
+      expect refusal(removal) == "409 has_children"
+      expect child.status() == 201 and listed == ["Acme", "Lab", "Maps"]
+    }
+  })
+}
+
+test "of two removals that arrive together, just one succeeds" {
+  with_server(() => {
+    (org, ids) = acme()
+    admin = org.as_new_person("ann", "admin")
+    (first, second) = race(org, ids.search, () => admin.remove(ids.search))
+    expect [first.status(), second.status()].sorted() == [204, 404]
+  })
+}
+
+// Adds a node, and fills Search and frees what it metered, each under a key that stays the same.
+fn calls_with_keys(org: Org, ids: Ids) -> List<Reply> {
+  [
+    Org { ..org, client: with_key(org.client, "add") }.try_to_add(ids.eng, "project", "Maps"),
+    org.ask(ids.search, 5, key: "ask"),
+    org.report(ids.search, 26, key: "part"),
+    org.report(ids.search, 1, key: "full"),
+    org.report(ids.search, -25, key: "free"),
+  ]
+}
+
+test "a repeat gets its first reply after its node is removed, and changes nothing" {
+  with_server(() => {
+    (org, ids) = acme()
+    first = calls_with_keys(org, ids)
+    expect first.map(reply => reply.status()) == [201, 201, 200, 409, 200]
+    expect org.release(first[1].int_at("id")).status() == 204
+    for node in [ids.search, first[0].int_at("id")] { expect org.remove(node).status() == 204 }
+    march = monthly_report(org, org.root, "2027-03")
+
+    for at, again in calls_with_keys(org, ids) {
+      expect again.status() == first[at].status() and again.body == first[at].body
+    }
+
+    expect stored_usage() == "0/0 0/0 0/0" and monthly_report(org, org.root, "2027-03") == march
+  })
+}
+
+test "a removal that's retried under its key after any fault is done whole" {
+  set_time_limit(5m)
+  with_server(() => {
+    (org, ids) = acme()
+    retrying = Org { ..org, client: with_key(org.client, "once") }
+    _ = simulate(() => retrying.remove(ids.search))
+    expect becomes_true(2m, () => retrying.remove(ids.search).end is :status(204))
+
+    expect names(rollup(org, ids.eng), "children") == ["Ads"]
+    for resource in resources { expect stored_usage(resource) == "0/0 0/0 0/0" }
   })
 }

@@ -175,7 +175,7 @@ fn hold_up_saves(length: Duration) {
   }
 }
 
-fn after(delay: Duration, send: fn() -> Reply) -> Reply {
+pub fn after(delay: Duration, send: fn() -> Reply) -> Reply {
   _ = tasks.sleep(delay)
   send()
 }
