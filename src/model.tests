@@ -17,15 +17,19 @@ data ModelNode { limit: Int = 0, reserve: Int = 0, metered: Int = 0 }
 data ModelGrant { id: Int, node: Int, held: Int }
 
 // There's one of these for each resource.
-data Model { nodes: List<ModelNode> = [], grants: List<ModelGrant> = [], is_monthly: Bool = false }
+data Model {
+  nodes: List<ModelNode> = [],
+  grants: List<ModelGrant> = [],
+  is_monthly: Bool = false,
+  removed: Set<Int> = Set(),
+}
 
-fn children(node: Int) -> List<Int> {
-  var found = List<Int>()
-  for child, parent in parents {
-    if parent == node { found.push(child) }
-  }
+fn Model.existing(self) -> List<Int> {
+  List.filled_by(parents.size, node => node).filter(node => not @removed.has(node))
+}
 
-  found
+fn Model.children(self, node: Int) -> List<Int> {
+  @existing().filter(child => parents[child] == node)
 }
 
 fn Model.held(self, node: Int) -> Int {
@@ -35,17 +39,17 @@ fn Model.held(self, node: Int) -> Int {
 fn Model.own(self, node: Int) -> Int { @nodes[node].metered + @held(node) }
 
 fn Model.rolled_up(self, node: Int) -> Int {
-  @own(node) + children(node).sum(child => @rolled_up(child))
+  @own(node) + @children(node).sum(child => @rolled_up(child))
 }
 
 fn Model.over(self, node: Int) -> Int { max(@rolled_up(node) - @nodes[node].limit, 0) }
 
 fn Model.lends_too_much(self, node: Int) -> Bool {
-  children(node).sum(child => @over(child)) > @nodes[node].reserve
+  @children(node).sum(child => @over(child)) > @nodes[node].reserve
 }
 
 fn Model.hands_out_too_much(self, node: Int) -> Bool {
-  children(node).sum(child => @nodes[child].limit) + @nodes[node].reserve > @nodes[node].limit
+  @children(node).sum(child => @nodes[child].limit) + @nodes[node].reserve > @nodes[node].limit
 }
 
 fn Model.is_allowed(self) -> Bool {
@@ -162,7 +166,8 @@ fn release(org: Org, model: Model, grant: Int) -> Step {
 }
 
 fn random_step(edit rng: random.Rng, org: Org, ids: [Int], model: Model) -> Step {
-  (node, amount) = (rng.below(ids.size), 1 + rng.below(12))
+  existing = model.existing()
+  (node, amount) = (existing[rng.below(existing.size)], 1 + rng.below(12))
   match rng.below(if model.grants.is_empty() { 4 } else { 6 }) {
     0 => change_limit(edit rng, org, ids, model, node)
     1 => ask(org, ids, model, node, amount)
@@ -178,7 +183,7 @@ fn random_step(edit rng: random.Rng, org: Org, ids: [Int], model: Model) -> Step
 
 // ## Its months
 
-// What one step or restart did to a node's own usage of a resource.
+// What one step or restart did to a node's own usage of a resource, or that the node was removed.
 data Entry {
   month: YearMonth,
   resource: Text,
@@ -187,6 +192,7 @@ data Entry {
   metered: Int = 0,
   refused: Int = 0,
   restarted: Int = 0,
+  is_removal: Bool = false,
 }
 
 // The model restarts at midnight, where the service waits for a change.
@@ -237,6 +243,8 @@ fn report_rows(ids: [Int], entries: [Entry], top: Int, month: YearMonth) -> List
   var rows = List<Text>()
   for node, id in ids {
     if not is_under(node, top) { continue }
+    was_gone = entries.any(entry => entry.is_removal and entry.node == node and entry.month < month)
+    if was_gone and node != top { continue }
     described = match parents[node] {
       some(parent) => "n{node},department,{id},{ids[parent]}"
       none => "Acme,organization,{id},"
@@ -294,10 +302,16 @@ fn Model.usage(self, node: Int, month: YearMonth) -> Text {
 fn expect_same_rollups(org: Org, ids: [Int], models: [Model], month: YearMonth) {
   for node, id in ids {
     shown = org.client.get("{org.path}/nodes/{id}/rollup")
-    expect shown.int_at("children.size") == children(node).size
+    if models[0].removed.has(node) {
+      expect shown.status() == 404
+      continue
+    }
+
+    children = models[0].children(node)
+    expect shown.int_at("children.size") == children.size
     for at, resource in resources {
       expect shown.json_at("node.usage.{resource}") == models[at].usage(node, month)
-      for position, child in children(node) {
+      for position, child in children {
         expect shown.json_at("children.{position}.usage.{resource}")
           == models[at].usage(child, month)
       }
@@ -400,5 +414,100 @@ test "the service agrees with the model" {
 
     // The steps reached every kind of refusal, and some restarts.
     expect errors.size == 5 and entries.any(entry => entry.restarted > 0)
+  })
+}
+
+// ## Removals
+
+// The status that a removal gets, and the error of a 400 or a 409.
+fn answer_to_removal(models: [Model], node: Int) -> (Int, Text?) {
+  if models[0].removed.has(node) { return (404, none) }
+  if parents[node] is none { return (400, "wrong_kind") }
+  if not models[0].children(node).is_empty() { return (409, "has_children") }
+  if models.any(model => model.own(node) > 0) { return (409, "in_use") }
+  (204, none)
+}
+
+// Tries a removal on the service and on the models, and returns their answer.
+fn try_removal(
+  org: Org,
+  ids: [Int],
+  edit models: List<Model>,
+  node: Int,
+  month: YearMonth,
+  edit entries: List<Entry>,
+) -> (Int, Text?) {
+  (reply, (status, error)) = (org.remove(ids[node]), answer_to_removal(models, node))
+  expect reply.status() == status and (error is none or error == reply.text_at("error"))
+  if status == 204 {
+    entries.push(Entry { month, resource: "", node, is_removal: true })
+    for edit model in models {
+      model.removed.add(node)
+      model.grants.retain(grant => grant.node != node)
+    }
+  }
+
+  (status, error)
+}
+
+// Releases one of a node's open grants, or else frees what it has metered.
+fn wind_down(org: Org, ids: [Int], model: Model, node: Int) -> Step {
+  match model.grants.find_where(grant => grant.node == node and grant.held > 0) {
+    some(grant) => release(org, model, grant)
+    none => report(org, ids, model, node, -model.nodes[node].metered)
+  }
+}
+
+test "the service agrees with the model while its nodes are removed" {
+  set_time_limit(5m)
+  var rng = random.new(each(1, 2, 3))
+  with_server(() => {
+    var org = new_org()
+    (ids, start) = add_nodes(org)
+    var models = resources.map(_ => copy start), entries = List<Entry>()
+    var answers = Set<(Int, Text?)>()
+    months = YearMonth { year: 2027, month: 3 }.through(YearMonth { year: 2027, month: 9 })
+    for passed, month in months[..months.size - 1] {
+      for _ in 0..12 {
+        for at, resource in resources {
+          change_setting(edit rng, org.on(resource), edit models[at])
+          was = copy models[at]
+          step = take_step(edit rng, org.on(resource), ids, edit models[at], month)
+          entries.push(step.entry(month, resource, was))
+        }
+      }
+
+      for _ in 0..4 {
+        (node, is_finished) = (rng.below(ids.size), rng.below(3) == 0)
+        for at, resource in resources {
+          while is_finished and models[at].own(node) > 0 {
+            freeing = wind_down(org.on(resource), ids, models[at], node)
+            expect freeing.reply.status() is 200 | 204
+            entries.push(freeing.entry(month, resource, models[at]))
+            models[at] = freeing.next
+          }
+        }
+
+        answers.add(try_removal(org, ids, edit models, node, month, edit entries))
+        expect_same_rollups(org, ids, models, month)
+      }
+
+      move_clock(day * month.last_day().day)
+      org.client = log_in("platform")
+      next = months[passed + 1]
+      for at, resource in resources { models[at].begin_month(next, resource, edit entries) }
+
+      // No change has saved the new month's restarts yet.
+      answers.add(try_removal(org, ids, edit models, rng.below(ids.size), next, edit entries))
+      expect_same_rollups(org, ids, models, next)
+      for at, resource in resources { expect_same_grants(org.on(resource), ids, models[at]) }
+    }
+
+    for month in months {
+      for top in 0..ids.size { expect_same_report(org, ids, entries, top, month) }
+    }
+
+    // The removals got every kind of answer.
+    expect answers.size == 5
   })
 }
