@@ -16,7 +16,10 @@ import ./restarts
 import ./trees { Resource }
 
 pub fn add_routes(edit router: http.Router<Text>) {
-  router.read("GET /orgs/:org/nodes/:node/reports/:month", download_report)
+  // Removed nodes have rows too, and nothing limits their number.
+  router.with(http.Options { cpu: 2s }, group => {
+    group.read("GET /orgs/:org/nodes/:node/reports/:month", download_report)
+  })
 }
 
 // `opening` is the usage when last month ended, and `restarted` is what a restart then took away.
@@ -38,10 +41,10 @@ fn Figures.cells(self) -> List<Text> {
   [@opening, added, freed, closing, metered, refused].map(figure => "{figure}")
 }
 
-// The keys are a node's id and a resource. One that has never had usage has no entry.
+// The keys are a node's id and a resource. One whose figures are all 0 may have no entry.
 type FiguresByNode = Map<(Int, Resource), Figures>
 
-fn download_report(member: Member, node: Int, month: YearMonth) -> Response {
+fn download_report(member: Member, request: http.Request, node: Int, month: YearMonth) -> Response {
   org = access.organization_to_view(member)
   if month.year < 1 { fail error.not_found("there was no such year") }
   (listed, own) = months.read(org, (tx, now) => {
@@ -56,7 +59,8 @@ fn download_report(member: Member, node: Int, month: YearMonth) -> Response {
     (found, own_figures(edit tx, org, month, now))
   })
 
-  sheets.download("usage-{node}-{month}.csv", sheet_of(month, listed, own, roll_up(listed, own)))
+  sheet = request.compute(() => sheet_of(month, listed, own, roll_up(listed, own)))
+  sheets.download("usage-{node}-{month}.csv", sheet)
 }
 
 // Returns `top` and its descendants. `all` has each parent before its children, and so does this.
@@ -86,6 +90,8 @@ fn own_figures(edit tx: Tx, org: Tenant, month: YearMonth, now: YearMonth) -> Fi
       coalesce(sum(metered) filter (where month = {first_day}), 0) as metered,
       coalesce(sum(refused) filter (where month = {first_day}), 0) as refused
     from {access.history_of(org)} group by node, resource
+    having bool_or(month = {first_day})
+      or sum(added - freed - restarted) filter (where month < {first_day}) <> 0
     """)
 
   var own = Map.of(rows, row => ((row.node, row.resource), row.figures))

@@ -1,6 +1,7 @@
 #!/usr/bin/env python3
 """Runs two copies of the built server on one database: first racing for one reserve and for
-one limit, and then on the largest trees that are allowed, across a restart too."""
+one limit, and then on the largest trees that are allowed, across a restart too. It also reports
+on very many removed nodes."""
 import csv
 import io
 import json
@@ -187,6 +188,24 @@ def restart(org, chain):
         assert must(200, "GET", f"{path}/reports/2020-02", copy=copy) == february
 
 
+def many_removed():
+    """Nothing limits how many nodes have been removed. Calls would take too long, so this stores them."""
+    org, root = new_org("Many")
+    tenant, count = org.removeprefix("/orgs/"), 50_000
+    sql(f"""
+        with removed as (
+          insert into node (org, parent, kind, name, removed_in)
+          select '{tenant}', {root}, 'project', 'Trial', '2020-01-01' from generate_series(1, {count})
+          returning org, id)
+        insert into monthly_usage (org, resource, node, month, added, freed, metered, refused)
+          select org, 'compute', id, '2020-01-01', 1, 1, 1, 0 from removed""")
+
+    for month, listed, metered in [("2020-01", count + 1, count), ("2020-02", 1, 0)]:
+        report = timed(f"a report on {month}, with {count} removed", 200, "GET", f"{org}/nodes/{root}/reports/{month}")
+        rows = list(csv.DictReader(io.StringIO(report)))
+        assert len(rows) == listed * 3 and rows[0]["rolled_up_metered"] == str(metered), rows[0]
+
+
 servers = []
 try:
     for copy, port in enumerate(PORTS):
@@ -198,6 +217,7 @@ try:
     race()
     race_of_reports()
     restart(*largest())
+    many_removed()
 finally:
     for server in servers:
         server.terminate()
