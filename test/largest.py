@@ -1,7 +1,7 @@
 #!/usr/bin/env python3
-"""Runs two copies of the built server on one database: first racing for one reserve and for
-one limit, and then on the largest trees that are allowed, across a restart too. It also reports
-on very many removed nodes."""
+"""Runs two copies of the built server on one database: first racing for one reserve, for one
+limit and with removals, and then on the largest trees that are allowed, across a restart and a
+removal too. It also reports on very many removed nodes."""
 import csv
 import io
 import json
@@ -115,6 +115,30 @@ def race_of_reports():
     assert rolled_up(org, root, 0) == rolled_up(org, root, 1) == 50
 
 
+def race_of_removals():
+    org, root = new_org("Removals")
+    set_limit(org, root, 1000, reserve=1000)
+    five, used = {"resource": "compute", "amount": 5}, 0
+    for n in range(30):
+        node = add(org, root, f"node {n}")
+        path, body, success, refusal, usage = [
+            (f"{org}/nodes/{node}/grants", five, 201, "in_use", 5),
+            (f"{org}/nodes/{node}/usage", five, 200, "in_use", 5),
+            (f"{org}/nodes", {"parent": node, "kind": "project", "name": "child"}, 201, "has_children", 0),
+        ][n % 3]
+        with ThreadPoolExecutor(2) as pool:
+            removal = pool.submit(call, "DELETE", f"{org}/nodes/{node}", copy=n % 2)
+            rival = pool.submit(call, "POST", path, body, copy=1 - n % 2)
+
+        (status, reply), rival_status = removal.result(), rival.result()[0]
+        if status == 204:
+            assert rival_status == 404, rival.result()
+        else:
+            assert (status, reply["error"], rival_status) == (409, refusal, success), (reply, rival.result())
+            used += usage
+        assert rolled_up(org, root, 0) == rolled_up(org, root, 1) == used
+
+
 def largest():
     """Half of the nodes are a chain under the root, and the rest are the root's children."""
     org, root = new_org("Largest")
@@ -188,6 +212,23 @@ def restart(org, chain):
         assert must(200, "GET", f"{path}/reports/2020-02", copy=copy) == february
 
 
+def removal(org, chain):
+    """A removal makes room for just one more node, on both copies."""
+    root = chain[0]
+    path = f"{org}/nodes/{root}"
+    assert timed("a refused removal", 409, "DELETE", f"{org}/nodes/{chain[-1]}")["error"] == "in_use"
+    *others, last = must(200, "GET", f"{path}/rollup", copy=1)["children"]
+    february = must(200, "GET", f"{path}/reports/2020-02")
+
+    timed("a removal", 204, "DELETE", f"{org}/nodes/{last['id']}")
+    assert must(200, "GET", f"{path}/rollup", copy=1)["children"] == others
+    assert must(200, "GET", f"{path}/reports/2020-02") == february
+
+    add(org, root, last["name"])
+    one_more = {"parent": root, "kind": "project", "name": "one more"}
+    assert must(409, "POST", f"{org}/nodes", one_more, copy=1)["error"] == "too_many_nodes"
+
+
 def many_removed():
     """Nothing limits how many nodes have been removed. Calls would take too long, so this stores them."""
     org, root = new_org("Many")
@@ -216,7 +257,10 @@ try:
     token = must(200, "POST", "/login", LOGIN)["token"]
     race()
     race_of_reports()
-    restart(*largest())
+    race_of_removals()
+    org, chain = largest()
+    restart(org, chain)
+    removal(org, chain)
     many_removed()
 finally:
     for server in servers:
