@@ -147,6 +147,27 @@ pub fn grant_outlasts_restart(edit ledger: Ledger, amount: Amount) -> Bool {
   ledger.draw(node, amount).covered == amount and ledger.tree.nodes[node].metered == amount
 }
 
+// A job's node can't be removed from under it, so its grant can always be used or released.
+pub fn open_grant_keeps_its_node(edit ledger: Ledger, id: Int) -> Bool {
+  proved require is_backed(ledger)
+  claim if succeeds { result }
+
+  ledger.tree.remove(id)
+  ledger.grant is not some(grant) or grant.node != id or grant.held == 0
+}
+
+// Nothing is counted at a node that's been removed, even by a late report that names its grant.
+pub fn removed_node_gains_nothing(edit ledger: Ledger, id: Int, amount: Amount) -> Bool {
+  claim if succeeds { result }
+
+  ledger.tree.remove(id)
+  removed = copy ledger
+  ledger.tree.grant(id, amount) catch _ {}
+  _ = ledger.tree.meter(id, amount, 0) catch _ {}
+  _ = ledger.draw(id, amount) catch _ {}
+  ledger == removed
+}
+
 // What was reported against a grant and what was released never come to more than it held, in
 // either order, and a second release gets nothing.
 pub fn nothing_comes_back_twice(

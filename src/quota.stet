@@ -146,6 +146,22 @@ pub fn Tree.add(edit self, id: Int, parent: Int?) {
 
 // Removes a node that has no children and no usage, which frees its limit for its parent.
 pub fn Tree.remove(edit self, id: Int) {
+  claim if (old self).is_sound() { @is_sound() }
+  claim if fails { identical(self, old self) }
+  claim if succeeds { not @nodes.has(id) }
+  claim every other: Int { other == id or @nodes.get(other) == (old @nodes).get(other) }
+  claim succeeds == ((old self).obstacle_to_removing(id) is none)
+  claim if fails {
+    fails Refusal(refusal) and (old self).obstacle_to_removing(id) == refusal
+  }
+
+  // No usage is lost, and none of the node's limit is stranded.
+  claim if (old self).is_sound() and succeeds and (old @nodes).get(id) is some(was) {
+    was.total == 0
+      and was.parent is some(parent)
+      and @handed_out_by(parent) == (old self).handed_out_by(parent) - was.limit
+  }
+
   node = @nodes.get(id) else fail Refusal.no_such_node
   if node.parent is none { fail Refusal.is_root }
   if @nodes.any((_, child) => child.parent == id) { fail Refusal.has_children(id) }
@@ -429,6 +445,12 @@ pub fn any_limit_is_answered(edit tree: Tree, id: Int, limit: Amount, reserve: A
   tree.set_limit(id, limit, reserve)
 }
 
+pub fn any_removal_is_answered(edit tree: Tree, id: Int) {
+  claim never panics
+
+  tree.remove(id)
+}
+
 pub fn any_restart_is_answered(edit tree: Tree) {
   proved require tree.is_sound()
   claim never panics
@@ -497,6 +519,15 @@ spec fn Tree.shows(self, refusal: Refusal, id: Int) -> Bool {
     :limit_in_use(named) => named == id and node.total > node.limit and @would_overrun(id, 0)
     else => false
   }
+}
+
+// The first reason that applies, if the node can't be removed.
+pub spec fn Tree.obstacle_to_removing(self, id: Int) -> Refusal? {
+  node = @nodes.get(id) else return Refusal.no_such_node
+  if node.parent is none { return Refusal.is_root }
+  if not (every _, other in @nodes { other.parent != id }) { return Refusal.has_children(id) }
+  if node.metered > 0 or node.held > 0 { return Refusal.in_use(id) }
+  none
 }
 
 spec fn Tree.has_exactly(self, room: Room) -> Bool {

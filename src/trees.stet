@@ -119,10 +119,15 @@ fn keep_limit_rules(edit tree: Tree, change: pure fn(edit Tree) fails Refusal | 
   claim if (old tree).is_sound() { tree.is_sound() }
   claim if fails { identical(tree, old tree) }
 
-  // Every node keeps its place and its usage, and a new one has none.
+  // Every node keeps its place and its usage, and a new one has none. One that's removed had no
+  // usage and no children, and leaves the others just as they were.
   claim every id, was in (old tree).nodes {
-    tree.nodes.get(id) is some(now)
-      and now == Quota { ..was, limit: now.limit, reserve: now.reserve }
+    match tree.nodes.get(id) {
+      some(now) => now == Quota { ..was, limit: now.limit, reserve: now.reserve }
+      none => (old tree).obstacle_to_removing(id) is none and every other: Int {
+        other == id or tree.nodes.get(other) == (old tree).nodes.get(other)
+      }
+    }
   }
 
   claim every id, now in tree.nodes { (old tree).nodes.has(id) or now.own() == 0 }
