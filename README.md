@@ -8,9 +8,9 @@ organization chooses which resources start again each month.
 ## Running it
 
 `stet build` writes tmp/main, and `stet release` writes a build to ship. Any number of copies can
-share one database, on Postgres 14 or later. A build from before monthly restarts won't start on a
-database that this one has opened, and any that's still running has to be stopped before an
-organization turns a restart on.
+share one database, on Postgres 14 or later. A build from before nodes could be removed won't start
+on a database that this one has opened. Stop any that's running first, since it could no longer add
+nodes or organizations, and would list removed nodes.
 
     export ADMIN_NAME=platform ADMIN_PASSWORD='choose a long one'
     kit/bin/with-database tmp/main
@@ -61,6 +61,7 @@ organization stays its only owner, and makes its people admins.
 | `GET /people`, `PUT /people/:id`, `DELETE /people/:id` | `role` | |
 | `GET /keys`, `POST /keys`, `DELETE /keys/:id` | `label`, `role`, your `password` | |
 | `POST /nodes` | `parent`, `kind` (`department` or `project`), `name` | |
+| `DELETE /nodes/:node` | | |
 | `GET /nodes` | | every role |
 | `PUT /nodes/:node/limits/:resource` | `limit`, `reserve` (0 if left out) | |
 | `PUT /restarts/:resource` | `monthly` (`true` or `false`) | |
@@ -96,6 +97,28 @@ are still there when the month ends.
 - Changing the setting alters no usage, so turning it on restarts nothing until the next month.
 - The resource's entries in a rollup, and a 409 `quota_exceeded`, have `restarts_at`, such as
   `2027-04-01T00:00:00Z`. It's left out for a resource that doesn't restart.
+
+### Removing a project or a department
+
+    api -X DELETE $org/nodes/2
+
+That gets 204, and **a removal can't be undone.** It's refused, and changes nothing, for the first of
+these that applies:
+
+| The node | Gets |
+|-|-|
+| Is the organization itself | 400 `wrong_kind` |
+| Still has children | 409 `has_children` |
+| Has `own` usage of any resource, metered or held by a grant | 409 `in_use` |
+
+So first release its grants, and free what it has metered or wait for a restart to take that.
+
+- The node leaves the list of nodes and its parent's rollup. A new request for a grant, report of
+  usage, change of limit, rollup, child or removal that names it gets 404.
+- Its parent can hand out its limits again, and it no longer counts toward the 1,000 nodes.
+- Its name is free. A node that takes the name has a new id, and starts with no limit or usage.
+- Finance keeps its history. Monthly reports up to the month of the removal stay as they were, with
+  its name and figures, and later ones leave it out. Its own report can still be downloaded.
 
 ### Writing a metering agent
 
@@ -133,6 +156,8 @@ a quota or a grant in another way, apart from a restart, which is covered below)
 - If each node's open grants added up to what it holds, they still do. A grant starts full, and is
   never refilled, moved or removed.
 - A change of usage alters no limit or reserve, and a change of limits alters no usage.
+- It never removes the root, or a node that has usage or children. If it removes a node, every other
+  keeps its limit, reserve and usage.
 
 Of each kind of call, on a sound tree whose grants add up:
 
@@ -149,6 +174,11 @@ Of each kind of call, on a sound tree whose grants add up:
   request, a report or a release moves no other node's own usage.
 - None of these four calls panics, however large its amounts.
 - A new node starts under its parent with no limit, reserve or usage, and changes no other.
+- A removal is refused exactly when the node doesn't exist, is the root, has children or has usage,
+  and for the first of those. It doesn't panic. It never takes a node whose grant still holds
+  something, and it lowers what the parent has handed out by just the node's limit. A request or a
+  report that then names the node changes nothing. That's of one resource's tree: that a node leaves
+  all three or none, and gains no child afterward, is only tested.
 
 Of a restart (src/quota.stet, src/ledger.stet, src/schedule.stet):
 
@@ -179,8 +209,8 @@ idempotency key.
 ## What's checked at run time
 
 A change is rolled back if the tree that it saves isn't sound. The database refuses a commit in
-which a node's monthly figures don't add up to its usage, or a grant grows back. Nothing sums a node's
-open grants at run time, so another program's write could put that wrong unnoticed.
+which an existing node's monthly figures don't add up to its usage, or a grant grows back. Nothing
+sums a node's open grants at run time, so another program's write could put that wrong unnoticed.
 
 ## What's only tested
 
@@ -194,10 +224,14 @@ right role; API keys; and keeping organizations apart.
   months' reports, while restarts are turned on and off.
 - src/restarts.tests has restarts, including after months with no server, and calls that race, are
   retried after faults or are still being saved at midnight.
+- src/removals.tests has removals, including ones that race with requests, reports and new children,
+  and what they leave in the list of nodes, in rollups and in monthly reports. The model removes
+  nodes too.
 - src/overruns.tests has reports that don't all fit, including ones that race or are retried.
 - src/main.tests tries every route as other organizations and as lesser roles. src/secrecy.tests
   checks that an outsider's reads and refusals don't change with an organization's data. Neither
   covers timing, or the gaps in ids (see NOTES.md).
 - src/locks.tests sends every kind of write at once, in twenty orders, and checks that none deadlocks.
-- test/largest.py runs two built servers, in races and on an organization of 1,000 nodes. It
-  can't move their clock, so it makes a restart due by storing an earlier month's rows.
+- test/largest.py runs two built servers, in races, on an organization of 1,000 nodes and on one
+  with 50,000 removed nodes, whose rows it stores itself. It can't move their clock, so it makes a
+  restart due by storing an earlier month's rows.
