@@ -141,70 +141,84 @@ NOTES.md has the finer rules.
 
 ## What's proved
 
-These are proved of a tree and a grant in memory (src/quota.stet, src/ledger.stet, src/trees.stet).
-A tree is *sound* if it keeps the spec's rules. That is, each node's rolled-up usage is its own plus
-its children's. Children go over their limits only by borrowing, and together by no more than their
-parent's reserve. The root never goes over its limit. A parent's reserve and its children's limits fit
-within its own limit.
+The proofs are about one resource's tree and one grant, in memory (src/quota.stet, src/ledger.stet,
+src/trees.stet). They stop at the database and at HTTP, as the end of this section explains.
 
-Of every change that goes through `update_limits`, `update_usage` or `add_grant`, including any that's
-added later (src/main.stet lists the other functions that may write, and today none of those changes
-a quota or a grant in another way, apart from a restart, which is covered below):
+A tree is *sound* if it keeps the spec's rules:
 
-- It leaves a sound tree sound, and a refused change leaves the tree and the grant exactly as they
-  were.
-- If each node's open grants added up to what it holds, they still do. A grant starts full, and is
-  never refilled, moved or removed.
+- Each node's rolled-up usage is its own plus its children's.
+- Children go over their limits only by borrowing, and together by no more than their parent's
+  reserve. The root never goes over its limit.
+- A parent's reserve and its children's limits fit within its own limit.
+
+**Every change to nodes, limits, grants or usage** keeps these rules. They're proved of whatever goes
+through `update_limits`, `update_usage` or `add_grant`, which today is every such change but a restart.
+
+- A sound tree stays sound, and a refused change leaves the tree and the grant exactly as they were.
+- Each node's open grants go on adding up to its `held`. A grant starts full, and is never refilled,
+  moved or removed.
 - A change of usage alters no limit or reserve, and a change of limits alters no usage.
-- It never removes the root, or a node that has usage or children. If it removes a node, every other
-  keeps its limit, reserve and usage.
+- The root is never removed, and nor is a node that has usage or children. When a node is removed,
+  every other keeps its limit, reserve and usage.
 
-Of each kind of call, on a sound tree whose grants add up:
+**Each kind of call** does this, on a sound tree whose grants add up:
 
-- A limit is accepted exactly when the tree would be sound with it. A refusal names a rule that it
-  would break, and the node where it would. Which one it names, if there are several, isn't promised.
+- A limit is accepted exactly when the tree would be sound with it. A refusal names one of the rules
+  that it would break, and the node where it would.
 - A request is granted exactly when it fits at its node and at every node above.
 - A report of usage uses up its grant first, and as much of the rest is counted as fits. If any of it
   goes uncounted, its grant is empty and its node can't be granted one more unit.
-- A report is refused whole exactly when it's of 1 or more and not one unit can be counted, it frees
-  more than was metered, its node doesn't exist, or it names a grant that isn't its own node's.
-- A refusal for lack of room, of a request or of all or part of a report, names the node with the
-  least, and of those the lowest. A whole refusal gives the most that would have fitted.
-- A release is never refused, and gives back just what's left, so a second one gives back nothing. A
-  request, a report or a release moves no other node's own usage.
-- None of these four calls panics, however large its amounts.
+- The tree refuses a whole report exactly when one of these is true:
+  - It's of 1 or more, and not one unit can be counted.
+  - It frees more than was metered.
+  - Its node doesn't exist, or it names a grant that isn't that node's.
+- A refusal for lack of room names the node with the least, and of those the lowest. If the whole
+  request or report is refused, it also gives the most that would have fitted.
+- A release gives back just what's left of its grant, so a second one gives back nothing. It's never
+  refused while the grant's node exists.
+- A request, a report or a release changes no other node's own usage.
 - A new node starts under its parent with no limit, reserve or usage, and changes no other.
 - A removal is refused exactly when the node doesn't exist, is the root, has children or has usage,
-  and for the first of those. It doesn't panic. It never takes a node whose grant still holds
-  something, and it lowers what the parent has handed out by just the node's limit. A request or a
-  report that then names the node changes nothing. That's of one resource's tree: that a node leaves
-  all three or none, and gains no child afterward, is only tested.
+  which includes what a grant holds. The refusal gives the first of those reasons.
+- A removal gives the parent back just the node's limit to hand out. A request or a report that then
+  names the node changes nothing.
+- No change of limit, request, report, release or removal panics, however large its amounts.
 
-Of a restart (src/quota.stet, src/ledger.stet, src/schedule.stet):
+**A restart** (also src/schedule.stet):
 
-- It leaves a sound tree sound, and doesn't panic on one. Every node's metered usage falls to 0, no
-  rolled-up usage rises, and limits, reserves and what grants hold stay as they were. All that's left
-  of a grant can still be used.
-- One is due exactly when the setting is on and the clock is in a later month than the tree was last
-  brought up to, and it belongs to the month after that one. Whatever the clock does, bringing a tree
-  up to date again never repeats a restart. That each change and each read applies the restart that's
-  due, and saves or shows it in the right month, is only tested.
+- Every node's metered usage falls to 0, and no rolled-up usage rises. Limits, reserves and what grants
+  hold stay as they were, and all that's left of a grant can still be used.
+- It leaves a sound tree sound, and doesn't panic on one.
+- One is due exactly when the setting is on and a new month has begun since the tree was last brought
+  up to date. If several have begun, it belongs to the first. No month gets two, whatever the clock does.
 
-Of the handler of reports (src/metering.stet): it makes at most one entry in the monthly figures, and
-never accepts a report without one. An entry's `metered` and `refused` add up to the usage that was
-reported. That a report of which nothing fits gets its entry too, and that the entry and the reply
-split a report as the tree did, are only tested.
+**What finance is told of a report** (src/metering.stet): an accepted report is entered in the monthly
+figures exactly once, and a refused one at most once. The entry's `metered` and `refused` add up to
+what was reported as used.
 
-Of the table of roles (src/access.stet): nobody below an admin may manage, or both ask for grants and
-report usage, or both get rollups and change usage. Only an owner may resize the organization or
-manage owners. That doesn't keep figures from a meter or a workload, whose replies show some (see
-NOTES.md).
+**The table of roles** (src/access.stet):
 
-The proofs stop at the database and at HTTP. They trust that what's loaded is what was saved, that no
-other program writes to the tables, that those three functions run each change under the rules and
-save just what it left, and that a handler passes on the node, resource and amount that were sent, and
-asks for the right permission. They don't see a retry, so that one isn't counted twice rests on its
-idempotency key.
+- Only an owner may change the root's limit, what restarts, or who is an owner.
+- Only an owner or an admin may manage nodes, limits, people or keys.
+- Any other role may do at most one of these: ask for grants, report usage, or get rollups and monthly
+  reports. A meter or a workload still sees some figures in its replies (see NOTES.md).
+
+None of this caps what an organization uses over time, since an admin or a meter can make room by
+reporting that usage was freed.
+
+**Where the proofs stop.** They assume that no other program writes to the tables. These are only
+tested:
+
+- Each route asks for the right permission, and passes on the node, resource, amount and grant that
+  were sent. Each change is run under the rules above, and is saved and loaded as it was made.
+- A retry isn't counted twice.
+- A report that frees usage gets 400 if it names a grant.
+- A removed node leaves all three resources' trees or none, and gains no child afterward. Releasing one
+  of its old grants is still accepted, and does nothing.
+- Each change and each read applies the restart that's due, and puts it in the right month.
+- A report of which nothing fits is entered for finance too. The entry and the reply split a report
+  into counted and refused as the tree did.
+- Rollups show the tree's totals, and monthly reports add up their entries correctly.
 
 ## What's checked at run time
 
@@ -214,10 +228,9 @@ sums a node's open grants at run time, so another program's write could put that
 
 ## What's only tested
 
-Loading, saving and locking; requests that race, on one server and on two; idempotency keys, and
-retries after lost replies and crashes; that a report's grant is of its own resource; the replies; the
-rollup cache; the monthly report; `restarts_at`; calls around midnight; that each route asks for the
-right role; API keys; and keeping organizations apart.
+Besides the list above: locking; requests that race, on one server and on two; retries after lost
+replies and crashes; that a report's grant is of its own resource; the replies; the rollup cache;
+`restarts_at`; calls around midnight; API keys; and keeping organizations apart.
 
 - src/model.tests compares the service with a plain model of the spec, on all three resources: each
   refusal, how much of each report counts, the rollups, the open grants, and every figure of fifteen
