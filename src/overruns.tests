@@ -2,7 +2,7 @@
 import json
 import tasks
 import server/scenarios { Reply, becomes_true }
-import ./scene { Org, new_org, with_server }
+import ./scene { Org, month, new_org, shown, with_server }
 
 with scenarios
 
@@ -17,21 +17,6 @@ fn add_project(org: Org, name: Str, limit: Int, parent: Int? = none) -> Int {
   id = org.add(parent else org.root, "project", name)
   expect org.set_limit(id, limit).status() == 200
   id
-}
-
-// One figure of a node's rollup.
-fn shown(org: Org, node: Int, figure: Str) -> Int {
-  org.client.get("{org.path}/nodes/{node}/rollup").int_at("node.usage.{org.resource}.{figure}")
-}
-
-// A node's own figures in this month's report.
-fn month(org: Org, node: Int) -> Text {
-  report = org.client.get("{org.path}/nodes/{node}/reports/2027-03").body
-  row = report.lines().first_where(line => line.contains(",{org.resource},"))
-    else panic("a report has a row for each resource")
-  [_, added, freed, closing, metered, refused, ..] =
-    row.split(',').list()[6..] else panic("a row has its figures")
-  "added {added}, freed {freed}, closing {closing}, metered {metered}, refused {refused}"
 }
 
 fn expect_counted(reply: Reply, from_grant: Int, refused: Int, ran_out: Str?, own: Int) {

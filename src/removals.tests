@@ -3,8 +3,8 @@ import json
 import tasks
 import server/scenarios { Reply, becomes_true }
 import ./scene {
-  Org, across_midnight, after, go_to, join, log_in, new_org, resources, stored_usage, with_key,
-  with_server,
+  Org, across_midnight, after, go_to, join, log_in, new_org, refusal, resources, shown,
+  stored_usage, with_key, with_server,
 }
 
 with scenarios
@@ -29,18 +29,11 @@ fn set_limits(org: Org, ids: Ids) {
 
 fn rollup(org: Org, node: Int) -> Reply { org.client.get("{org.path}/nodes/{node}/rollup") }
 
-// One figure of a node's rollup.
-fn shown(org: Org, node: Int, figure: Str) -> Int {
-  rollup(org, node).int_at("node.usage.{org.resource}.{figure}")
-}
-
 data Named is json.Json { name: Text }
 
 fn names(reply: Reply, list: Str) -> List<Text> {
   json.decode<List<Named>>(reply.json_at(list)).map(node => copy node.name)
 }
-
-fn refusal(reply: Reply) -> Text { "{reply.status()} {reply.text_at("error")}" }
 
 test "a removed node leaves the list and the rollup, and its limit can be handed out again" {
   with_server(() => {

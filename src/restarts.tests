@@ -2,7 +2,7 @@
 import json
 import tasks
 import server/scenarios { Reply, becomes_true, kill, move_clock, start }
-import ./scene { Org, across_midnight, go_to, join, log_in, new_org, with_server }
+import ./scene { Org, across_midnight, go_to, join, log_in, new_org, shown, with_server }
 
 with scenarios
 
@@ -36,11 +36,6 @@ fn figures(org: Org, node: Int, month: Str, whose: Str = "own") -> Text {
   names: List<Text> = ["opening", "restarted", "added", "freed", "closing", "metered", "refused"]
   shown = names.map(name => cells[columns.find("{whose}_{name}") else panic("there's no {name}")])
   "{shown[0]} - {shown[1]} + {shown[2]} - {shown[3]} = {shown[4]}, metered {shown[5]}, refused {shown[6]}"
-}
-
-// One figure of a node's rollup.
-fn shown(org: Org, node: Int, figure: Str) -> Int {
-  org.client.get("{org.path}/nodes/{node}/rollup").int_at("node.usage.{org.resource}.{figure}")
 }
 
 fn restarts_at(org: Org, node: Int) -> Text? {

@@ -109,6 +109,23 @@ pub fn Org.report(self, node: Int, amount: Int, grant: Int? = none, key: Str? = 
   with_key(@client, key).post("{@path}/nodes/{node}/usage", body)
 }
 
+// One figure of a node's rollup.
+pub fn shown(org: Org, node: Int, figure: Str) -> Int {
+  org.client.get("{org.path}/nodes/{node}/rollup").int_at("node.usage.{org.resource}.{figure}")
+}
+
+// A node's own figures in this month's report.
+pub fn month(org: Org, node: Int) -> Text {
+  report = org.client.get("{org.path}/nodes/{node}/reports/2027-03").body
+  row = report.lines().first_where(line => line.contains(",{org.resource},"))
+    else panic("a report has a row for each resource")
+  [_, added, freed, closing, metered, refused, ..] =
+    row.split(',').list()[6..] else panic("a row has its figures")
+  "added {added}, freed {freed}, closing {closing}, metered {metered}, refused {refused}"
+}
+
+pub fn refusal(reply: Reply) -> Text { "{reply.status()} {reply.text_at("error")}" }
+
 // Each node's own and rolled-up usage as the database has them, in the order they were added.
 pub fn stored_usage(resource: Str = "compute") -> Text {
   test_db.rows("""
