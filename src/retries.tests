@@ -1,7 +1,7 @@
 // What a repeated call does, whether it comes later or at the same time as the first.
 import tasks
 import server/scenarios { hour, move_clock }
-import ./scene { sample, stored_usage, with_server }
+import ./scene { acme_and_search, month, refusal, sample, shown, stored_usage, with_server }
 
 with scenarios
 
@@ -83,6 +83,41 @@ test "a report needs an idempotency key" {
     (org, ids) = sample()
     body = `{"resource":"compute","amount":1}`
     expect org.client.post("{org.path}/nodes/{ids.search}/usage", body).status() == 400
+  })
+}
+
+test "a repeat of a granted request tells how its grant stands now" {
+  with_server(() => {
+    (org, search) = acme_and_search()
+    workload = org.as_new_key("workload")
+    first = workload.ask(search, 20, key: "a")
+    (grant, whole) = (first.int_at("id"), workload.ask(search, 20, key: "a"))
+    expect whole.status() == 201 and whole.body == first.body and whole.int_at("held") == 20
+
+    expect org.report(search, 8, grant).status() == 200
+    drawn = workload.ask(search, 20, key: "a")
+    expect drawn.status() == 201 and drawn.body == first.body.replace(`"held":20`, `"held":12`)
+    expect drawn.header("x-already-done") == "1"
+
+    expect workload.release(grant).status() == 204
+    expect workload.ask(search, 12, key: "b").status() == 201
+    expect refusal(workload.ask(search, 20, key: "a")) == "409 grant_closed"
+    expect shown(org, search, "own") == 20 and shown(org, search, "held") == 12
+    expect month(org, search) == "added 32, freed 12, closing 20, metered 8, refused 0"
+  })
+}
+
+test "a grant that's used up stays closed to a repeat, even once its node is removed" {
+  with_server(() => {
+    (org, search) = acme_and_search()
+    grant = org.ask(search, 5, key: "c").int_at("id")
+    expect org.report(search, 5, grant, key: "d").status() == 200
+    expect refusal(org.ask(search, 5, key: "c")) == "409 grant_closed"
+
+    expect org.report(search, -5).status() == 200 and org.remove(search).status() == 204
+    expect refusal(org.ask(search, 5, key: "c")) == "409 grant_closed"
+    again = org.report(search, 5, grant, key: "d")
+    expect again.status() == 200 and again.int_at("from_grant") == 5 and again.int_at("own") == 5
   })
 }
 

@@ -93,6 +93,17 @@ pub fn Org.set_sample_limits(self, ids: Ids) {
   }
 }
 
+// The organization has 100 of compute. Returns it and its project Search, which has 20.
+pub fn acme_and_search() -> (Org, Int) {
+  org = new_org()
+  search = org.add(org.root, "project", "Search")
+  for (node, limit) in [(org.root, 100), (search, 20)] {
+    expect org.set_limit(node, limit).status() == 200
+  }
+
+  (org, search)
+}
+
 pub fn with_key(client: TestClient, key: Str? = none) -> TestClient {
   client.with_header("idempotency-key", key else codec.hex(Random.bytes(8)))
 }
