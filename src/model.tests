@@ -1,11 +1,12 @@
 // Compares the service with a plain model of the spec. The model keeps only what was asked for,
 // works out every total afresh, and allows a change exactly if the spec's rules hold after it.
 // Nodes and grants go by their positions.
+import codec
 import json
 import random
 import time { YearMonth }
 import server/scenarios { Reply, day, move_clock }
-import ./scene { Org, log_in, new_org, resources, with_server }
+import ./scene { Org, log_in, new_org, refusal, resources, with_server }
 
 with scenarios
 
@@ -14,7 +15,9 @@ with scenarios
 const parents: List<Int?> = [none, 0, 0, 1, 1, 3, 3]
 
 data ModelNode { limit: Int = 0, reserve: Int = 0, metered: Int = 0 }
-data ModelGrant { id: Int, node: Int, held: Int }
+
+// `key` is the idempotency key that it was asked for under, for as long as that lasts.
+data ModelGrant { id: Int, node: Int, amount: Int, held: Int, key: Text? }
 
 // There's one of these for each resource.
 data Model {
@@ -120,9 +123,10 @@ fn change_limit(edit rng: random.Rng, org: Org, ids: [Int], model: Model, node: 
 
 fn ask(org: Org, ids: [Int], model: Model, node: Int, amount: Int) -> Step {
   var next = copy model
-  reply = org.ask(ids[node], amount)
+  key = codec.hex(Random.bytes(8))
+  reply = org.ask(ids[node], amount, key)
   id = if reply.status() == 201 { reply.int_at("id") } else { 0 }
-  next.grants.push(ModelGrant { id, node, held: amount })
+  next.grants.push(ModelGrant { id, node, amount, held: amount, key })
   Step { node, next, reply, reasons: [model.first_to_run_out(node)] }
 }
 
@@ -197,6 +201,7 @@ data Entry {
 
 // The model restarts at midnight, where the service waits for a change.
 fn Model.begin_month(edit self, month: YearMonth, resource: Str, edit entries: List<Entry>) {
+  for edit grant in @grants { grant.key = none }
   if not @is_monthly { return }
   for node in 0..@nodes.size {
     entries.push(Entry { month, resource, node, restarted: @nodes[node].metered })
@@ -267,7 +272,18 @@ fn report_rows(ids: [Int], entries: [Entry], top: Int, month: YearMonth) -> List
 
 data ListedGrant is json.Json { id: Int, node: Int, resource: Text, held: Int }
 
+// A workload learns what a grant holds from the list, or by repeating its request.
 fn expect_same_grants(org: Org, ids: [Int], model: Model) {
+  for grant in model.grants {
+    again = org.ask(ids[grant.node], grant.amount, grant.key else continue)
+    if grant.held == 0 {
+      expect refusal(again) == "409 grant_closed"
+    } else {
+      expect again.status() == 201 and again.int_at("id") == grant.id
+      expect again.int_at("amount") == grant.amount and again.int_at("held") == grant.held
+    }
+  }
+
   listed = org.client.get("{org.path}/grants?limit=200").json_at("items")
   open = model.grants.filter(grant => grant.held > 0).map(grant => {
     ListedGrant { id: grant.id, node: ids[grant.node], resource: org.resource, held: grant.held }
@@ -492,6 +508,7 @@ test "the service agrees with the model while its nodes are removed" {
         expect_same_rollups(org, ids, models, month)
       }
 
+      for at, resource in resources { expect_same_grants(org.on(resource), ids, models[at]) }
       move_clock(day * month.last_day().day)
       org.client = log_in("platform")
       next = months[passed + 1]
