@@ -26,6 +26,7 @@ None.
 14. A node that has usage or children is never removed, and a removed node never gains either, even
     when the calls arrive together.
 15. Removing a node changes no other node's limit, reserve or usage, and no month's figures.
+16. A workload is never told that a grant holds more than it does.
 
 ## Other rules that a user would notice
 - A child borrows only from its own parent's reserve, and not from a sibling's unused limit or what
@@ -47,8 +48,9 @@ None.
   that would free more is refused whole.
 - An idempotency key lasts a day, and belongs to the person or API key that sent it. A refused request
   for a grant is judged afresh under the same key, and so is a report that freed too much. Whatever
-  part of a report didn't fit stays refused, even once there's room. A repeat gets the first reply,
-  even if its grant has been released, its month has ended or its node has been removed.
+  part of a report didn't fit stays refused, even once there's room. A repeat of a granted request
+  tells how its grant stands now, even if its sender has been demoted. Any other repeat gets the first
+  reply, even if its grant has been released, its month has ended or its node has been removed.
 - Usage belongs to the month, in UTC, when the service saved it, even if it names an older grant. An
   organization's changes take turns, and each goes by the database's clock as its turn begins. If one
   is still being saved at midnight, the new month's rollups and monthly reports wait for it.

@@ -73,7 +73,10 @@ organization stays its only owner, and makes its people admins.
 
 - A resource is `compute`, `storage` or `requests`. Amounts are whole numbers up to 2^53 − 1, in
   units of your choosing.
-- Asking for a grant and reporting usage need an `Idempotency-Key` header. Retry under the same one.
+- Asking for a grant and reporting usage need an `Idempotency-Key` header. Retry under the same one,
+  but **give each run of a job a new key.** A key lasts a day, and until then it's never granted twice.
+- A repeat of a granted request tells how that grant stands now. While it holds something, that's 201
+  with what's left in `held`. Once it's released or used up, it's 409 `grant_closed`.
 - A rollup has the totals of a node and of each of its children.
 - A monthly report is CSV, with a row for each resource of each node in the subtree. For own and for
   rolled-up usage it gives `opening` − `restarted` + `added` − `freed` = `closing`, which include
@@ -211,7 +214,7 @@ tested:
 
 - Each route asks for the right permission, and passes on the node, resource, amount and grant that
   were sent. Each change is run under the rules above, and is saved and loaded as it was made.
-- A retry isn't counted twice.
+- A retry isn't counted twice, and a repeat of a granted request shows what its grant holds now.
 - A report that frees usage gets 400 if it names a grant.
 - A removed node leaves all three resources' trees or none, and gains no child afterward. Releasing one
   of its old grants is still accepted, and does nothing.
@@ -233,8 +236,8 @@ replies and crashes; that a report's grant is of its own resource; the replies; 
 `restarts_at`; calls around midnight; API keys; and keeping organizations apart.
 
 - src/model.tests compares the service with a plain model of the spec, on all three resources: each
-  refusal, how much of each report counts, the rollups, the open grants, and every figure of fifteen
-  months' reports, while restarts are turned on and off.
+  refusal, how much of each report counts, the rollups, the open grants, repeats of granted requests,
+  and every figure of fifteen months' reports, while restarts are turned on and off.
 - src/restarts.tests has restarts, including after months with no server, and calls that race, are
   retried after faults or are still being saved at midnight.
 - src/removals.tests has removals, including ones that race with requests, reports and new children,

@@ -214,8 +214,12 @@ Grants is tables.OfTenant {
 // An admin reaches everyone's, so that a lost workload's grants can be released.
 pub fn own_grants(member: Member) -> sql.Rows<Grants> {
   member.must(:ask)
-  grants = Grants.readable(member.org)
-  if may(member.role, :manage) { grants } else { grants.where("holder = {member.id}") }
+  if may(member.role, :manage) { Grants.readable(member.org) } else { grants_given_to(member) }
+}
+
+// These take no role, since someone who has been demoted may still repeat their request.
+pub fn grants_given_to(member: Member) -> sql.Rows<Grants> {
+  Grants.readable(member.org).where("holder = {member.id}")
 }
 
 // package.stet lets only trees.stet call this.

@@ -327,7 +327,7 @@ fn calls_with_keys(org: Org, ids: Ids) -> List<Reply> {
   ]
 }
 
-test "a repeat gets its first reply after its node is removed, and changes nothing" {
+test "after its node is removed, a repeat changes nothing, and all but a grant's get their first reply" {
   with_server(() => {
     (org, ids) = acme()
     first = calls_with_keys(org, ids)
@@ -337,7 +337,11 @@ test "a repeat gets its first reply after its node is removed, and changes nothi
     march = monthly_report(org, org.root, "2027-03")
 
     for at, again in calls_with_keys(org, ids) {
-      expect again.status() == first[at].status() and again.body == first[at].body
+      if at == 1 {
+        expect refusal(again) == "409 grant_closed"
+      } else {
+        expect again.status() == first[at].status() and again.body == first[at].body
+      }
     }
 
     expect stored_usage() == "0/0 0/0 0/0" and monthly_report(org, org.root, "2027-03") == march

@@ -1,7 +1,9 @@
 // What a repeated call does, whether it comes later or at the same time as the first.
 import tasks
 import server/scenarios { hour, move_clock }
-import ./scene { acme_and_search, month, refusal, sample, shown, stored_usage, with_server }
+import ./scene {
+  Org, acme_and_search, join, month, refusal, sample, shown, stored_usage, with_server,
+}
 
 with scenarios
 
@@ -126,8 +128,49 @@ test "repeating a request doesn't bring back a grant that was released" {
     (org, ids) = sample()
     grant = org.ask(ids.search, 5, key: "once").int_at("id")
     expect org.release(grant).status() == 204
-    expect org.ask(ids.search, 5, key: "once").int_at("id") == grant
+    expect refusal(org.ask(ids.search, 5, key: "once")) == "409 grant_closed"
     expect stored_usage() == "0/0 0/0 0/0 0/0"
+  })
+}
+
+test "a repeat is answered after its sender is demoted, but not once they're removed" {
+  with_server(() => {
+    ((org, search), (client, id)) = (acme_and_search(), join("ann"))
+    (ann, _) = (Org { ..org, client }, org.set_role(id, "admin"))
+    grant = ann.ask(search, 5, key: "once").int_at("id")
+    expect org.set_role(id, "finance").status() == 204
+      and org.report(search, 2, grant).status() == 200
+    expect ann.ask(search, 5, key: "once").int_at("held") == 3
+    expect refusal(ann.ask(search, 5, key: "another")) == "403 role"
+
+    expect org.client.delete("{org.path}/people/{id}").status() == 204
+    expect refusal(ann.ask(search, 5, key: "once")) == "409 already_done"
+  })
+}
+
+test "a repeat that races with its grant's release takes nothing" {
+  with_server(() => {
+    (org, search) = acme_and_search()
+    first = org.ask(search, 5, key: "once")
+    (again, released) = simulate(only: [], () => {
+      tasks.all(() => org.ask(search, 5, key: "once"), () => org.release(first.int_at("id")))
+    })
+
+    expect again.body == first.body or refusal(again) == "409 grant_closed"
+    expect released.status() == 204 and stored_usage() == "0/0 0/0"
+  })
+}
+
+test "a first request gets 201 if it's saved, even if its key is revoked just then" {
+  with_server(() => {
+    (org, search) = acme_and_search()
+    workload = org.as_new_key("workload")
+    key = "{org.path}/keys/{org.client.get("{org.path}/keys").text_at("items.0.id")}"
+    (status, _) = simulate(only: [], () => {
+      tasks.all(() => workload.ask(search, 5).status(), () => org.client.delete(key))
+    })
+
+    expect (status, shown(org, search, "held")) is (201, 5) | (401, 0)
   })
 }
 

@@ -4,17 +4,19 @@ import json { Json }
 import sql { Row }
 import server/db { Page, Tx }
 import server/http { Created }
+import server/row
 import server/verbs { Verbs }
 import ./access { Member }
 import ./history { Flows }
 import ./nodes { Paging }
 import ./quota { Amount }
+import ./rechecked
 import ./restarts
 import ./trees { Resource }
 
 // Without an idempotency key, a retry would be counted twice. A release is safe to repeat as it is.
 pub fn add_routes(edit router: http.Router<Text>) {
-  router.change("POST /orgs/:org/nodes/:node/grants", ask_for_grant, key: :required)
+  rechecked.change(edit router, "POST /orgs/:org/nodes/:node/grants", ask_for_grant, as_it_stands)
   router.query("GET /orgs/:org/grants", list_open_grants)
   router.change("DELETE /orgs/:org/grants/:id", release)
 }
@@ -36,6 +38,16 @@ fn ask_for_grant(member: Member, edit tx: Tx, node: Int, new: NewGrant) -> Creat
   period = restarts.catch_up(edit tx, member, :ask, new.resource)
   grant = trees.add_grant<Grant>(edit tx, member, period, node, new.amount)
   history.record(edit tx, member, :ask, node, period, Flows { added: new.amount })
+  Created(grant)
+}
+
+// A job starts when it gets 201, so a repeat mustn't be told of quota that has since gone.
+fn as_it_stands(member: Member, edit tx: Tx, first: Grant) -> Created<Grant> {
+  grant = row.required(tx.find<Grant>(access.grants_given_to(member), first.id))
+  if grant.held == 0 {
+    fail error.conflict("that key's grant has been released or used up", code: "grant_closed")
+  }
+
   Created(grant)
 }
 
