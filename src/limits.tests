@@ -1,7 +1,7 @@
 import tasks
 import server/scenarios
 import server/test_db
-import ./scene { new_org, sample, with_server }
+import ./scene { acme_and_search, new_org, refusal, sample, shown, with_server }
 
 with scenarios
 
@@ -32,6 +32,35 @@ test "a limit has to be in range, and for one of the organization's nodes" {
     expect org.set_limit(org.root, 9_007_199_254_740_992).status() == 400
     expect org.set_limit(org.root, 9_007_199_254_740_991).status() == 200
     expect org.set_limit(other.root, 1).status() == 404
+  })
+}
+
+test "a change of limit that gives no reserve is judged with the one that the node has" {
+  with_server(() => {
+    (org, search) = acme_and_search()
+    expect org.set_limit(org.root, 100, 30).status() == 200
+    expect org.put_limit(org.root, `{"limit":200}`).body == `{"limit":200,"reserve":30}`
+    grant = org.ask(search, 25).int_at("id")
+    expect shown(org, search, "borrowed") == 5
+
+    expect refusal(org.put_limit(org.root, `{"limit":49}`)) == "409 over_allocated"
+    expect org.put_limit(org.root, `{"limit":50,"reserve":null}`).body
+      == `{"limit":50,"reserve":30}`
+    expect refusal(org.set_limit(org.root, 50, 0)) == "409 reserve_in_use"
+    expect org.release(grant).status() == 204
+    expect org.set_limit(org.root, 50, 0).body == `{"limit":50,"reserve":0}`
+  })
+}
+
+test "the reserve that's kept is that resource's, whoever sets the limit" {
+  with_server(() => {
+    (org, _) = acme_and_search()
+    expect org.set_limit(org.root, 100, 30).status() == 200
+    expect org.on("storage").put_limit(org.root, `{"limit":40}`).body == `{"limit":40,"reserve":0}`
+
+    admin = org.as_new_person("ann", "admin")
+    expect admin.put_limit(org.root, `{"limit":100}`).body == `{"limit":100,"reserve":30}`
+    expect refusal(admin.put_limit(org.root, `{"limit":101}`)) == "403 role"
   })
 }
 

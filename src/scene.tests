@@ -56,7 +56,10 @@ pub fn Org.add(self, parent: Int, kind: Str, name: Str) -> Int {
 pub fn Org.remove(self, node: Int) -> Reply { @client.delete("{@path}/nodes/{node}") }
 
 pub fn Org.set_limit(self, node: Int, limit: Int, reserve: Int = 0) -> Reply {
-  body = json.object().put("limit", limit).put("reserve", reserve).finish()
+  @put_limit(node, json.object().put("limit", limit).put("reserve", reserve).finish())
+}
+
+pub fn Org.put_limit(self, node: Int, body: Str) -> Reply {
   @client.put("{@path}/nodes/{node}/limits/{@resource}", body)
 }
 
