@@ -115,9 +115,21 @@ data Step { node: Int, next: Model, reply: Reply, reasons: List<Reason>, reporte
 
 fn change_limit(edit rng: random.Rng, org: Org, ids: [Int], model: Model, node: Int) -> Step {
   var next = copy model
-  (limit, reserve) = (max(model.nodes[node].limit + rng.below(17) - 8, 0), rng.below(12))
-  next.nodes[node] = ModelNode { ..model.nodes[node], limit, reserve }
-  reply = org.set_limit(ids[node], limit, reserve)
+  limit = max(model.nodes[node].limit + rng.below(17) - 8, 0)
+  next.nodes[node].limit = limit
+  reply = match rng.below(4) {
+    0 => org.put_limit(ids[node], json.object().put("limit", limit).finish())
+    1 => org.put_limit(ids[node], "\{\"limit\":{limit},\"reserve\":null}")
+    else => {
+      next.nodes[node].reserve = rng.below(12)
+      org.set_limit(ids[node], limit, next.nodes[node].reserve)
+    }
+  }
+
+  if reply.status() == 200 {
+    expect reply.int_at("limit") == limit and reply.int_at("reserve") == next.nodes[node].reserve
+  }
+
   Step { node, next, reply, reasons: next.reasons_against_limit(node) }
 }
 
