@@ -27,6 +27,7 @@ None.
     when the calls arrive together.
 15. Removing a node changes no other node's limit, reserve or usage, and no month's figures.
 16. A workload is never told that a grant holds more than it does.
+17. A reserve changes only when a call gives a new one.
 
 ## Other rules that a user would notice
 - A child borrows only from its own parent's reserve, and not from a sibling's unused limit or what

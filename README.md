@@ -63,7 +63,7 @@ organization stays its only owner, and makes its people admins.
 | `POST /nodes` | `parent`, `kind` (`department` or `project`), `name` | |
 | `DELETE /nodes/:node` | | |
 | `GET /nodes` | | every role |
-| `PUT /nodes/:node/limits/:resource` | `limit`, `reserve` (0 if left out) | |
+| `PUT /nodes/:node/limits/:resource` | `limit`, optional `reserve` | |
 | `PUT /restarts/:resource` | `monthly` (`true` or `false`) | |
 | `POST /nodes/:node/grants` | `resource`, `amount` | workload |
 | `GET /grants`, `DELETE /grants/:id` | | workload, for its own |
@@ -77,6 +77,8 @@ organization stays its only owner, and makes its people admins.
   but **give each run of a job a new key.** A key lasts a day, and until then it's never granted twice.
 - A repeat of a granted request tells how that grant stands now. While it holds something, that's 201
   with what's left in `held`. Once it's released or used up, it's 409 `grant_closed`.
+- If `reserve` is left out or null, the node keeps the one that it has for that resource. The change is
+  judged with that, and the reply shows it.
 - A rollup has the totals of a node and of each of its children.
 - A monthly report is CSV, with a row for each resource of each node in the subtree. For own and for
   rolled-up usage it gives `opening` − `restarted` + `added` − `freed` = `closing`, which include
@@ -168,6 +170,7 @@ through `update_limits`, `update_usage` or `add_grant`, which today is every suc
 
 - A limit is accepted exactly when the tree would be sound with it. A refusal names one of the rules
   that it would break, and the node where it would.
+- A change of limit alters no reserve but its node's, and that one only if it gives a new one.
 - A request is granted exactly when it fits at its node and at every node above.
 - A report of usage uses up its grant first, and as much of the rest is counted as fits. If any of it
   goes uncounted, its grant is empty and its node can't be granted one more unit.

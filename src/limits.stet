@@ -4,7 +4,7 @@ import server/db { Tx }
 import server/http
 import server/verbs { Verbs }
 import ./access { Member }
-import ./quota { Amount }
+import ./quota { Amount, Refusal, Tree }
 import ./restarts
 import ./trees { Resource }
 
@@ -12,9 +12,10 @@ pub fn add_routes(edit router: http.Router<Text>) {
   router.change("PUT /orgs/:org/nodes/:node/limits/:resource", set_limit)
 }
 
-data Limit is Json { limit: Amount, reserve: Amount = 0 }
+data NewLimit is Json { limit: Amount, reserve: Amount? = none }
+data Limit is Json { limit: Amount, reserve: Amount }
 
-fn set_limit(member: Member, edit tx: Tx, node: Int, resource: Resource, new: Limit) -> Limit {
+fn set_limit(member: Member, edit tx: Tx, node: Int, resource: Resource, new: NewLimit) -> Limit {
   period = restarts.catch_up(edit tx, member, :manage, resource)
   trees.update_limits(edit tx, member, period, tree => {
     // An admin who could raise the root's limit would have no quota at all.
@@ -22,8 +23,25 @@ fn set_limit(member: Member, edit tx: Tx, node: Int, resource: Resource, new: Li
       member.must(:size_organization)
     }
 
-    tree.set_limit(node, new.limit, new.reserve)
+    apply(edit tree, node, new)
   })
+}
 
-  new
+fn apply(edit tree: Tree, node: Int, new: NewLimit) -> Limit {
+  // A reserve changes only to one that the call gave for that node.
+  claim every id, now in tree.nodes {
+    now.reserve == (old tree).nodes[id].reserve or (id == node and now.reserve == new.reserve)
+  }
+
+  // What was given is what's set, and the reply shows what the node now has.
+  claim if succeeds {
+    result == Limit { limit: tree.nodes[node].limit, reserve: tree.nodes[node].reserve }
+      and result.limit == new.limit
+      and (new.reserve is none or result.reserve == new.reserve)
+  }
+
+  kept = tree.nodes.get(node)?.reserve else fail Refusal.no_such_node
+  reserve = new.reserve else kept
+  tree.set_limit(node, new.limit, reserve)
+  Limit { limit: new.limit, reserve }
 }

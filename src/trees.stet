@@ -33,18 +33,20 @@ fn tree_key(member: Member, action: Action, resource: Resource) -> db_group.Key 
 }
 
 // Locks and loads a tree, and saves what `change` does to its nodes and limits.
-pub fn update_limits(
+pub fn update_limits<T: Owned>(
   edit tx: Tx,
   member: Member,
   period: Period,
-  change: pure fn(edit Tree) fails Refusal | error.Error,
-) {
+  change: pure fn(edit Tree) -> T fails Refusal | error.Error,
+) -> T {
   key = tree_key(member, :manage, period.resource)
-  _ = db_group.update(edit tx, key, Tree {}, tables, Tree.passes_check, tree => {
+  (result, _) = db_group.update(edit tx, key, Tree {}, tables, Tree.passes_check, tree => {
     keep_limit_rules(edit tree, change)
   }) catch Refusal(refusal) {
     fail refusals.explain(edit tx, member, refusal, period.restarts_at)
   }
+
+  result
 }
 
 // Locks and loads a tree and one of its grants, and saves what `change` does to their usage.
@@ -115,7 +117,10 @@ pub fn restart(edit tx: Tx, member: Member, action: Action, resource: Resource) 
 // ## The rules
 // These are proved for each change that the program passes, including any that's added later.
 
-fn keep_limit_rules(edit tree: Tree, change: pure fn(edit Tree) fails Refusal | error.Error) {
+fn keep_limit_rules<T: Owned>(
+  edit tree: Tree,
+  change: pure fn(edit Tree) -> T fails Refusal | error.Error,
+) -> T {
   claim if (old tree).is_sound() { tree.is_sound() }
   claim if fails { identical(tree, old tree) }
 
