@@ -1,6 +1,8 @@
 import tasks
 import server/scenarios { becomes_true }
-import ./scene { resources, sample, stored_usage, with_server }
+import ./scene {
+  acme_and_search, month, refusal, resources, sample, shown, stored_usage, with_server,
+}
 
 with scenarios
 
@@ -102,5 +104,46 @@ test "a report that's retried after any fault is counted once" {
     _ = simulate(() => org.report(ids.search, 5, key: "once"))
     expect becomes_true(2m, () => org.report(ids.search, 5, key: "once").end is :status(200))
     expect stored_usage() == "0/5 0/5 5/5 0/0"
+  })
+}
+
+test "only an owner can free a resource that restarts" {
+  with_server(() => {
+    (org, search) = acme_and_search()
+    (meter, workload) = (org.as_new_key("meter"), org.as_new_key("workload"))
+    expect org.set_restarts(true).status() == 200 and org.report(search, 15).status() == 200
+    grant = workload.ask(search, 5).int_at("id")
+    for caller in [org.as_new_person("ann", "admin"), meter] {
+      for amount in [-15, -16] { expect refusal(caller.report(search, amount)) == "403 role" }
+      expect refusal(caller.report(search, -1, grant)) == "403 role"
+    }
+
+    expect meter.report(search, 0).int_at("own") == 20
+    expect workload.release(grant).status() == 204 and shown(org, search, "own") == 15
+    expect refusal(org.report(search, -16)) == "409 frees_too_much"
+    expect org.report(search, -5).int_at("own") == 10
+    expect month(org, search) == "added 20, freed 10, closing 10, metered 15, refused 0"
+  })
+}
+
+test "a meter can free what doesn't restart, and repeat a report from before it did" {
+  with_server(() => {
+    (org, search) = acme_and_search()
+    for node in [org.root, search] { expect org.on("storage").set_limit(node, 10).status() == 200 }
+    meter = org.as_new_key("meter")
+    expect meter.report(search, 10).status() == 200
+    first = meter.report(search, -4, key: "e")
+    expect first.status() == 200 and first.int_at("own") == 6
+
+    expect org.set_restarts(true).status() == 200
+    again = meter.report(search, -4, key: "e")
+    expect again.status() == 200 and again.body == first.body
+    expect refusal(meter.report(search, -4)) == "403 role"
+    for amount in [10, -10] {
+      expect meter.on("storage").report(search, amount).status() == 200
+    }
+
+    expect org.set_restarts(false).status() == 200
+    expect meter.report(search, -4).int_at("own") == 2
   })
 }
