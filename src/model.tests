@@ -5,7 +5,7 @@ import codec
 import json
 import random
 import time { YearMonth }
-import server/scenarios { Reply, day, move_clock }
+import server/scenarios { Reply, TestClient, day, move_clock }
 import ./scene { Org, log_in, new_org, refusal, resources, with_server }
 
 with scenarios
@@ -110,8 +110,23 @@ fn reason_in(reply: Reply, ids: [Int]) -> Reason {
 // ## Steps
 
 // `next` is the model as it would be if the step were allowed. If it isn't, the refusal has to give
-// one of `reasons`. `reported` is how much an agent said that the node had used.
-data Step { node: Int, next: Model, reply: Reply, reasons: List<Reason>, reported: Int = 0 }
+// one of `reasons`. `reported` is how much an agent said that the node had used. A step that's
+// forbidden to its sender leaves the model as it was.
+data Step {
+  node: Int,
+  next: Model,
+  reply: Reply,
+  reasons: List<Reason>,
+  reported: Int = 0,
+  is_forbidden: Bool = false,
+}
+
+// Who reports usage, besides the owner.
+data Agents { admin: TestClient, meter: TestClient }
+
+fn add_agents(org: Org) -> Agents {
+  Agents { admin: org.as_new_person("ann", "admin").client, meter: org.as_new_key("meter").client }
+}
 
 fn change_limit(edit rng: random.Rng, org: Org, ids: [Int], model: Model, node: Int) -> Step {
   var next = copy model
@@ -174,6 +189,17 @@ fn report(org: Org, ids: [Int], model: Model, node: Int, amount: Int, grant: Int
   Step { node, next, reply, reasons: [reason], reported: max(amount, 0) }
 }
 
+fn free_as_agent(agent: Org, ids: [Int], model: Model, node: Int, amount: Int) -> Step {
+  if not model.is_monthly { return report(agent, ids, model, node, -amount) }
+  Step {
+    node,
+    next: model,
+    reply: agent.report(ids[node], -amount),
+    reasons: [],
+    is_forbidden: true,
+  }
+}
+
 fn release(org: Org, model: Model, grant: Int) -> Step {
   var next = copy model
   next.grants[grant].held = 0
@@ -181,14 +207,18 @@ fn release(org: Org, model: Model, grant: Int) -> Step {
   Step { node, next, reply: org.release(id), reasons: [] }
 }
 
-fn random_step(edit rng: random.Rng, org: Org, ids: [Int], model: Model) -> Step {
+fn random_step(edit rng: random.Rng, org: Org, agents: Agents, ids: [Int], model: Model) -> Step {
   existing = model.existing()
   (node, amount) = (existing[rng.below(existing.size)], 1 + rng.below(12))
   match rng.below(if model.grants.is_empty() { 4 } else { 6 }) {
     0 => change_limit(edit rng, org, ids, model, node)
     1 => ask(org, ids, model, node, amount)
     2 => report(org, ids, model, node, amount)
-    3 => report(org, ids, model, node, -amount)
+    3 => match rng.below(3) {
+      0 => report(org, ids, model, node, -amount)
+      1 => free_as_agent(Org { ..org, client: agents.admin }, ids, model, node, amount)
+      else => free_as_agent(Org { ..org, client: agents.meter }, ids, model, node, amount)
+    }
     4 => {
       grant = rng.below(model.grants.size)
       report(org, ids, model, model.grants[grant].node, amount, grant)
@@ -379,12 +409,15 @@ fn change_setting(edit rng: random.Rng, org: Org, edit model: Model) {
 fn take_step(
   edit rng: random.Rng,
   org: Org,
+  agents: Agents,
   ids: [Int],
   edit model: Model,
   month: YearMonth,
 ) -> Step {
-  step = random_step(edit rng, org, ids, model)
-  if step.next.is_allowed() {
+  step = random_step(edit rng, org, agents, ids, model)
+  if step.is_forbidden {
+    expect refusal(step.reply) == "403 role"
+  } else if step.next.is_allowed() {
     expect step.reply.status() is 200 | 201 | 204
     model = step.next
   } else {
@@ -404,7 +437,7 @@ test "the service agrees with the model" {
   set_time_limit(5m)
   var rng = random.new(each(1, 2, 3))
   with_server(() => {
-    var org = new_org()
+    var org = new_org(), agents = add_agents(org)
     (ids, start) = add_nodes(org)
     var models = resources.map(_ => copy start), entries = List<Entry>(), errors = Set<Text>()
     months = YearMonth { year: 2027, month: 2 }.through(YearMonth { year: 2028, month: 4 })
@@ -414,9 +447,9 @@ test "the service agrees with the model" {
         for at, resource in resources {
           change_setting(edit rng, org.on(resource), edit models[at])
           was = copy models[at]
-          step = take_step(edit rng, org.on(resource), ids, edit models[at], month)
+          step = take_step(edit rng, org.on(resource), agents, ids, edit models[at], month)
           entries.push(step.entry(month, resource, was))
-          if step.reply.status() == 409 { errors.add(step.reply.text_at("error")) }
+          if step.reply.status() is 403 | 409 { errors.add(step.reply.text_at("error")) }
         }
 
         if round % 10 != 0 { continue }
@@ -427,6 +460,7 @@ test "the service agrees with the model" {
 
       move_clock(day * month.last_day().day)
       org.client = log_in("platform")
+      agents.admin = log_in("ann")
 
       // No change has been made in the new month yet.
       next = months[passed + 2]
@@ -441,7 +475,7 @@ test "the service agrees with the model" {
     }
 
     // The steps reached every kind of refusal, and some restarts.
-    expect errors.size == 5 and entries.any(entry => entry.restarted > 0)
+    expect errors.size == 6 and entries.any(entry => entry.restarted > 0)
   })
 }
 
@@ -490,7 +524,7 @@ test "the service agrees with the model while its nodes are removed" {
   set_time_limit(5m)
   var rng = random.new(each(1, 2, 3))
   with_server(() => {
-    var org = new_org()
+    var org = new_org(), agents = add_agents(org)
     (ids, start) = add_nodes(org)
     var models = resources.map(_ => copy start), entries = List<Entry>()
     var answers = Set<(Int, Text?)>()
@@ -500,7 +534,7 @@ test "the service agrees with the model while its nodes are removed" {
         for at, resource in resources {
           change_setting(edit rng, org.on(resource), edit models[at])
           was = copy models[at]
-          step = take_step(edit rng, org.on(resource), ids, edit models[at], month)
+          step = take_step(edit rng, org.on(resource), agents, ids, edit models[at], month)
           entries.push(step.entry(month, resource, was))
         }
       }
@@ -523,6 +557,7 @@ test "the service agrees with the model while its nodes are removed" {
       for at, resource in resources { expect_same_grants(org.on(resource), ids, models[at]) }
       move_clock(day * month.last_day().day)
       org.client = log_in("platform")
+      agents.admin = log_in("ann")
       next = months[passed + 1]
       for at, resource in resources { models[at].begin_month(next, resource, edit entries) }
 

@@ -32,6 +32,7 @@ fn set_restarts(member: Member, edit tx: Tx, resource: Resource, new: Setting) -
 pub check Period {
   pub readonly resource: Resource,
   pub readonly month: YearMonth,
+  pub readonly is_monthly: Bool,
   pub readonly restarts_at: Text?,
 }
 
@@ -47,7 +48,12 @@ pub fn catch_up(edit tx: Tx, member: Member, action: Action, resource: Resource)
     save(edit tx, member, action, resource, schedule)
   }
 
-  Period { resource, month: schedule.month, restarts_at: schedule.next_restart() }
+  Period {
+    resource,
+    month: schedule.month,
+    is_monthly: schedule.is_monthly,
+    restarts_at: schedule.next_restart(),
+  }
 }
 
 // A resource's schedule as of now, and the month of a restart that has happened but isn't saved.

@@ -74,7 +74,7 @@ pub fn update_usage<T: Owned>(
         )
       }
     },
-    ledger => keep_usage_rules(edit ledger, change),
+    ledger => keep_usage_rules(edit ledger, member, period, change),
   ) catch Refusal(refusal) {
     fail refusals.explain(edit tx, member, refusal, period.restarts_at)
   }
@@ -94,7 +94,7 @@ pub fn add_grant<R: Row + Owned>(
     Ledger {},
     (ledger, groups) => groups.add(key, edit ledger.tree, tables, Tree.passes_check),
     ledger => {
-      keep_usage_rules(edit ledger, opened => opened.open(node, member.id, amount))
+      keep_usage_rules(edit ledger, member, period, opened => opened.open(node, member.id, amount))
       ledger.grant.take() else panic("a request that isn't refused makes a grant")
     },
   ) catch Refusal(refusal) {
@@ -142,12 +142,19 @@ fn keep_limit_rules<T: Owned>(
 
 fn keep_usage_rules<T: Owned>(
   edit ledger: Ledger,
+  member: Member,
+  period: Period,
   change: pure fn(edit Ledger) -> T fails Refusal,
 ) -> T {
   claim if (old ledger).tree.is_sound() { ledger.tree.is_sound() }
   claim if fails { identical(ledger, old ledger) }
   claim holds_follow_grant(old ledger, ledger)
   claim only_shrinks((old ledger).grant, ledger.grant)
+
+  // Nobody but an owner can take back what's been spent of a month's allowance.
+  claim if period.is_monthly and member.role is not :owner {
+    every id, was in (old ledger).tree.nodes { ledger.tree.nodes[id].metered >= was.metered }
+  }
 
   // Workloads and agents come through here, so it can't add a node or change a limit.
   claim every id: Int {
