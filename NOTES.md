@@ -28,6 +28,7 @@ None.
 15. Removing a node changes no other node's limit, reserve or usage, and no month's figures.
 16. A workload is never told that a grant holds more than it does.
 17. A reserve changes only when a call gives a new one.
+18. While a resource restarts, only a restart or an owner lowers its metered usage.
 
 ## Other rules that a user would notice
 - A child borrows only from its own parent's reserve, and not from a sibling's unused limit or what
@@ -47,8 +48,10 @@ None.
   releasing it again does nothing. An admin releases the grants of a key that has been revoked.
 - A report can free only metered usage, and not what a grant holds or a restart has taken away. One
   that would free more is refused whole.
+- An admin's or a meter's negative report of a resource that restarts gets 403 whatever node or grant
+  it names. That goes by the setting as the report's turn begins, and not by when the usage was metered.
 - An idempotency key lasts a day, and belongs to the person or API key that sent it. A refused request
-  for a grant is judged afresh under the same key, and so is a report that freed too much. Whatever
+  for a grant is judged afresh under the same key, and so is a refused negative report. Whatever
   part of a report didn't fit stays refused, even once there's room. A repeat of a granted request
   tells how its grant stands now, even if its sender has been demoted. Any other repeat gets the first
   reply, even if its grant has been released, its month has ended or its node has been removed.

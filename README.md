@@ -53,8 +53,8 @@ the last page's `next`.
 
 The rest are under `/orgs/:org`. People are an `owner`, an `admin` or `finance`, and keys are for a
 `meter`, a `workload` or a `dashboard`. Owners and admins may use every route, but only an owner may
-change the root's limit, what restarts, or who is an owner. So a platform team that wants to cap an
-organization stays its only owner, and makes its people admins.
+change the root's limit, what restarts, or who is an owner, or free a resource that restarts. So a
+platform team that wants to cap an organization stays its only owner, and makes its people admins.
 
 | Route | Body | Who else |
 |-|-|-|
@@ -100,6 +100,8 @@ are still there when the month ends.
 - What open grants hold stays, and counts against the new month. Limits and reserves stay, and unused
   quota isn't carried over.
 - Changing the setting alters no usage, so turning it on restarts nothing until the next month.
+- While it's on, only an owner may send a negative report of the resource, as to correct a mistake. An
+  admin or a meter gets 403 `role`, whatever the amount. Grants are released as usual.
 - The resource's entries in a rollup, and a 409 `quota_exceeded`, have `restarts_at`, such as
   `2027-04-01T00:00:00Z`. It's left out for a resource that doesn't restart.
 
@@ -139,8 +141,8 @@ limit of 10, nothing to borrow and a grant of 10, a report of 11 that names the 
 - **Free only the part that was counted,** which is `amount` − `refused`, and nothing after a 409
   `quota_exceeded`. Freeing more takes away the node's other metered usage, or gets 409
   `frees_too_much`.
-- **There's no need to free a resource that restarts.** A negative report can free only what's been
-  metered since the restart, so never send one for last month's usage.
+- **Don't free a resource that restarts.** A meter gets 403 `role`. An owner's negative report frees
+  what's been metered since the restart, so never send one for last month's usage.
 
 NOTES.md has the finer rules.
 
@@ -163,6 +165,7 @@ through `update_limits`, `update_usage` or `add_grant`, which today is every suc
 - Each node's open grants go on adding up to its `held`. A grant starts full, and is never refilled,
   moved or removed.
 - A change of usage alters no limit or reserve, and a change of limits alters no usage.
+- On a sound tree whose resource restarts, only an owner's change lowers any node's metered usage.
 - The root is never removed, and nor is a node that has usage or children. When a node is removed,
   every other keeps its limit, reserve and usage.
 
@@ -204,13 +207,14 @@ what was reported as used.
 
 **The table of roles** (src/access.stet):
 
-- Only an owner may change the root's limit, what restarts, or who is an owner.
+- Only an owner may change the root's limit, what restarts, or who is an owner, or free a resource
+  that restarts.
 - Only an owner or an admin may manage nodes, limits, people or keys.
 - Any other role may do at most one of these: ask for grants, report usage, or get rollups and monthly
   reports. A meter or a workload still sees some figures in its replies (see NOTES.md).
 
-None of this caps what an organization uses over time, since an admin or a meter can make room by
-reporting that usage was freed.
+None of this caps what an organization uses over time of a resource that doesn't restart, since an
+admin or a meter can make room by reporting that it was freed.
 
 **Where the proofs stop.** They assume that no other program writes to the tables. These are only
 tested:
@@ -218,7 +222,8 @@ tested:
 - Each route asks for the right permission, and passes on the node, resource, amount and grant that
   were sent. Each change is run under the rules above, and is saved and loaded as it was made.
 - A retry isn't counted twice, and a repeat of a granted request shows what its grant holds now.
-- A report that frees usage gets 400 if it names a grant.
+- A change is judged by its caller's role and its resource's setting as they then stand. Whoever may
+  free usage can, and gets 400 if that report names a grant.
 - A removed node leaves all three resources' trees or none, and gains no child afterward. Releasing one
   of its old grants is still accepted, and does nothing.
 - Each change and each read applies the restart that's due, and puts it in the right month.

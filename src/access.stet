@@ -50,11 +50,13 @@ pub type Action =
   | meter
   | manage             // nodes, limits, people, keys and others' grants
   | size_organization  // by changing the root's limit, or what restarts
+  | free_allowance     // by a negative report of a resource that restarts
   | manage_owners
 
 table may(role: Role, action: Action) -> Bool {
   :owner                 | _                                    => true
   _                      | :size_organization or :manage_owners => false
+  _                      | :free_allowance                      => false
   :admin                 | _                                    => true
   :workload              | :ask                                 => true
   :meter                 | :meter                               => true
@@ -63,12 +65,13 @@ table may(role: Role, action: Action) -> Bool {
 }
 
 // A key that leaks can't change limits or let anyone in. Below an admin, nobody who gets rollups
-// and reports can change usage. Only an owner can enlarge the organization or make an owner.
+// and reports can change usage. Only an owner can enlarge the organization, give back what it has
+// spent of a month's allowance, or make an owner.
 claim every role: Role, action: Action {
   if may(role, action) {
     (not role.is_for_keys or action is :view | :ask | :meter)
       and (role is :owner | :admin or may(role, :view) == (action is :view))
-      and (role is :owner or action is not :size_organization | :manage_owners)
+      and (role is :owner or action is not :size_organization | :free_allowance | :manage_owners)
   }
 }
 

@@ -38,12 +38,22 @@ fn report_usage(member: Member, edit tx: Tx, node: Int, report: Report) -> Respo
   }
 
   Report { resource, amount, grant } = report
-  member.must(:meter)
-  error.check(grant is none or amount >= 0, "a report that frees usage can't name a grant")
   period = restarts.catch_up(edit tx, member, :meter, resource)
-  (outcome, saved) = trees.update_usage(edit tx, member, :meter, period, grant, ledger => {
-    if grant is none { ledger.tree.meter(node, amount, 0) } else { ledger.draw(node, amount) }
-  }) catch failure {
+  (outcome, saved) = trees.update_usage(
+    edit tx,
+    member,
+    :meter,
+    period,
+    grant,
+    (ledger, caller, current) => {
+      if amount < 0 {
+        if current.is_monthly { caller.must(:free_allowance) }
+        error.check(grant is none, "a report that frees usage can't name a grant")
+      }
+
+      if grant is none { ledger.tree.meter(node, amount, 0) } else { ledger.draw(node, amount) }
+    },
+  ) catch failure {
     refusal = refusals.explained(failure) else fail failure
     if amount < 0 { fail failure }
 

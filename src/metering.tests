@@ -147,3 +147,23 @@ test "a meter can free what doesn't restart, and repeat a report from before it 
     expect meter.report(search, -4).int_at("own") == 2
   })
 }
+
+test "a meter frees nothing once the setting that it races with has been answered" {
+  with_server(() => {
+    (org, search) = acme_and_search()
+    meter = org.as_new_key("meter")
+    expect meter.report(search, 10).status() == 200
+    (status, own_once_set) = simulate(only: [], () => {
+      tasks.all(
+        () => meter.report(search, -4).status(),
+        () => {
+          expect org.set_restarts(true).status() == 200
+          shown(org, search, "own")
+        },
+      )
+    })
+
+    expect (status, own_once_set) is (200, 6) | (403, 10)
+    expect shown(org, search, "own") == own_once_set
+  })
+}

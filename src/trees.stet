@@ -49,14 +49,15 @@ pub fn update_limits<T: Owned>(
   result
 }
 
-// Locks and loads a tree and one of its grants, and saves what `change` does to their usage.
+// Locks and loads a tree and one of its grants, and saves what `change` does to their usage. That's
+// given `member` and `period`, since the rules' proofs only count what it checks of those.
 pub fn update_usage<T: Owned>(
   edit tx: Tx,
   member: Member,
   action: Action,
   period: Period,
   grant_id: Int?,
-  change: pure fn(edit Ledger) -> T fails Refusal,
+  change: pure fn(edit Ledger, Member, Period) -> T fails Refusal | error.Error,
 ) -> (T, Ledger) {
   key = tree_key(member, action, period.resource)
   grants = db_group.owned_tables(access.editable_grants(member, action))
@@ -94,7 +95,12 @@ pub fn add_grant<R: Row + Owned>(
     Ledger {},
     (ledger, groups) => groups.add(key, edit ledger.tree, tables, Tree.passes_check),
     ledger => {
-      keep_usage_rules(edit ledger, member, period, opened => opened.open(node, member.id, amount))
+      keep_usage_rules(
+        edit ledger,
+        member,
+        period,
+        (opened, _, _) => opened.open(node, member.id, amount),
+      )
       ledger.grant.take() else panic("a request that isn't refused makes a grant")
     },
   ) catch Refusal(refusal) {
@@ -144,7 +150,7 @@ fn keep_usage_rules<T: Owned>(
   edit ledger: Ledger,
   member: Member,
   period: Period,
-  change: pure fn(edit Ledger) -> T fails Refusal,
+  change: pure fn(edit Ledger, Member, Period) -> T fails Refusal | error.Error,
 ) -> T {
   claim if (old ledger).tree.is_sound() { ledger.tree.is_sound() }
   claim if fails { identical(ledger, old ledger) }
@@ -152,7 +158,7 @@ fn keep_usage_rules<T: Owned>(
   claim only_shrinks((old ledger).grant, ledger.grant)
 
   // Nobody but an owner can take back what's been spent of a month's allowance.
-  claim if period.is_monthly and member.role is not :owner {
+  claim if (old ledger).tree.is_sound() and period.is_monthly and member.role is not :owner {
     every id, was in (old ledger).tree.nodes { ledger.tree.nodes[id].metered >= was.metered }
   }
 
@@ -166,5 +172,5 @@ fn keep_usage_rules<T: Owned>(
     }
   }
 
-  change(edit ledger)
+  change(edit ledger, member, period)
 }

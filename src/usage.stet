@@ -59,6 +59,7 @@ fn release(member: Member, edit tx: Tx, id: Int) {
   grant = error.found(tx.find<Grant>(access.own_grants(member), id))
   if grant.held == 0 { return }
   period = restarts.catch_up(edit tx, member, :ask, grant.resource)
-  (freed, _) = trees.update_usage(edit tx, member, :ask, period, id, ledger => ledger.release())
+  (freed, _) =
+    trees.update_usage(edit tx, member, :ask, period, id, (ledger, _, _) => ledger.release())
   history.record(edit tx, member, :ask, grant.node, period, Flows { freed })
 }
