@@ -1,6 +1,9 @@
 // Starting the service with a new platform account.
 import server/scenarios { anonymous, start }
-import ./scene { Org, join, log_in, login_of, new_org, password_of, refusal, with_server }
+import server/test_db
+import ./scene {
+  Org, join, log_in, login_of, new_org, new_org_of, password_of, refusal, with_server,
+}
 
 with scenarios
 
@@ -36,5 +39,42 @@ test "a new platform account takes over from one whose password is lost" {
     expect as_ann.set_limit(acme.root, 200).status() == 200
     expect refusal(as_ann.set_limit(acme.root, 201)) == "403 role"
     expect ann.post("/orgs", `{"name":"Mine"}`).status() == 403
+  })
+}
+
+// Everyone's role in every organization.
+fn seats() -> Set<Text> {
+  rows = test_db.rows("select '/orgs/' || tenant || ' ' || who || ' ' || role from st_seat")
+  Set.of(rows.map(row => row[0] else panic("a seat has no nulls")))
+}
+
+test "a new platform account owns just what some platform account did, and no other role changes" {
+  with_server(() => {
+    start_with_admin("second")
+    (first, second, (ann, ann_id)) = (id_of("platform"), id_of("second"), join("ann"))
+    (creator, roles) = (log_in("platform"), [none, some("finance"), some("admin"), some("owner")])
+    var owned = List<Text>()
+    for first_role in roles {
+      for second_role in roles {
+        made = new_org_of(creator, "Acme")
+        expect made.set_role(ann_id, "owner").status() == 204
+        org = Org { ..made, client: ann }
+        expect ann.delete("{org.path}/people/{first}").status() == 204
+        if first_role is some(role) { expect org.set_role(first, role).status() == 204 }
+        if second_role is some(role) { expect org.set_role(second, role).status() == 204 }
+        if first_role == "owner" or second_role == "owner" { owned.push(org.path) }
+      }
+    }
+
+    var expected = seats()
+    for taken in ["platform", "second", "SECOND", "ann"] {
+      start_with_admin(taken)
+      expect seats() == expected
+    }
+
+    start_with_admin("third")
+    third = id_of("third")
+    expected.extend(owned.map(path => "{path} {third} owner"))
+    expect seats() == expected
   })
 }

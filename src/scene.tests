@@ -38,8 +38,9 @@ pub data Org { path: Text, root: Int, client: TestClient, resource: Text = "comp
 
 pub fn Org.on(self, resource: Str) -> Org { Org { ..self, resource } }
 
-pub fn new_org(name: Str = "Acme") -> Org {
-  owner = log_in("platform")
+pub fn new_org(name: Str = "Acme") -> Org { new_org_of(log_in("platform"), name) }
+
+pub fn new_org_of(owner: TestClient, name: Str) -> Org {
   added = owner.post("/orgs", json.object().put("name", name).finish())
   Org { path: "/orgs/{added.text_at("org")}", root: added.int_at("id"), client: owner }
 }
