@@ -76,7 +76,9 @@ None.
 - Anyone can make an account, which reaches nothing until an admin adds it by its id. The account
   isn't asked, and may be in several organizations.
 - Nobody can change or remove their own role, so an organization always has an owner. An owner can
-  remove the platform team's account.
+  remove or demote the platform team's accounts, and no later one then joins that organization.
+- A platform account takes over organizations only as it's added, so it doesn't join those that another
+  creates later. An earlier one can still log in and create them, if its password is found.
 - An API key covers its whole organization, and gets 401 on a route that's only for people.
 - A key outlasts its creator, so a removed admin who kept its secret can use it until it's revoked.
   The list of keys shows who made each.

@@ -39,6 +39,17 @@ The first request borrows 6 of the reserve. The second gets 409:
 
     {"error":"quota_exceeded","message":"Search ran out of quota and of reserve to borrow","node":{"id":2,"name":"Search"},"available":4}
 
+### If the platform team loses its password
+
+A password can't be reset, but a new platform account can take over:
+
+1. Start the service with an ADMIN_NAME that no account has, and a new ADMIN_PASSWORD. Starting with a
+   name that's taken changes nothing, whoever has it.
+2. Log in with those. The new account is an owner of each organization that had a platform account as
+   an owner when it was added. It's in no other, and nobody else's role has changed.
+3. Remove the lost account from each organization in `GET /orgs`, since it's still an owner. Find its id
+   with `GET /orgs/:org/people`, and send `DELETE /orgs/:org/people/:id`.
+
 ## The API
 
 Send a session's token or an API key as a bearer token. Lists take `limit`, and `after`, which is
@@ -255,7 +266,10 @@ replies and crashes; that a report's grant is of its own resource; the replies; 
 - src/main.tests tries every route as other organizations and as lesser roles. src/secrecy.tests
   checks that an outsider's reads and refusals don't change with an organization's data. Neither
   covers timing, or the gaps in ids (see NOTES.md).
+- src/platform.tests starts the service with new and taken names, against every mix of two platform
+  accounts' roles, and again after faults.
 - src/locks.tests sends every kind of write at once, in twenty orders, and checks that none deadlocks.
 - test/largest.py runs two built servers, in races, on an organization of 1,000 nodes and on one
   with 50,000 removed nodes, whose rows it stores itself. It can't move their clock, so it makes a
-  restart due by storing an earlier month's rows.
+  restart due by storing an earlier month's rows. It also hands 50,000 organizations to a new platform
+  account, while another is removing the old one.

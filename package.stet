@@ -9,6 +9,7 @@ limits src/main.stet
   only src/access may use server/tables
   only src/access may use server/api_keys_sql.tenant_key_rights, server/members_sql.member_names
   only src/access may use server/api_keys_sql.revoke
+  only src/platform may use src/access.seats_everywhere
   only src/api_keys may use server/idempotency_sql.write
   only src/metering may use server/http.Response.any_repeat
 

@@ -7,6 +7,7 @@ import server/api_keys_sql
 import server/auth
 import server/db { Tx }
 import server/http { SignedIn }
+import server/members { NewMember }
 import server/members_sql
 import server/owned { Tenant }
 import server/row_ids
@@ -264,6 +265,14 @@ pub fn editable_schedules(member: Member, action: Action) -> sql.Writable<Schedu
 pub fn seats(member: Member) -> sql.Writable<Seats> {
   member.must(:manage)
   Seats.writable(member.org)
+}
+
+// Every organization's seats, for the change that adds a platform account. package.stet lets only
+// platform.stet call this.
+pub fn seats_everywhere(added: NewMember) -> sql.Writable<Seats, sql.Everyone> {
+  require added.role >= staff_role
+
+  Seats.whole().shared()
 }
 
 // Every account's id and name. Look one up only by its id, or join it to `seats`.

@@ -7,7 +7,6 @@ import system
 import server/config
 import server/db { Db }
 import server/http
-import server/members
 import server/session
 import server/session_sql
 import ./access
@@ -16,6 +15,7 @@ import ./database
 import ./nodes
 import ./api_keys
 import ./people
+import ./platform
 import ./reports
 import ./rollups
 import ./metering
@@ -59,9 +59,7 @@ fn main() {
   var opened = db.open_from_settings(db.all_read_committed())
   opened.track_changes()  // for the cache in rollups.stet
   opened.migrate<database.Migrations>()
-  with Db = opened {
-    members.add_admin_from_env("ADMIN_NAME", "ADMIN_PASSWORD", accounts.accounts, access.staff_role)
-  }
+  with Db = opened { platform.add_account_from_env() }
 
   cores.each(config.core_count(port), _ => {
     with Db = opened, session.Sessions = session_sql.in_db() {
@@ -85,4 +83,5 @@ claim never uses Db.write except [
   nodes.mark_removed,
   people.set_role,
   people.remove_person,
+  platform.inherit_organizations,
 ]

@@ -78,3 +78,14 @@ test "a new platform account owns just what some platform account did, and no ot
     expect seats() == expected
   })
 }
+
+// A name is used only once, so an account that was saved without its seats would never get them.
+test "a start that's tried again after any fault leaves the new account an owner" {
+  set_time_limit(5m)
+  with_server(() => {
+    org = new_org()
+    simulate(() => start_with_admin("second"))
+    start_with_admin("second")
+    expect Org { ..org, client: log_in("second") }.set_limit(org.root, 1).status() == 200
+  })
+}

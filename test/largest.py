@@ -1,7 +1,8 @@
 #!/usr/bin/env python3
 """Runs two copies of the built server on one database: first racing for one reserve, for one
 limit and with removals, and then on the largest trees that are allowed, across a restart and a
-removal too. It also reports on very many removed nodes."""
+removal too. It also reports on very many removed nodes, and hands very many organizations to a new
+platform account."""
 import csv
 import io
 import json
@@ -17,7 +18,9 @@ MAX_NODES = 1000
 MAX_AMOUNT = 2**53 - 1
 LOGIN = {"name": "platform", "password": "a password for this script"}
 PORTS = [int(os.environ["PORT"]), int(os.environ["PORT"]) + 1]
+PSQL = ["psql", "-qXAt", "-v", "ON_ERROR_STOP=1", os.environ["DATABASE_URL"]]
 token = None
+servers = {}
 
 
 def call(method, path, body=None, copy=0):
@@ -58,6 +61,18 @@ def wait_until_up(copy):
     raise SystemExit("the server didn't start")
 
 
+def start_server(copy, login):
+    settings = {"PORT": str(PORTS[copy]), "ADMIN_NAME": login["name"], "ADMIN_PASSWORD": login["password"]}
+    with open(f"server{copy}.log", "a") as log:
+        servers[copy] = subprocess.Popen([os.environ["PROGRAM"]], env=os.environ | settings, stderr=log)
+    wait_until_up(copy)
+
+
+def stop_server(copy):
+    servers[copy].terminate()
+    servers[copy].wait()
+
+
 def new_org(name):
     org = must(201, "POST", "/orgs", {"name": name})
     return f"/orgs/{org['org']}", org["id"]
@@ -76,7 +91,7 @@ def rolled_up(org, node, copy):
 
 
 def sql(statement):
-    subprocess.run(["psql", "-qX", "-v", "ON_ERROR_STOP=1", os.environ["DATABASE_URL"]], input=statement, text=True, check=True)
+    return subprocess.run(PSQL, input=statement, stdout=subprocess.PIPE, text=True, check=True).stdout.strip()
 
 
 def race():
@@ -247,13 +262,39 @@ def many_removed():
         assert len(rows) == listed * 3 and rows[0]["rolled_up_metered"] == str(metered), rows[0]
 
 
-servers = []
+def new_platform_account():
+    """It joins 50,000 organizations, although 50,000 other accounts come before the team's. It
+    doesn't join one that's removing the team just then. Calls would take too long, so this stores those."""
+    count, login = 50_000, LOGIN | {"name": "platform2"}
+    team = must(200, "POST", "/login", LOGIN)["id"]
+    leaving, _ = new_org("Leaving")
+    sql(f"""
+        insert into st_member (id, name, login_name, stamp)
+          select 'm' || lpad(n::text, 32, '0'), 'user' || n, 'user' || n, '' from generate_series(1, {count}) n;
+        insert into st_seat (tenant, who, role)
+          select 'tenant:' || lpad(n::text, 32, '0'), '{team}', 'owner' from generate_series(1, {count}) n""")
+
+    stop_server(1)
+    with subprocess.Popen(PSQL, stdin=subprocess.PIPE, stdout=subprocess.PIPE, text=True) as removal:
+        removal.stdin.write(f"""
+            begin;
+            delete from st_seat where tenant = '{leaving.removeprefix("/orgs/")}' returning role;
+            select pg_sleep(2);
+            commit""")
+        removal.stdin.close()
+        assert removal.stdout.readline() == "owner\n"
+        start_server(1, login)
+        removal.stdout.read()
+
+    added = must(200, "POST", "/login", login)["id"]
+    assert sql(f"select count(*) from st_seat where tenant = '{leaving.removeprefix('/orgs/')}'") == "0"
+    owned = [int(sql(f"select count(*) from st_seat where who = '{who}' and role = 'owner'")) for who in (team, added)]
+    assert owned[0] == owned[1] > count, owned
+
+
 try:
-    for copy, port in enumerate(PORTS):
-        settings = {"PORT": str(port), "ADMIN_NAME": LOGIN["name"], "ADMIN_PASSWORD": LOGIN["password"]}
-        with open(f"server{copy}.log", "w") as log:
-            servers.append(subprocess.Popen([os.environ["PROGRAM"]], env=os.environ | settings, stderr=log))
-        wait_until_up(copy)
+    for copy in range(2):
+        start_server(copy, LOGIN)
     token = must(200, "POST", "/login", LOGIN)["token"]
     race()
     race_of_reports()
@@ -262,7 +303,7 @@ try:
     restart(org, chain)
     removal(org, chain)
     many_removed()
+    new_platform_account()
 finally:
-    for server in servers:
-        server.terminate()
-        server.wait()
+    for copy in servers:
+        stop_server(copy)
