@@ -148,3 +148,12 @@ test "an admin who's demoted while waiting for a key's writes doesn't revoke it"
     expect agent.report(ids.search, 1).int_at("own") == 4
   })
 }
+
+test "a label with a NUL is refused before it reaches the database" {
+  with_server(() => {
+    (org, since) = (new_org(), checkpoint())
+    body = `{"label":"a\u0000b","role":"meter","password":"platform has a password"}`
+    expect org.client.post("{org.path}/keys", body).status() == 400
+    expect not since.was_logged("error")
+  })
+}

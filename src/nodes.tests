@@ -1,4 +1,5 @@
-import server/scenarios { anonymous }
+import json
+import server/scenarios { anonymous, checkpoint }
 import server/test_db
 import ./scene { log_in, new_org, with_server }
 
@@ -33,5 +34,21 @@ test "a parent has to be in the same organization" {
   with_server(() => {
     (acme, other) = (new_org(), new_org("Other"))
     expect acme.try_to_add(other.root, "project", "Search").status() == 404
+  })
+}
+
+test "a name can't be blank or have a control character" {
+  with_server(() => {
+    (org, since) = (new_org(), checkpoint())
+    for name in [" ", "\u{a0} ", "a\nb", "a\tb", "a\u{0}b", "a\u{85}b"] {
+      expect org.try_to_add(org.root, "project", name).status() == 400
+      expect org.client.post("/orgs", json.object().put("name", name).finish()).status() == 400
+    }
+
+    expect not since.was_logged("error") and test_db.rows("select name from node") == [["Acme"]]
+    for at, name in ["Web search", " Ads", "研究"] {
+      expect org.try_to_add(org.root, "project", name).status() == 201
+      expect org.client.get("{org.path}/nodes").text_at("items.{at + 1}.name") == name
+    }
   })
 }
