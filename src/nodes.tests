@@ -52,3 +52,30 @@ test "a name can't be blank or have a control character" {
     }
   })
 }
+
+// From Unicode's PropList.txt.
+fn is_white_space(code: Int) -> Bool {
+  code is 0x9..=0xD | 0x20 | 0x85 | 0xA0 | 0x1680 | 0x2000..=0x200A
+    or code is 0x2028 | 0x2029 | 0x202F | 0x205F | 0x3000
+}
+
+fn expect_name(name: Str, is_kept: Bool) {
+  kept: Text? = if is_kept { name } else { none }
+  organization = json.object().put("name", name).finish()
+  node = json.object().put("parent", 1).put("kind", "project").put("name", name).finish()
+  expect json.try_decode<NewOrganization>(organization)?.name == kept
+  expect json.try_decode<NewNode>(node)?.name == kept
+}
+
+test "each character is refused or kept as sent, alone and at each place in a name" {
+  set_time_limit(120s)
+  for code in 0..=0x10FFFF {
+    char = Char.of(u32(code)) else continue
+    is_control = code is 0..=0x1F | 0x7F..=0x9F
+    for name in ["{char}", " {char}{char}"] {
+      expect_name(name, not is_control and not is_white_space(code))
+    }
+
+    for name in ["{char}a", "a{char}b", "a{char}"] { expect_name(name, not is_control) }
+  }
+}
