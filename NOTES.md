@@ -68,6 +68,9 @@ None.
 - `restarts_at` doesn't promise room. What open grants hold stays, and a request may exceed the limit.
 - An organization has at most 1,000 nodes, at any depth. A project has no children, and siblings have
   different names. Removed nodes count for neither. A node can't be renamed or moved.
+- White space in a name is Unicode's White_Space, so a name of only zero-width characters is accepted.
+  A node that an older build gave a blank name, or a control character, keeps it and goes on working.
+- A key's label may be blank, and may have any character but a NUL.
 - Only usage that a node has right now keeps it from being removed. What was freed, refused or taken
   by a restart doesn't, and nor does a limit, a reserve or a grant that holds nothing.
 - A late report on a removed node gets 404, even if it names one of that node's grants, and finance

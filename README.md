@@ -84,7 +84,9 @@ platform team that wants to cap an organization stays its only owner, and makes 
 
 - A resource is `compute`, `storage` or `requests`. Amounts are whole numbers up to 2^53 − 1, in
   units of your choosing.
-- Asking for a grant and reporting usage need an `Idempotency-Key` header. Retry under the same one,
+- A new organization's or node's name has 1 to 100 characters. It gets 400 if it's all white space, or
+  has a control character (U+0000 to U+001F, or U+007F to U+009F). Any other is kept exactly as sent.
+ usage need an `Idempotency-Key` header. Retry under the same one,
   but **give each run of a job a new key.** A key lasts a day, and until then it's never granted twice.
 - A repeat of a granted request tells how that grant stands now. While it holds something, that's 201
   with what's left in `held`. Once it's released or used up, it's 409 `grant_closed`.
@@ -252,7 +254,7 @@ sums a node's open grants at run time, so another program's write could put that
 
 Besides the list above: locking; requests that race, on one server and on two; retries after lost
 replies and crashes; that a report's grant is of its own resource; the replies; the rollup cache;
-`restarts_at`; calls around midnight; API keys; and keeping organizations apart.
+`restarts_at`; calls around midnight; names; API keys; and keeping organizations apart.
 
 - src/model.tests compares the service with a plain model of the spec, on all three resources: each
   refusal, how much of each report counts, the rollups, the open grants, repeats of granted requests,

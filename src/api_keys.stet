@@ -21,7 +21,8 @@ pub fn add_routes(edit router: http.Router<Text>) {
   router.change("DELETE /orgs/:org/keys/:id", revoke_key)
 }
 
-type Label = Text where 1 <= it.char_count() <= 200
+// Postgres can't store a NUL.
+type Label = Text where 1 <= it.char_count() <= 200, not it.has(0), "can't have a NUL"
 
 // A key outlasts a session, so making one takes the caller's password.
 data NewKey is Json { label: Label, role: Role, password: Password }

@@ -2,6 +2,7 @@
 import error
 import json { Json }
 import sql { Row }
+import unicode
 import server/db { Page, Tx }
 import server/http { Created, SignedIn }
 import server/owned
@@ -33,7 +34,14 @@ pub data Node { id: Id<Nodes>, org: Text, parent: Int?, kind: Kind, name: Text }
 pub Node is Json { writes_null = true }
 pub Node is Row
 
-type Name = Text where 1 <= it.char_count() <= 100
+// A refusal tells what ran out by its name. `is_blank` would also refuse zero-width characters,
+// which aren't white space.
+type Name = Text
+  where 1 <= it.char_count() <= 100,
+    not unicode.trim(it).is_empty(), "can't be all white space",
+    not it.chars.any(is_control), "can't have a control character"
+
+fn is_control(char: Char) -> Bool { Int(char) is 0..=0x1F | 0x7F..=0x9F }
 
 // Reads a list's `after` and `limit` from the query string.
 pub type Paging = owned.Wanted<200>

@@ -1,7 +1,8 @@
 import json
+import server/db { Db }
 import server/scenarios { anonymous, checkpoint }
 import server/test_db
-import ./scene { log_in, new_org, with_server }
+import ./scene { acme_and_search, log_in, new_org, with_server }
 
 with scenarios
 
@@ -53,6 +54,19 @@ test "a name can't be blank or have a control character" {
   })
 }
 
+test "a refused name is told which rule it breaks" {
+  with_server(() => {
+    org = new_org()
+    for (name, why) in [
+      ("a".repeat(101), "must have 1 to 100 characters"),
+      (" ", "can't be all white space"),
+      ("a\nb", "can't have a control character"),
+    ] {
+      expect org.try_to_add(org.root, "project", name).text_at("message") == "name: {why}"
+    }
+  })
+}
+
 // From Unicode's PropList.txt.
 fn is_white_space(code: Int) -> Bool {
   code is 0x9..=0xD | 0x20 | 0x85 | 0xA0 | 0x1680 | 0x2000..=0x200A
@@ -78,4 +92,23 @@ test "each character is refused or kept as sent, alone and at each place in a na
 
     for name in ["{char}a", "a{char}b", "a{char}"] { expect_name(name, not is_control) }
   }
+}
+
+test "a node that an older build gave such a name goes on working" {
+  name = each(" ", "a\nb")
+  with_server(() => {
+    (org, search) = acme_and_search()
+    with db.Pool = db.new_pool(), Db = test_db.of_scene() {
+      _ = db.execute(db.unchecked("update node set name = {name}"))
+    }
+
+    expect org.client.get("/orgs").text_at("items.0.name") == name
+    expect org.client.get("{org.path}/nodes").text_at("items.1.name") == name
+    expect org.client.get("{org.path}/nodes/{search}/rollup").text_at("node.name") == name
+    expect org.ask(search, 21).text_at("node.name") == name
+    expect org.report(search, 21).text_at("ran_out.name") == name
+    expect org.client.get("{org.path}/nodes/{search}/reports/2027-03").status() == 200
+    expect org.try_to_add(org.root, "project", "Ads").status() == 201
+    expect org.report(search, -20).status() == 200 and org.remove(search).status() == 204
+  })
 }
