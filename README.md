@@ -50,6 +50,15 @@ A password can't be reset, but a new platform account can take over:
 3. Remove the lost account from each organization in `GET /orgs`, since it's still an owner. Find its id
    with `GET /orgs/:org/people`, and send `DELETE /orgs/:org/people/:id`.
 
+### Two warnings for whoever runs the database
+
+- **Keep its clock right.** A change that's saved while the clock is months ahead stops that resource's
+  restarts in that organization until that date, even once the clock is put right. Turning the setting
+  off and on doesn't help.
+- **Restoring a backup brings back the keys that were revoked since,** along with old roles and
+  passwords. Revoke them again before you let callers in. `stet doc SQL-OPERATIONS.backups` has the
+  other steps of a restore.
+
 ## The API
 
 Send a session's token or an API key as a bearer token. Lists take `limit`, and `after`, which is
