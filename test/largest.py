@@ -23,8 +23,8 @@ token = None
 servers = {}
 
 
-def call(method, path, body=None, copy=0):
-    headers = {"content-type": "application/json", "idempotency-key": uuid.uuid4().hex}
+def call(method, path, body=None, copy=0, key=None):
+    headers = {"content-type": "application/json", "idempotency-key": key or uuid.uuid4().hex}
     if token:
         headers["authorization"] = f"Bearer {token}"
     data = None if body is None else json.dumps(body).encode()
@@ -43,9 +43,9 @@ def must(status, *args, **options):
     return body
 
 
-def timed(what, status, *args):
+def timed(what, status, *args, **options):
     start = time.monotonic()
-    body = must(status, *args)
+    body = must(status, *args, **options)
     print(f"{what}: {(time.monotonic() - start) * 1000:.0f} ms")
     return body
 
@@ -169,11 +169,15 @@ def largest():
         set_limit(org, node, MAX_AMOUNT)
     deepest = f"{org}/nodes/{chain[-1]}"
     everything = {"resource": "compute", "amount": MAX_AMOUNT}
-    grant = timed("a grant", 201, "POST", f"{deepest}/grants", everything)
+    grant = timed("a grant", 201, "POST", f"{deepest}/grants", everything, key="job")
     assert timed("a refusal", 409, "POST", f"{deepest}/grants", everything)["available"] == 0
     timed("a report of usage", 200, "POST", f"{deepest}/usage", {**everything, "amount": 5, "grant": grant["id"]})
     assert rolled_up(org, root, 1) == MAX_AMOUNT
+    assert timed("a repeat", 201, "POST", f"{deepest}/grants", everything, copy=1, key="job") == grant | {"held": MAX_AMOUNT - 5}
     timed("a release", 204, "DELETE", f"{org}/grants/{grant['id']}")
+    assert must(409, "POST", f"{deepest}/grants", everything, copy=1, key="job")["error"] == "grant_closed"
+    set_limit(org, chain[-1], MAX_AMOUNT, reserve=MAX_AMOUNT)
+    assert timed("a limit alone", 200, "PUT", f"{deepest}/limits/compute", {"limit": MAX_AMOUNT})["reserve"] == MAX_AMOUNT
     assert len(timed("a rollup", 200, "GET", f"{org}/nodes/{root}/rollup")["children"]) == MAX_NODES // 2
     timed("a cached rollup", 200, "GET", f"{org}/nodes/{root}/rollup")
 
@@ -225,6 +229,8 @@ def restart(org, chain):
     for copy in range(2):
         assert must(200, "GET", f"{path}/rollup", copy=copy)["node"]["usage"]["storage"]["rolled_up"] == MAX_NODES
         assert must(200, "GET", f"{path}/reports/2020-02", copy=copy) == february
+
+    assert timed("an owner's negative report", 200, "POST", f"{path}/usage", {"resource": "storage", "amount": -MAX_NODES})["own"] == 0
 
 
 def removal(org, chain):
