@@ -195,7 +195,8 @@ through `update_limits`, `update_usage` or `add_grant`, which today is every suc
 
 - A limit is accepted exactly when the tree would be sound with it. A refusal names one of the rules
   that it would break, and the node where it would.
-- A change of limit alters no reserve but its node's, and that one only if it gives a new one.
+- A change of limit alters no reserve but its node's, and that one only if it gives a new one
+  (src/limits.stet).
 - A request is granted exactly when it fits at its node and at every node above.
 - A report of usage uses up its grant first, and as much of the rest is counted as fits. If any of it
   goes uncounted, its grant is empty and its node can't be granted one more unit.
@@ -229,8 +230,8 @@ what was reported as used.
 
 **The table of roles** (src/access.stet):
 
-- Only an owner may change the root's limit, what restarts, or who is an owner, or free a resource
-  that restarts.
+- Only an owner may change the root's limit, what restarts, or who is an owner, or send a negative
+  report of a resource that restarts.
 - Only an owner or an admin may manage nodes, limits, people or keys.
 - Any other role may do at most one of these: ask for grants, report usage, or get rollups and monthly
   reports. A meter or a workload still sees some figures in its replies (see NOTES.md).
