@@ -1,7 +1,7 @@
 import tasks
 import server/scenarios
 import server/test_db
-import ./scene { acme_and_search, new_org, refusal, sample, shown, with_server }
+import ./scene { acme, new_org, refusal, sample, shown, with_server }
 
 with scenarios
 
@@ -37,7 +37,8 @@ test "a limit has to be in range, and for one of the organization's nodes" {
 
 test "a change of limit that gives no reserve is judged with the one that the node has" {
   with_server(() => {
-    (org, search) = acme_and_search()
+    org = acme()
+    search = org.add_project("Search", 20)
     expect org.set_limit(org.root, 100, 30).status() == 200
     expect org.put_limit(org.root, `{"limit":200}`).body == `{"limit":200,"reserve":30}`
     grant = org.ask(search, 25).int_at("id")
@@ -54,7 +55,8 @@ test "a change of limit that gives no reserve is judged with the one that the no
 
 test "the reserve that's kept is that resource's, whoever sets the limit" {
   with_server(() => {
-    (org, _) = acme_and_search()
+    org = acme()
+    _ = org.add_project("Search", 20)
     expect org.set_limit(org.root, 100, 30).status() == 200
     expect org.on("storage").put_limit(org.root, `{"limit":40}`).body == `{"limit":40,"reserve":0}`
 

@@ -1,8 +1,6 @@
 import tasks
 import server/scenarios { becomes_true }
-import ./scene {
-  acme_and_search, month, refusal, resources, sample, shown, stored_usage, with_server,
-}
+import ./scene { acme, month, refusal, resources, sample, shown, stored_usage, with_server }
 
 with scenarios
 
@@ -109,7 +107,8 @@ test "a report that's retried after any fault is counted once" {
 
 test "only an owner can free a resource that restarts" {
   with_server(() => {
-    (org, search) = acme_and_search()
+    org = acme()
+    search = org.add_project("Search", 20)
     (meter, workload) = (org.as_new_key("meter"), org.as_new_key("workload"))
     expect org.set_restarts(true).status() == 200 and org.report(search, 15).status() == 200
     grant = workload.ask(search, 5).int_at("id")
@@ -128,7 +127,8 @@ test "only an owner can free a resource that restarts" {
 
 test "a meter can free what doesn't restart, and repeat a report from before it did" {
   with_server(() => {
-    (org, search) = acme_and_search()
+    org = acme()
+    search = org.add_project("Search", 20)
     for node in [org.root, search] { expect org.on("storage").set_limit(node, 10).status() == 200 }
     meter = org.as_new_key("meter")
     expect meter.report(search, 10).status() == 200
@@ -150,7 +150,8 @@ test "a meter can free what doesn't restart, and repeat a report from before it 
 
 test "a meter frees nothing once the setting that it races with has been answered" {
   with_server(() => {
-    (org, search) = acme_and_search()
+    org = acme()
+    search = org.add_project("Search", 20)
     meter = org.as_new_key("meter")
     expect meter.report(search, 10).status() == 200
     (status, own_once_set) = simulate(only: [], () => {

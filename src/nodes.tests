@@ -2,7 +2,7 @@ import json
 import server/db { Db }
 import server/scenarios { anonymous, checkpoint }
 import server/test_db
-import ./scene { acme_and_search, log_in, new_org, with_server }
+import ./scene { acme, log_in, new_org, with_server }
 
 with scenarios
 
@@ -97,7 +97,8 @@ test "each character is refused or kept as sent, alone and at each place in a na
 test "a node that an older build gave such a name goes on working" {
   name = each(" ", "a\nb")
   with_server(() => {
-    (org, search) = acme_and_search()
+    org = acme()
+    search = org.add_project("Search", 20)
     with db.Pool = db.new_pool(), Db = test_db.of_scene() {
       _ = db.execute(db.unchecked("update node set name = {name}"))
     }

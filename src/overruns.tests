@@ -2,22 +2,9 @@
 import json
 import tasks
 import server/scenarios { Reply, becomes_true }
-import ./scene { Org, month, new_org, shown, with_server }
+import ./scene { acme, month, shown, with_server }
 
 with scenarios
-
-// An organization with a limit of 100.
-fn acme(resource: Str = "compute", reserve: Int = 0) -> Org {
-  org = new_org().on(resource)
-  expect org.set_limit(org.root, 100, reserve).status() == 200
-  org
-}
-
-fn add_project(org: Org, name: Str, limit: Int, parent: Int? = none) -> Int {
-  id = org.add(parent else org.root, "project", name)
-  expect org.set_limit(id, limit).status() == 200
-  id
-}
 
 fn expect_counted(reply: Reply, from_grant: Int, refused: Int, ran_out: Str?, own: Int) {
   expect reply.status() == 200
@@ -35,7 +22,7 @@ test "a job that overruns its grant uses up the quota, so the next one is refuse
   resource = each("compute", "storage", "requests")
   with_server(() => {
     org = acme(resource)
-    search = add_project(org, "Search", 10)
+    search = org.add_project("Search", 10)
     (workload, agent) = (org.as_new_key("workload"), org.as_new_key("meter"))
     grant = workload.ask(search, 10).int_at("id")
     _ = agent.report(search, 11, grant)
@@ -50,7 +37,7 @@ test "a job that overruns its grant uses up the quota, so the next one is refuse
 test "a report counts as far as it fits, and a retry doesn't count the rest once there's room" {
   with_server(() => {
     org = acme()
-    search = add_project(org, "Search", 10)
+    search = org.add_project("Search", 10)
     grant = org.ask(search, 10).int_at("id")
     first = org.report(search, 11, grant, key: "once")
     expect_counted(first, from_grant: 10, refused: 1, ran_out: "Search", own: 10)
@@ -75,7 +62,7 @@ test "a report counts as far as it fits, and a retry doesn't count the rest once
 test "a report borrows what's left of the reserve, and nothing of a sibling's limit" {
   with_server(() => {
     org = acme("storage", reserve: 10)
-    (search, ads) = (add_project(org, "Search", 20), add_project(org, "Ads", 20))
+    (search, ads) = (org.add_project("Search", 20), org.add_project("Ads", 20))
     expect_counted(org.report(search, 28), from_grant: 0, refused: 0, ran_out: none, own: 28)
     expect_counted(org.report(search, 5), from_grant: 0, refused: 3, ran_out: "Search", own: 30)
     expect shown(org, search, "borrowed") == 10
@@ -92,7 +79,7 @@ test "a report stops where a node above runs out, and names that node" {
     org = acme()
     eng = org.add(org.root, "department", "Eng")
     expect org.set_limit(eng, 30).status() == 200
-    search = add_project(org, "Search", 20, parent: eng)
+    search = org.add_project("Search", 20, parent: eng)
     expect org.report(eng, 22).status() == 200
 
     reply = org.report(search, 12, org.ask(search, 5).int_at("id"))
@@ -105,7 +92,7 @@ test "a report stops where a node above runs out, and names that node" {
 test "reports that arrive at once fill the limit exactly" {
   with_server(() => {
     org = acme("requests")
-    search = add_project(org, "Search", 50)
+    search = org.add_project("Search", 50)
     replies = simulate(only: [], () => tasks.map_index(20, n => org.report(search, 7, key: "{n}")))
 
     accepted = replies.filter(reply => reply.status() == 200)
@@ -119,7 +106,7 @@ test "reports that arrive at once fill the limit exactly" {
 test "the largest report counts as far as it fits, and a report of 0 needs no room" {
   with_server(() => {
     org = acme()
-    search = add_project(org, "Search", 10)
+    search = org.add_project("Search", 10)
     largest = org.report(search, 9_007_199_254_740_991)
     expect_counted(
       largest,
@@ -138,7 +125,7 @@ test "the largest report counts as far as it fits, and a report of 0 needs no ro
 test "no part counts of a request, of a report with a wrong grant, or of one that frees too much" {
   with_server(() => {
     org = acme()
-    (search, ads) = (add_project(org, "Search", 10), add_project(org, "Ads", 10))
+    (search, ads) = (org.add_project("Search", 10), org.add_project("Ads", 10))
     grant = org.ask(ads, 5).int_at("id")
     expect_no_room(org.ask(search, 11), "Search", available: 10)
     expect org.report(search, 11, grant).status() == 404
@@ -154,7 +141,7 @@ test "no part counts of a request, of a report with a wrong grant, or of one tha
 test "a report gets 409 on a full node once its grant is used up, and only what counted is freed" {
   with_server(() => {
     org = acme()
-    search = add_project(org, "Search", 10)
+    search = org.add_project("Search", 10)
     grant = org.ask(search, 10).int_at("id")
     expect_counted(org.report(search, 9, grant), from_grant: 9, refused: 0, ran_out: none, own: 10)
     expect_counted(
@@ -175,7 +162,7 @@ test "a report gets 409 on a full node once its grant is used up, and only what 
 test "an overrun that races with its grant's release counts the same in either order" {
   with_server(() => {
     org = acme()
-    search = add_project(org, "Search", 10)
+    search = org.add_project("Search", 10)
     grant = org.ask(search, 10).int_at("id")
     (reported, released) = simulate(
       only: [],
@@ -191,7 +178,7 @@ test "an overrun that's retried after any fault is counted once, and its rest is
   set_time_limit(5m)
   with_server(() => {
     org = acme()
-    search = add_project(org, "Search", 10)
+    search = org.add_project("Search", 10)
     grant = org.ask(search, 4).int_at("id")
     _ = simulate(() => org.report(search, 11, grant, key: "once"))
     expect becomes_true(2m, () => org.report(search, 11, grant, key: "once").end is :status(200))

@@ -3,29 +3,11 @@ import json
 import tasks
 import server/scenarios { Reply, becomes_true }
 import ./scene {
-  Org, across_midnight, after, go_to, join, log_in, new_org, refusal, resources, shown,
+  Ids, Org, across_midnight, after, go_to, join, new_org, refusal, resources, sample, shown,
   stored_usage, with_key, with_server,
 }
 
 with scenarios
-
-data Ids { eng: Int, search: Int, ads: Int }
-
-// The organization has 100 of compute. Eng has 50 of that, and under it Search has 30 and Ads 20.
-fn acme() -> (Org, Ids) {
-  org = new_org()
-  eng = org.add(org.root, "department", "Eng")
-  (search, ads) = (org.add(eng, "project", "Search"), org.add(eng, "project", "Ads"))
-  ids = Ids { eng, search, ads }
-  set_limits(org, ids)
-  (org, ids)
-}
-
-fn set_limits(org: Org, ids: Ids) {
-  for (node, limit) in [(org.root, 100), (ids.eng, 50), (ids.search, 30), (ids.ads, 20)] {
-    expect org.set_limit(node, limit).status() == 200
-  }
-}
 
 fn rollup(org: Org, node: Int) -> Reply { org.client.get("{org.path}/nodes/{node}/rollup") }
 
@@ -37,17 +19,17 @@ fn names(reply: Reply, list: Str) -> List<Text> {
 
 test "a removed node leaves the list and the rollup, and its limit can be handed out again" {
   with_server(() => {
-    (compute, ids) = acme()
-    for resource in resources[1..] { set_limits(compute.on(resource), ids) }
-    expect names(rollup(compute, ids.eng), "children") == ["Search", "Ads"]
+    (compute, ids) = sample()
+    for resource in resources[1..] { compute.on(resource).set_sample_limits(ids) }
+    expect names(rollup(compute, ids.research), "children") == ["Search", "Ads"]
     expect refusal(compute.set_limit(ids.ads, 50)) == "409 over_allocated"
 
     expect compute.remove(ids.search).status() == 204
-    expect names(compute.client.get("{compute.path}/nodes"), "items") == ["Acme", "Eng", "Ads"]
-    expect names(rollup(compute, ids.eng), "children") == ["Ads"]
+    expect names(compute.client.get("{compute.path}/nodes"), "items") == ["Acme", "Research", "Ads"]
+    expect names(rollup(compute, ids.research), "children") == ["Ads"]
     for resource in resources {
       org = compute.on(resource)
-      expect shown(org, ids.eng, "limit") == 50
+      expect shown(org, ids.research, "limit") == 60
       expect org.set_limit(ids.ads, 50).status() == 200
       expect refusal(org.set_limit(ids.ads, 51)) == "409 over_allocated"
     }
@@ -56,8 +38,8 @@ test "a removed node leaves the list and the rollup, and its limit can be handed
 
 test "a removed node gets 404, and a node that takes its name starts afresh" {
   with_server(() => {
-    (org, ids) = acme()
-    expect shown(org, ids.search, "limit") == 30
+    (org, ids) = sample()
+    expect shown(org, ids.search, "limit") == 20
     expect org.remove(ids.search).status() == 204
     for resource in resources {
       expect org.on(resource).ask(ids.search, 1).status() == 404
@@ -69,22 +51,22 @@ test "a removed node gets 404, and a node that takes its name starts afresh" {
     expect org.try_to_add(ids.search, "project", "Index").status() == 404
     expect org.remove(ids.search).status() == 404
 
-    added = org.try_to_add(ids.eng, "project", "Search")
+    added = org.try_to_add(ids.research, "project", "Search")
     again = added.int_at("id")
     expect added.status() == 201 and again != ids.search
     expect shown(org, again, "limit") == 0 and shown(org, again, "own") == 0
-    expect refusal(org.try_to_add(ids.eng, "project", "Search")) == "409 name_taken"
+    expect refusal(org.try_to_add(ids.research, "project", "Search")) == "409 name_taken"
     expect org.remove(again).status() == 204
   })
 }
 
 test "a node can't be removed until its grant is released" {
   with_server(() => {
-    (org, ids) = acme()
+    (org, ids) = sample()
     grant = org.ask(ids.search, 5).int_at("id")
     refused = org.remove(ids.search)
     expect refusal(refused) == "409 in_use" and refused.text_at("node.name") == "Search"
-    expect shown(org, ids.search, "own") == 5 and shown(org, ids.search, "limit") == 30
+    expect shown(org, ids.search, "own") == 5 and shown(org, ids.search, "limit") == 20
 
     expect org.release(grant).status() == 204
     expect org.remove(ids.search).status() == 204
@@ -96,12 +78,15 @@ test "a node can't be removed until its grant is released" {
 test "metered usage of any resource keeps a node, and the refusal changes nothing" {
   resource = each("storage", "requests")
   with_server(() => {
-    (compute, ids) = acme()
+    (compute, ids) = sample()
     org = compute.on(resource)
-    for node in [org.root, ids.eng, ids.search] { expect org.set_limit(node, 10).status() == 200 }
+    for node in [org.root, ids.research, ids.search] {
+      expect org.set_limit(node, 10).status() == 200
+    }
+
     expect org.report(ids.search, 4).status() == 200
     expect refusal(org.remove(ids.search)) == "409 in_use"
-    expect shown(compute, ids.search, "limit") == 30 and shown(org, ids.search, "own") == 4
+    expect shown(compute, ids.search, "limit") == 20 and shown(org, ids.search, "own") == 4
 
     expect org.report(ids.search, -4).status() == 200
     expect org.remove(ids.search).status() == 204
@@ -111,23 +96,23 @@ test "metered usage of any resource keeps a node, and the refusal changes nothin
 
 test "a department is removed after its children, and the organization never is" {
   with_server(() => {
-    (org, ids) = acme()
-    expect org.report(ids.eng, 1).status() == 200
+    (org, ids) = sample()
+    expect org.report(ids.research, 1).status() == 200
     expect refusal(org.remove(org.root)) == "400 wrong_kind"
-    expect refusal(org.remove(ids.eng)) == "409 has_children"
+    expect refusal(org.remove(ids.research)) == "409 has_children"
     for node in [ids.search, ids.ads] { expect org.remove(node).status() == 204 }
-    expect refusal(org.remove(ids.eng)) == "409 in_use"
+    expect refusal(org.remove(ids.research)) == "409 in_use"
 
-    expect org.report(ids.eng, -1).status() == 200
-    expect org.remove(ids.eng).status() == 204
-    expect org.try_to_add(ids.eng, "project", "Maps").status() == 404
+    expect org.report(ids.research, -1).status() == 200
+    expect org.remove(ids.research).status() == 204
+    expect org.try_to_add(ids.research, "project", "Maps").status() == 404
     expect refusal(org.remove(org.root)) == "400 wrong_kind"
   })
 }
 
 test "only an organization's own owners and admins can remove a node" {
   with_server(() => {
-    (org, ids) = acme()
+    (org, ids) = sample()
     (other, (bo, id)) = (new_org("Other"), join("bo"))
     expect other.set_role(id, "owner").status() == 204
 
@@ -158,45 +143,38 @@ fn compute_rows(org: Org, node: Int, month: Str) -> List<Text> {
     .map(row => copy row)
 }
 
-// Moves the clock, and signs in again, since a session doesn't last that long.
-fn skip_to(edit org: Org, when: Str) {
-  go_to(when)
-  org.client = log_in("platform")
-}
-
 test "a removal changes no report up to its month, and later ones leave the node out" {
   with_server(() => {
-    (first, ids) = acme()
-    var org = first
+    var (org, ids) = sample()
     expect org.report(ids.search, 37).int_at("refused") == 7
-    skip_to(edit org, "2027-04-10T12:00:00")
+    org.skip_to("2027-04-10T12:00:00")
     expect org.report(ids.search, -30).status() == 200
 
-    asked = [org.root, ids.eng, ids.search].flat_map(node => {
+    asked = [org.root, ids.research, ids.search].flat_map(node => {
       [2, 3, 4].map(month => (node, "2027-0{month}"))
     })
 
     before = asked.map(((node, month)) => monthly_report(org, node, month))
-    for node in [ids.search, ids.ads, ids.eng] { expect org.remove(node).status() == 204 }
+    for node in [ids.search, ids.ads, ids.research] { expect org.remove(node).status() == 204 }
     expect asked.map(((node, month)) => monthly_report(org, node, month)) == before
 
-    skip_to(edit org, "2027-05-10T12:00:00")
+    org.skip_to("2027-05-10T12:00:00")
     expect asked.map(((node, month)) => monthly_report(org, node, month)) == before
     expect compute_rows(org, org.root, "2027-05")
       == ["Acme,organization,1,,2027-05,compute,0,0,0,0,0,0,0,0,0,0,0,0,0,0"]
-    expect compute_rows(org, ids.eng, "2027-05")
-      == ["Eng,department,2,1,2027-05,compute,0,0,0,0,0,0,0,0,0,0,0,0,0,0"]
+    expect compute_rows(org, ids.research, "2027-05")
+      == ["Research,department,2,1,2027-05,compute,0,0,0,0,0,0,0,0,0,0,0,0,0,0"]
   })
 }
 
 test "a node that takes a removed one's name has rows of its own" {
   with_server(() => {
-    (org, ids) = acme()
+    (org, ids) = sample()
     _ = (org.report(ids.search, 32), org.report(ids.search, -30), org.remove(ids.search))
-    again = org.add(ids.eng, "project", "Search")
+    again = org.add(ids.research, "project", "Search")
     _ = (org.set_limit(again, 5), org.report(again, 1))
-    expect compute_rows(org, ids.eng, "2027-03") == [
-      "Eng,department,2,1,2027-03,compute,0,0,0,0,0,0,0,31,30,1,31,2,0,0",
+    expect compute_rows(org, ids.research, "2027-03") == [
+      "Research,department,2,1,2027-03,compute,0,0,0,0,0,0,0,31,30,1,31,2,0,0",
       "Search,project,3,2,2027-03,compute,0,30,30,0,30,2,0,30,30,0,30,2,0,0",
       "Ads,project,4,2,2027-03,compute,0,0,0,0,0,0,0,0,0,0,0,0,0,0",
       "Search,project,5,2,2027-03,compute,0,1,0,1,1,0,0,1,0,1,1,0,0,0",
@@ -206,12 +184,11 @@ test "a node that takes a removed one's name has rows of its own" {
 
 test "usage that a restart has taken doesn't keep a node, though no change has saved that yet" {
   with_server(() => {
-    (first, ids) = acme()
-    var org = first
+    var (org, ids) = sample()
     _ = (org.set_restarts(true), org.report(ids.search, 8), org.ask(ids.ads, 3))
     expect refusal(org.remove(ids.search)) == "409 in_use"
 
-    skip_to(edit org, "2027-06-10T12:00:00")
+    org.skip_to("2027-06-10T12:00:00")
     before = [3, 4, 5, 6].map(month => monthly_report(org, org.root, "2027-0{month}"))
     expect refusal(org.remove(ids.ads)) == "409 in_use"
     expect org.remove(ids.search).status() == 204
@@ -223,10 +200,9 @@ test "usage that a restart has taken doesn't keep a node, though no change has s
 
 test "a removal waits for a report that's being saved at midnight, and then for its restart" {
   with_server(() => {
-    (first, ids) = acme()
-    var org = first
+    var (org, ids) = sample()
     _ = org.set_restarts(true)
-    skip_to(edit org, "2027-03-31T23:00:00")
+    org.skip_to("2027-03-31T23:00:00")
     (report, removal) =
       across_midnight("2027-04-01", () => org.report(ids.search, 5), () => org.remove(ids.search))
 
@@ -238,14 +214,13 @@ test "a removal waits for a report that's being saved at midnight, and then for 
 
 test "a removal on a clock that's been set back hides none of a later month's figures" {
   with_server(() => {
-    (first, ids) = acme()
-    var org = first
+    var (org, ids) = sample()
     _ = org.report(ids.search, 8)
-    skip_to(edit org, "2027-04-01T00:00:10")
+    org.skip_to("2027-04-01T00:00:10")
     _ = org.report(ids.search, -8)
 
     go_to("2027-03-31T23:59:50")
-    for node in [ids.search, ids.ads, ids.eng] { expect org.remove(node).status() == 204 }
+    for node in [ids.search, ids.ads, ids.research] { expect org.remove(node).status() == 204 }
     expect compute_rows(org, org.root, "2027-04")[0]
       == "Acme,organization,1,,2027-04,compute,0,0,0,0,0,0,8,0,8,0,0,0,0,0"
   })
@@ -264,23 +239,23 @@ fn race(org: Org, node: Int, rival: concurrent fn() -> Reply) -> (Reply, Reply) 
 test "of a removal and a request that arrive together, just one succeeds" {
   resource = each("compute", "requests")
   with_server(() => {
-    (compute, ids) = acme()
+    (compute, ids) = sample()
     org = compute.on(resource)
-    set_limits(org, ids)
+    org.set_sample_limits(ids)
     workload = org.as_new_key("workload")
     (removal, request) = race(org, ids.search, () => workload.ask(ids.search, 5))
     if removal.status() == 204 {
-      expect request.status() == 404 and shown(org, ids.eng, "rolled_up") == 0
+      expect request.status() == 404 and shown(org, ids.research, "rolled_up") == 0
     } else {
       expect refusal(removal) == "409 in_use"
-      expect request.status() == 201 and shown(org, ids.eng, "rolled_up") == 5
+      expect request.status() == 201 and shown(org, ids.research, "rolled_up") == 5
     }
   })
 }
 
 test "of a removal and a report that arrive together, just one succeeds" {
   with_server(() => {
-    (org, ids) = acme()
+    (org, ids) = sample()
     agent = org.as_new_key("meter")
     (removal, report) = race(org, ids.search, () => agent.report(ids.search, 5))
     if removal.status() == 204 {
@@ -309,7 +284,7 @@ test "of a removal and a new child that arrive together, just one succeeds" {
 
 test "of two removals that arrive together, just one succeeds" {
   with_server(() => {
-    (org, ids) = acme()
+    (org, ids) = sample()
     admin = org.as_new_person("ann", "admin")
     (first, second) = race(org, ids.search, () => admin.remove(ids.search))
     expect [first.status(), second.status()].sorted() == [204, 404]
@@ -319,7 +294,7 @@ test "of two removals that arrive together, just one succeeds" {
 // Adds a node, and fills Search and frees what it metered, each under a key that stays the same.
 fn calls_with_keys(org: Org, ids: Ids) -> List<Reply> {
   [
-    Org { ..org, client: with_key(org.client, "add") }.try_to_add(ids.eng, "project", "Maps"),
+    Org { ..org, client: with_key(org.client, "add") }.try_to_add(ids.research, "project", "Maps"),
     org.ask(ids.search, 5, key: "ask"),
     org.report(ids.search, 26, key: "part"),
     org.report(ids.search, 1, key: "full"),
@@ -329,7 +304,7 @@ fn calls_with_keys(org: Org, ids: Ids) -> List<Reply> {
 
 test "after its node is removed, a repeat changes nothing, and all but a grant's get their first reply" {
   with_server(() => {
-    (org, ids) = acme()
+    (org, ids) = sample()
     first = calls_with_keys(org, ids)
     expect first.map(reply => reply.status()) == [201, 201, 200, 409, 200]
     expect org.release(first[1].int_at("id")).status() == 204
@@ -351,12 +326,12 @@ test "after its node is removed, a repeat changes nothing, and all but a grant's
 test "a removal that's retried under its key after any fault is done whole" {
   set_time_limit(5m)
   with_server(() => {
-    (org, ids) = acme()
+    (org, ids) = sample()
     retrying = Org { ..org, client: with_key(org.client, "once") }
     _ = simulate(() => retrying.remove(ids.search))
     expect becomes_true(2m, () => retrying.remove(ids.search).end is :status(204))
 
-    expect names(rollup(org, ids.eng), "children") == ["Ads"]
+    expect names(rollup(org, ids.research), "children") == ["Ads"]
     for resource in resources { expect stored_usage(resource) == "0/0 0/0 0/0" }
   })
 }

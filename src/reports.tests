@@ -1,7 +1,7 @@
 import server/db { Db }
 import server/scenarios { day, move_clock }
 import server/test_db
-import ./scene { Org, log_in, new_org, sample, with_server }
+import ./scene { Org, new_org, sample, with_server }
 
 with scenarios
 
@@ -33,11 +33,10 @@ test "a report rolls a month up its subtree, and the next month opens where it c
 
 test "a report on an earlier month lists a node that was added since" {
   with_server(() => {
-    org = new_org()
-    move_clock(day * 31)
-    owner = Org { ..org, client: log_in("platform") }
-    _ = owner.report(owner.add(org.root, "project", "Maps"), 1)
-    expect compute_rows(owner, org.root, "2027-03")[1]
+    var org = new_org()
+    org.skip_to("2027-04-01T09:00:00")
+    _ = org.report(org.add(org.root, "project", "Maps"), 1)
+    expect compute_rows(org, org.root, "2027-03")[1]
       == "Maps,project,2,1,2027-03,compute,0,0,0,0,0,0,0,0,0,0,0,0,0,0"
   })
 }

@@ -2,30 +2,9 @@
 import json
 import tasks
 import server/scenarios { Reply, becomes_true, kill, move_clock, start }
-import ./scene { Org, across_midnight, go_to, join, log_in, new_org, shown, with_server }
+import ./scene { Org, acme, across_midnight, go_to, join, log_in, new_org, shown, with_server }
 
 with scenarios
-
-// An organization with a limit of 100, on 15 March 2027.
-fn acme(resource: Str = "compute", reserve: Int = 0, monthly: Bool = true) -> Org {
-  go_to("2027-03-15T12:00:00")
-  org = new_org().on(resource)
-  expect org.set_limit(org.root, 100, reserve).status() == 200
-  if monthly { expect org.set_restarts(true).body == `{"monthly":true}` }
-  org
-}
-
-fn add_search(org: Org, limit: Int, parent: Int? = none) -> Int {
-  id = org.add(parent else org.root, "project", "Search")
-  expect org.set_limit(id, limit).status() == 200
-  id
-}
-
-// Moves the clock, and signs in again, since a session doesn't last that long.
-fn skip_to(edit org: Org, when: Str) {
-  go_to(when)
-  org.client = log_in("platform")
-}
 
 // A node's figures for a month. `whose` is "own" or "rolled_up".
 fn figures(org: Org, node: Int, month: Str, whose: Str = "own") -> Text {
@@ -45,12 +24,12 @@ fn restarts_at(org: Org, node: Int) -> Text? {
 
 test "usage and borrowing fall at midnight with no call, and a refusal says when that will be" {
   with_server(() => {
-    var org = acme(reserve: 10)
-    search = add_search(org, 20)
+    var org = acme(reserve: 10, restarts: true)
+    search = org.add_project("Search", 20)
     _ = (org.on("storage").set_limit(org.root, 100), org.on("storage").set_limit(search, 20))
     _ = (org.report(search, 30), org.on("storage").report(search, 15))
 
-    skip_to(edit org, "2027-03-31T23:59:30")
+    org.skip_to("2027-03-31T23:59:30")
     refused = org.ask(search, 1, key: "once")
     expect refused.status() == 409 and refused.int_at("available") == 0
     expect refused.text_at("restarts_at") == "2027-04-01T00:00:00Z"
@@ -72,22 +51,22 @@ test "usage and borrowing fall at midnight with no call, and a refusal says when
 
 test "what matters is how the setting stood when a month ended" {
   with_server(() => {
-    var org = acme(monthly: false)
-    search = add_search(org, 20)
+    var org = acme()
+    search = org.add_project("Search", 20)
     _ = org.report(search, 8)
 
-    skip_to(edit org, "2027-04-10T12:00:00")
+    org.skip_to("2027-04-10T12:00:00")
     expect org.set_restarts(true).status() == 200
     expect shown(org, search, "own") == 8 and restarts_at(org, search) == "2027-05-01T00:00:00Z"
     _ = (org.report(search, 2), org.set_restarts(false), org.set_restarts(true))
     expect shown(org, search, "own") == 10
 
-    skip_to(edit org, "2027-05-10T12:00:00")
+    org.skip_to("2027-05-10T12:00:00")
     expect org.set_restarts(false).body == `{"monthly":false}`
     expect shown(org, search, "own") == 0 and restarts_at(org, search) is none
     _ = org.report(search, 4)
 
-    skip_to(edit org, "2027-06-10T12:00:00")
+    org.skip_to("2027-06-10T12:00:00")
     expect shown(org, search, "own") == 4
     expect figures(org, search, "2027-04") == "8 - 0 + 2 - 0 = 10, metered 2, refused 0"
     expect figures(org, search, "2027-05") == "10 - 10 + 4 - 0 = 4, metered 4, refused 0"
@@ -97,8 +76,8 @@ test "what matters is how the setting stood when a month ended" {
 
 test "only an organization's own owner can make it restart" {
   with_server(() => {
-    var org = acme(monthly: false)
-    search = add_search(org, 20)
+    var org = acme()
+    search = org.add_project("Search", 20)
     _ = org.report(search, 8)
     (other, (bo, id)) = (new_org("Other"), join("bo"))
     expect other.set_role(id, "owner").status() == 204
@@ -116,7 +95,7 @@ test "only an organization's own owner can make it restart" {
     expect org.on("gpu").set_restarts(true).status() == 404
     expect Org { ..other, client: bo }.set_restarts(true).status() == 200
 
-    skip_to(edit org, "2027-04-10T12:00:00")
+    org.skip_to("2027-04-10T12:00:00")
     expect shown(org, search, "own") == 8 and restarts_at(org, search) is none
     expect figures(org, search, "2027-04") == "8 - 0 + 0 - 0 = 8, metered 0, refused 0"
   })
@@ -124,12 +103,12 @@ test "only an organization's own owner can make it restart" {
 
 test "what a grant holds outlasts a restart, and a report against it counts in the new month" {
   with_server(() => {
-    var org = acme()
-    search = add_search(org, 20)
+    var org = acme(restarts: true)
+    search = org.add_project("Search", 20)
     grant = org.ask(search, 10).int_at("id")
     _ = (org.report(search, 4, grant), org.report(search, 3))
 
-    skip_to(edit org, "2027-04-10T12:00:00")
+    org.skip_to("2027-04-10T12:00:00")
     expect shown(org, search, "own") == 6 and shown(org, search, "held") == 6
     refused = org.ask(search, 15)
     expect refused.status() == 409 and refused.int_at("available") == 14
@@ -141,10 +120,10 @@ test "what a grant holds outlasts a restart, and a report against it counts in t
 
 test "a restart shows in the month that it began, although the server was stopped for months" {
   with_server(() => {
-    var org = acme()
+    var org = acme(restarts: true)
     eng = org.add(org.root, "department", "Eng")
     expect org.set_limit(eng, 50).status() == 200
-    search = add_search(org, 20, parent: eng)
+    search = org.add_project("Search", 20, parent: eng)
     _ = (org.report(eng, 5), org.report(search, 12))
     expect figures(org, eng, "2027-04", "rolled_up") == "17 - 0 + 0 - 0 = 17, metered 0, refused 0"
 
@@ -172,9 +151,9 @@ test "a restart shows in the month that it began, although the server was stoppe
 
 test "a retry from before midnight gets its first reply, and counts nothing in the new month" {
   with_server(() => {
-    var org = acme()
-    search = add_search(org, 10)
-    skip_to(edit org, "2027-03-31T23:59:30")
+    var org = acme(restarts: true)
+    search = org.add_project("Search", 10)
+    org.skip_to("2027-03-31T23:59:30")
     (first, second) = (org.report(search, 12, key: "a"), org.report(search, 5, key: "b"))
     expect first.status() == 200 and first.int_at("refused") == 2 and second.status() == 409
 
@@ -192,12 +171,12 @@ test "a retry from before midnight gets its first reply, and counts nothing in t
 
 test "a limit can be lowered as a month's first call, since the usage has gone" {
   with_server(() => {
-    var org = acme()
-    search = add_search(org, 20)
+    var org = acme(restarts: true)
+    search = org.add_project("Search", 20)
     expect org.report(search, 20).status() == 200
     expect org.set_limit(search, 5).status() == 409
 
-    skip_to(edit org, "2027-04-01T00:00:00")
+    org.skip_to("2027-04-01T00:00:00")
     expect org.set_limit(search, 5).status() == 200
     refused = org.ask(search, 6)
     expect refused.status() == 409 and refused.int_at("available") == 5
@@ -206,11 +185,11 @@ test "a limit can be lowered as a month's first call, since the usage has gone" 
 
 test "a month's first reports arrive at once, and the restart happens once" {
   with_server(() => {
-    var org = acme("requests")
-    search = add_search(org, 50)
+    var org = acme("requests", restarts: true)
+    search = org.add_project("Search", 50)
     expect org.report(search, 50).status() == 200
 
-    skip_to(edit org, "2027-04-01T00:00:00")
+    org.skip_to("2027-04-01T00:00:00")
     replies = simulate(only: [], () => tasks.map_index(20, n => org.report(search, 7, key: "{n}")))
     accepted = replies.filter(reply => reply.status() == 200)
     expect accepted.map(reply => reply.int_at("refused")).sorted() == [0, 0, 0, 0, 0, 0, 0, 6]
@@ -221,10 +200,10 @@ test "a month's first reports arrive at once, and the restart happens once" {
 
 test "a clock that's set back over midnight doesn't reopen the month or restart it again" {
   with_server(() => {
-    var org = acme()
-    search = add_search(org, 20)
+    var org = acme(restarts: true)
+    search = org.add_project("Search", 20)
     _ = org.report(search, 20)
-    skip_to(edit org, "2027-04-01T00:00:10")
+    org.skip_to("2027-04-01T00:00:10")
     expect org.report(search, 1).int_at("own") == 1
     go_to("2027-03-31T23:59:50")
     expect org.report(search, 2).int_at("own") == 3
@@ -238,10 +217,10 @@ test "a clock that's set back over midnight doesn't reopen the month or restart 
 
 test "a report that's being saved at midnight is judged in the month that shows it" {
   with_server(() => {
-    var org = acme()
-    search = add_search(org, 10)
+    var org = acme(restarts: true)
+    search = org.add_project("Search", 10)
     _ = org.report(search, 8)
-    skip_to(edit org, "2027-03-31T23:00:00")
+    org.skip_to("2027-03-31T23:00:00")
     (early, late) =
       across_midnight("2027-04-01", () => org.report(search, 5), () => org.report(search, 6))
 
@@ -254,10 +233,10 @@ test "a report that's being saved at midnight is judged in the month that shows 
 test "the month's first rollup waits for a setting that's being saved at midnight" {
   monthly = each(true, false)
   with_server(() => {
-    var org = acme(monthly: not monthly)
-    search = add_search(org, 10)
+    var org = acme(restarts: not monthly)
+    search = org.add_project("Search", 10)
     _ = org.report(search, 8)
-    skip_to(edit org, "2027-03-31T23:00:00")
+    org.skip_to("2027-03-31T23:00:00")
     path = "{org.path}/nodes/{search}/rollup"
     (_, first) =
       across_midnight("2027-04-01", () => org.set_restarts(monthly), () => org.client.get(path))
@@ -270,10 +249,10 @@ test "the month's first rollup waits for a setting that's being saved at midnigh
 test "a month's first report is retried after any fault, and it and the restart each count once" {
   set_time_limit(5m)
   with_server(() => {
-    var org = acme()
-    search = add_search(org, 10)
+    var org = acme(restarts: true)
+    search = org.add_project("Search", 10)
     _ = (org.report(search, 8), org.report(org.root, 3))
-    skip_to(edit org, "2027-04-01T00:00:00")
+    org.skip_to("2027-04-01T00:00:00")
 
     // A clock that jumps back would make this a report in March, like any other.
     _ = simulate(except: [:clock_jump], () => org.report(search, 6, key: "once"))

@@ -1,9 +1,7 @@
 // What a repeated call does, whether it comes later or at the same time as the first.
 import tasks
 import server/scenarios { hour, move_clock }
-import ./scene {
-  Org, acme_and_search, join, month, refusal, sample, shown, stored_usage, with_server,
-}
+import ./scene { Org, acme, join, month, refusal, sample, shown, stored_usage, with_server }
 
 with scenarios
 
@@ -90,7 +88,8 @@ test "a report needs an idempotency key" {
 
 test "a repeat of a granted request tells how its grant stands now" {
   with_server(() => {
-    (org, search) = acme_and_search()
+    org = acme()
+    search = org.add_project("Search", 20)
     workload = org.as_new_key("workload")
     first = workload.ask(search, 20, key: "a")
     (grant, whole) = (first.int_at("id"), workload.ask(search, 20, key: "a"))
@@ -111,7 +110,8 @@ test "a repeat of a granted request tells how its grant stands now" {
 
 test "a grant that's used up stays closed to a repeat, even once its node is removed" {
   with_server(() => {
-    (org, search) = acme_and_search()
+    org = acme()
+    search = org.add_project("Search", 20)
     grant = org.ask(search, 5, key: "c").int_at("id")
     expect org.report(search, 5, grant, key: "d").status() == 200
     expect refusal(org.ask(search, 5, key: "c")) == "409 grant_closed"
@@ -135,7 +135,8 @@ test "repeating a request doesn't bring back a grant that was released" {
 
 test "a repeat is answered after its sender is demoted, but not once they're removed" {
   with_server(() => {
-    ((org, search), (client, id)) = (acme_and_search(), join("ann"))
+    (org, (client, id)) = (acme(), join("ann"))
+    search = org.add_project("Search", 20)
     (ann, _) = (Org { ..org, client }, org.set_role(id, "admin"))
     grant = ann.ask(search, 5, key: "once").int_at("id")
     expect org.set_role(id, "finance").status() == 204
@@ -150,7 +151,8 @@ test "a repeat is answered after its sender is demoted, but not once they're rem
 
 test "a repeat that races with its grant's release takes nothing" {
   with_server(() => {
-    (org, search) = acme_and_search()
+    org = acme()
+    search = org.add_project("Search", 20)
     first = org.ask(search, 5, key: "once")
     (again, released) = simulate(only: [], () => {
       tasks.all(() => org.ask(search, 5, key: "once"), () => org.release(first.int_at("id")))
@@ -163,7 +165,8 @@ test "a repeat that races with its grant's release takes nothing" {
 
 test "a first request gets 201 if it's saved, even if its key is revoked just then" {
   with_server(() => {
-    (org, search) = acme_and_search()
+    org = acme()
+    search = org.add_project("Search", 20)
     workload = org.as_new_key("workload")
     key = "{org.path}/keys/{org.client.get("{org.path}/keys").text_at("items.0.id")}"
     (status, _) = simulate(only: [], () => {

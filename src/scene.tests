@@ -68,6 +68,26 @@ pub fn Org.set_restarts(self, monthly: Bool) -> Reply {
   @client.put("{@path}/restarts/{@resource}", json.object().put("monthly", monthly).finish())
 }
 
+// ## The two set-ups
+// A scene that needs a department starts from `sample`. One that chooses its own projects and
+// limits starts from `acme`.
+
+// An organization with a limit of 100 and no children, on 15 March 2027 at 12:00.
+pub fn acme(resource: Str = "compute", reserve: Int = 0, restarts: Bool = false) -> Org {
+  go_to("2027-03-15T12:00:00")
+  org = new_org().on(resource)
+  expect org.set_limit(org.root, 100, reserve).status() == 200
+  if restarts { expect org.set_restarts(true).body == `{"monthly":true}` }
+  org
+}
+
+// Adds it under the root, unless `parent` is given.
+pub fn Org.add_project(self, name: Str, limit: Int, parent: Int? = none) -> Int {
+  id = @add(parent else @root, "project", name)
+  expect @set_limit(id, limit).status() == 200
+  id
+}
+
 pub data Ids { research: Int, search: Int, ads: Int }
 
 // The organization has 100 of compute. Its department Research has 60, of which 10 is reserve, and
@@ -97,16 +117,7 @@ pub fn Org.set_sample_limits(self, ids: Ids) {
   }
 }
 
-// The organization has 100 of compute. Returns it and its project Search, which has 20.
-pub fn acme_and_search() -> (Org, Int) {
-  org = new_org()
-  search = org.add(org.root, "project", "Search")
-  for (node, limit) in [(org.root, 100), (search, 20)] {
-    expect org.set_limit(node, limit).status() == 200
-  }
-
-  (org, search)
-}
+// ## Usage
 
 pub fn with_key(client: TestClient, key: Str? = none) -> TestClient {
   client.with_header("idempotency-key", key else codec.hex(Random.bytes(8)))
@@ -150,6 +161,8 @@ pub fn stored_usage(resource: Str = "compute") -> Text {
     else panic("there are no nodes")
 }
 
+// ## People and keys
+
 pub fn Org.set_role(self, id: Str, role: Str) -> Reply {
   @client.put("{@path}/people/{id}", json.object().put("role", role).finish())
 }
@@ -174,9 +187,17 @@ pub fn Org.as_new_key(self, role: Str, password_from: Str = "platform") -> Org {
   }
 }
 
+// ## Time
+
 // Moves the clock to a time in UTC, such as "2027-03-31T23:59:30".
 pub fn go_to(when: Str) {
   move_clock((time.parse("{when}Z") else panic("that isn't a time")) - Clock.now())
+}
+
+// Like `go_to`, and then signs in again as the owner, since a session doesn't last that long.
+pub fn Org.skip_to(edit self, when: Str) {
+  go_to(when)
+  @client = log_in("platform")
 }
 
 // Sends `early` just before the midnight that begins `day`, and holds it up as it saves. Sends
@@ -211,6 +232,8 @@ pub fn after(delay: Duration, send: fn() -> Reply) -> Reply {
   _ = tasks.sleep(delay)
   send()
 }
+
+// ## Routes
 
 // The server's routes that none of `calls` is for.
 pub fn untried_routes(calls: [Call]) -> List<Text> {
