@@ -1,6 +1,8 @@
 import tasks
 import server/scenarios { becomes_true }
-import ./scene { acme, month, refusal, resources, sample, shown, stored_usage, with_server }
+import ./scene {
+  Figures, acme, figures, refusal, resources, sample, shown, stored_usage, with_server,
+}
 
 with scenarios
 
@@ -121,7 +123,8 @@ test "only an owner can free a resource that restarts" {
     expect workload.release(grant).status() == 204 and shown(org, search, "own") == 15
     expect refusal(org.report(search, -16)) == "409 frees_too_much"
     expect org.report(search, -5).int_at("own") == 10
-    expect month(org, search) == "added 20, freed 10, closing 10, metered 15, refused 0"
+    expect figures(org, search, "2027-03")
+      == Figures { added: 20, freed: 10, closing: 10, metered: 15 }
   })
 }
 

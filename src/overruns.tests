@@ -2,7 +2,7 @@
 import json
 import tasks
 import server/scenarios { Reply, becomes_true }
-import ./scene { acme, month, shown, with_server }
+import ./scene { Figures, acme, figures, shown, with_server }
 
 with scenarios
 
@@ -30,7 +30,8 @@ test "a job that overruns its grant uses up the quota, so the next one is refuse
 
     expect shown(org, search, "own") == 10
     expect workload.ask(search, 10).status() == 409
-    expect month(org, search) == "added 10, freed 0, closing 10, metered 10, refused 1"
+    expect figures(org, search, "2027-03")
+      == Figures { added: 10, closing: 10, metered: 10, refused: 1 }
   })
 }
 
@@ -46,13 +47,13 @@ test "a report counts as far as it fits, and a retry doesn't count the rest once
     expect org.release(grant).status() == 204
     expect shown(org, search, "own") == 10 and shown(org, search, "held") == 0
     expect_no_room(org.ask(search, 1), "Search", available: 0)
-    figures: Text = "added 10, freed 0, closing 10, metered 10, refused 1"
-    expect month(org, search) == figures
+    march = Figures { added: 10, closing: 10, metered: 10, refused: 1 }
+    expect figures(org, search, "2027-03") == march
 
     expect org.set_limit(search, 50).status() == 200
     again = org.report(search, 11, grant, key: "once")
     expect again.status() == 200 and again.body == first.body
-    expect shown(org, search, "own") == 10 and month(org, search) == figures
+    expect shown(org, search, "own") == 10 and figures(org, search, "2027-03") == march
 
     another = org.report(search, 11, grant, key: "another")
     expect_counted(another, from_grant: 0, refused: 0, ran_out: none, own: 21)
@@ -68,7 +69,8 @@ test "a report borrows what's left of the reserve, and nothing of a sibling's li
     expect shown(org, search, "borrowed") == 10
 
     expect_no_room(org.report(search, 4), "Search", available: 0)
-    expect month(org, search) == "added 30, freed 0, closing 30, metered 30, refused 7"
+    expect figures(org, search, "2027-03")
+      == Figures { added: 30, closing: 30, metered: 30, refused: 7 }
     expect_no_room(org.ask(ads, 21), "Ads", available: 20)
     expect org.ask(ads, 20).status() == 201
   })
@@ -85,7 +87,8 @@ test "a report stops where a node above runs out, and names that node" {
     reply = org.report(search, 12, org.ask(search, 5).int_at("id"))
     expect_counted(reply, from_grant: 5, refused: 4, ran_out: "Eng", own: 8)
     expect reply.int_at("ran_out.id") == eng and shown(org, eng, "rolled_up") == 30
-    expect month(org, search) == "added 8, freed 0, closing 8, metered 8, refused 4"
+    expect figures(org, search, "2027-03")
+      == Figures { added: 8, closing: 8, metered: 8, refused: 4 }
   })
 }
 
@@ -99,7 +102,8 @@ test "reports that arrive at once fill the limit exactly" {
     expect accepted.map(reply => reply.int_at("refused")).sorted() == [0, 0, 0, 0, 0, 0, 0, 6]
     expect replies.count(reply => reply.status() == 409) == 12
     expect shown(org, search, "own") == 50
-    expect month(org, search) == "added 50, freed 0, closing 50, metered 50, refused 90"
+    expect figures(org, search, "2027-03")
+      == Figures { added: 50, closing: 50, metered: 50, refused: 90 }
   })
 }
 
@@ -116,8 +120,8 @@ test "the largest report counts as far as it fits, and a report of 0 needs no ro
       own: 10,
     )
     expect_no_room(org.report(search, 9_007_199_254_740_991), "Search", available: 0)
-    expect month(org, search)
-      == "added 10, freed 0, closing 10, metered 10, refused 18014398509481972"
+    expect figures(org, search, "2027-03")
+      == Figures { added: 10, closing: 10, metered: 10, refused: 18014398509481972 }
     expect_counted(org.report(search, 0), from_grant: 0, refused: 0, ran_out: none, own: 10)
   })
 }
@@ -133,7 +137,7 @@ test "no part counts of a request, of a report with a wrong grant, or of one tha
     expect freeing.status() == 409 and freeing.text_at("error") == "frees_too_much"
 
     expect shown(org, search, "own") == 0
-    expect month(org, search) == "added 0, freed 0, closing 0, metered 0, refused 0"
+    expect figures(org, search, "2027-03") == Figures {}
     expect org.client.get("{org.path}/grants").int_at("items.0.held") == 5
   })
 }
@@ -155,7 +159,8 @@ test "a report gets 409 on a full node once its grant is used up, and only what 
 
     expect org.report(search, -11).text_at("error") == "frees_too_much"
     expect_counted(org.report(search, -10), from_grant: 0, refused: 0, ran_out: none, own: 0)
-    expect month(org, search) == "added 10, freed 10, closing 0, metered 10, refused 5"
+    expect figures(org, search, "2027-03")
+      == Figures { added: 10, freed: 10, metered: 10, refused: 5 }
   })
 }
 
@@ -185,6 +190,7 @@ test "an overrun that's retried after any fault is counted once, and its rest is
 
     again = org.report(search, 11, grant, key: "once")
     expect_counted(again, from_grant: 4, refused: 1, ran_out: "Search", own: 10)
-    expect month(org, search) == "added 10, freed 0, closing 10, metered 10, refused 1"
+    expect figures(org, search, "2027-03")
+      == Figures { added: 10, closing: 10, metered: 10, refused: 1 }
   })
 }

@@ -3,13 +3,11 @@ import json
 import tasks
 import server/scenarios { Reply, becomes_true }
 import ./scene {
-  Ids, Org, across_midnight, after, go_to, join, new_org, refusal, resources, sample, shown,
-  stored_usage, with_key, with_server,
+  Ids, Org, across_midnight, after, compute_rows, go_to, join, monthly_report, new_org, refusal,
+  resources, rollup, sample, shown, stored_usage, with_key, with_server,
 }
 
 with scenarios
-
-fn rollup(org: Org, node: Int) -> Reply { org.client.get("{org.path}/nodes/{node}/rollup") }
 
 data Named is json.Json { name: Text }
 
@@ -129,19 +127,6 @@ test "only an organization's own owners and admins can remove a node" {
 }
 
 // ## Months
-
-fn monthly_report(org: Org, node: Int, month: Str) -> Text {
-  report = org.client.get("{org.path}/nodes/{node}/reports/{month}")
-  expect report.status() == 200
-  copy report.body
-}
-
-fn compute_rows(org: Org, node: Int, month: Str) -> List<Text> {
-  monthly_report(org, node, month)
-    .lines()
-    .filter(row => row.contains(",compute,"))
-    .map(row => copy row)
-}
 
 test "a removal changes no report up to its month, and later ones leave the node out" {
   with_server(() => {

@@ -1,14 +1,9 @@
 import server/db { Db }
 import server/scenarios { day, move_clock }
 import server/test_db
-import ./scene { Org, new_org, sample, with_server }
+import ./scene { compute_rows, new_org, sample, with_server }
 
 with scenarios
-
-fn compute_rows(org: Org, node: Int, month: Str) -> List<Text> {
-  report = org.client.get("{org.path}/nodes/{node}/reports/{month}")
-  report.body.lines().filter(line => line.contains(",compute,")).map(line => copy line)
-}
 
 test "a report rolls a month up its subtree, and the next month opens where it closed" {
   with_server(() => {

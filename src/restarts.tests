@@ -2,24 +2,16 @@
 import json
 import tasks
 import server/scenarios { Reply, becomes_true, kill, move_clock, start }
-import ./scene { Org, acme, across_midnight, go_to, join, log_in, new_org, shown, with_server }
+import ./scene {
+  Figures, Org, acme, across_midnight, figures, go_to, join, log_in, new_org, monthly_report,
+  rollup, shown, with_server,
+}
 
 with scenarios
 
-// A node's figures for a month. `whose` is "own" or "rolled_up".
-fn figures(org: Org, node: Int, month: Str, whose: Str = "own") -> Text {
-  lines = org.client.get("{org.path}/nodes/{node}/reports/{month}").body.lines()
-  row = lines.first_where(line => line.contains(",{org.resource},"))
-    else panic("a report has a row for each resource")
-  (columns, cells) = (lines[0].split(',').list(), row.split(',').list())
-  names: List<Text> = ["opening", "restarted", "added", "freed", "closing", "metered", "refused"]
-  shown = names.map(name => cells[columns.find("{whose}_{name}") else panic("there's no {name}")])
-  "{shown[0]} - {shown[1]} + {shown[2]} - {shown[3]} = {shown[4]}, metered {shown[5]}, refused {shown[6]}"
-}
-
 fn restarts_at(org: Org, node: Int) -> Text? {
-  rollup = json.parse(org.client.get("{org.path}/nodes/{node}/rollup").body)
-  copy rollup.at("node").at("usage").at(org.resource).at("restarts_at").opt_text()
+  totals = json.parse(rollup(org, node).body)
+  copy totals.at("node").at("usage").at(org.resource).at("restarts_at").opt_text()
 }
 
 test "usage and borrowing fall at midnight with no call, and a refusal says when that will be" {
@@ -37,14 +29,14 @@ test "usage and borrowing fall at midnight with no call, and a refusal says when
     expect shown(org, org.root, "rolled_up") == 30
 
     move_clock(1m)
-    rollup = org.client.get("{org.path}/nodes/{search}/rollup")
-    expect rollup.json_at("node.usage.compute")
+    below = rollup(org, search)
+    expect below.json_at("node.usage.compute")
       == `{"limit":20,"reserve":0,"own":0,"held":0,"rolled_up":0,"borrowed":0,"restarts_at":"2027-05-01T00:00:00Z"}`
-    expect rollup.json_at("node.usage.storage")
+    expect below.json_at("node.usage.storage")
       == `{"limit":20,"reserve":0,"own":15,"held":0,"rolled_up":15,"borrowed":0}`
-    above = org.client.get("{org.path}/nodes/{org.root}/rollup")
+    above = rollup(org, org.root)
     expect above.int_at("node.usage.compute.rolled_up") == 0
-    expect above.json_at("children.0") == rollup.json_at("node")
+    expect above.json_at("children.0") == below.json_at("node")
     expect org.ask(search, 1, key: "once").status() == 201
   })
 }
@@ -68,9 +60,11 @@ test "what matters is how the setting stood when a month ended" {
 
     org.skip_to("2027-06-10T12:00:00")
     expect shown(org, search, "own") == 4
-    expect figures(org, search, "2027-04") == "8 - 0 + 2 - 0 = 10, metered 2, refused 0"
-    expect figures(org, search, "2027-05") == "10 - 10 + 4 - 0 = 4, metered 4, refused 0"
-    expect figures(org, search, "2027-06") == "4 - 0 + 0 - 0 = 4, metered 0, refused 0"
+    expect figures(org, search, "2027-04")
+      == Figures { opening: 8, added: 2, closing: 10, metered: 2 }
+    expect figures(org, search, "2027-05")
+      == Figures { opening: 10, restarted: 10, added: 4, closing: 4, metered: 4 }
+    expect figures(org, search, "2027-06") == Figures { opening: 4, closing: 4 }
   })
 }
 
@@ -97,7 +91,7 @@ test "only an organization's own owner can make it restart" {
 
     org.skip_to("2027-04-10T12:00:00")
     expect shown(org, search, "own") == 8 and restarts_at(org, search) is none
-    expect figures(org, search, "2027-04") == "8 - 0 + 0 - 0 = 8, metered 0, refused 0"
+    expect figures(org, search, "2027-04") == Figures { opening: 8, closing: 8 }
   })
 }
 
@@ -113,8 +107,9 @@ test "what a grant holds outlasts a restart, and a report against it counts in t
     refused = org.ask(search, 15)
     expect refused.status() == 409 and refused.int_at("available") == 14
     expect org.report(search, 8, grant).body == `{"from_grant":6,"refused":0,"own":8,"rolled_up":8}`
-    expect figures(org, search, "2027-03") == "0 - 0 + 13 - 0 = 13, metered 7, refused 0"
-    expect figures(org, search, "2027-04") == "13 - 7 + 2 - 0 = 8, metered 8, refused 0"
+    expect figures(org, search, "2027-03") == Figures { added: 13, closing: 13, metered: 7 }
+    expect figures(org, search, "2027-04")
+      == Figures { opening: 13, restarted: 7, added: 2, closing: 8, metered: 8 }
   })
 }
 
@@ -125,27 +120,27 @@ test "a restart shows in the month that it began, although the server was stoppe
     expect org.set_limit(eng, 50).status() == 200
     search = org.add_project("Search", 20, parent: eng)
     _ = (org.report(eng, 5), org.report(search, 12))
-    expect figures(org, eng, "2027-04", "rolled_up") == "17 - 0 + 0 - 0 = 17, metered 0, refused 0"
+    expect figures(org, eng, "2027-04", "rolled_up") == Figures { opening: 17, closing: 17 }
 
     kill()
     go_to("2027-07-10T12:00:00")
     start([])
     org.client = log_in("platform")
-    nothing: Text = "0 - 0 + 0 - 0 = 0, metered 0, refused 0"
-    expect figures(org, eng, "2027-03", "rolled_up") == "0 - 0 + 17 - 0 = 17, metered 17, refused 0"
-    expect figures(org, eng, "2027-04") == "5 - 5 + 0 - 0 = 0, metered 0, refused 0"
-    expect figures(org, eng, "2027-04", "rolled_up") == "17 - 17 + 0 - 0 = 0, metered 0, refused 0"
+    expect figures(org, eng, "2027-03", "rolled_up")
+      == Figures { added: 17, closing: 17, metered: 17 }
+    expect figures(org, eng, "2027-04") == Figures { opening: 5, restarted: 5 }
+    expect figures(org, eng, "2027-04", "rolled_up") == Figures { opening: 17, restarted: 17 }
     for month in ["2027-05", "2027-06", "2027-07"] {
-      expect figures(org, eng, month) == nothing
-        and figures(org, eng, month, "rolled_up") == nothing
+      expect figures(org, eng, month) == Figures {}
+        and figures(org, eng, month, "rolled_up") == Figures {}
     }
 
-    ended = [3, 4, 5, 6].map(month => "{org.path}/nodes/{eng}/reports/2027-0{month}")
-    before = ended.map(path => copy org.client.get(path).body)
+    ended = [3, 4, 5, 6].map(month => "2027-0{month}")
+    before = ended.map(month => monthly_report(org, eng, month))
     expect org.report(search, 3).status() == 200
-    expect ended.map(path => copy org.client.get(path).body) == before
-    expect figures(org, eng, "2027-07", "rolled_up") == "0 - 0 + 3 - 0 = 3, metered 3, refused 0"
-    expect figures(org, eng, "2027-08", "rolled_up") == "3 - 0 + 0 - 0 = 3, metered 0, refused 0"
+    expect ended.map(month => monthly_report(org, eng, month)) == before
+    expect figures(org, eng, "2027-07", "rolled_up") == Figures { added: 3, closing: 3, metered: 3 }
+    expect figures(org, eng, "2027-08", "rolled_up") == Figures { opening: 3, closing: 3 }
   })
 }
 
@@ -164,8 +159,9 @@ test "a retry from before midnight gets its first reply, and counts nothing in t
     expect shown(org, search, "own") == 0
     freeing = org.report(search, -1)
     expect freeing.status() == 409 and freeing.text_at("error") == "frees_too_much"
-    expect figures(org, search, "2027-03") == "0 - 0 + 10 - 0 = 10, metered 10, refused 7"
-    expect figures(org, search, "2027-04") == "10 - 10 + 0 - 0 = 0, metered 0, refused 0"
+    expect figures(org, search, "2027-03")
+      == Figures { added: 10, closing: 10, metered: 10, refused: 7 }
+    expect figures(org, search, "2027-04") == Figures { opening: 10, restarted: 10 }
   })
 }
 
@@ -194,7 +190,8 @@ test "a month's first reports arrive at once, and the restart happens once" {
     accepted = replies.filter(reply => reply.status() == 200)
     expect accepted.map(reply => reply.int_at("refused")).sorted() == [0, 0, 0, 0, 0, 0, 0, 6]
     expect replies.count(reply => reply.status() == 409) == 12
-    expect figures(org, search, "2027-04") == "50 - 50 + 50 - 0 = 50, metered 50, refused 90"
+    expect figures(org, search, "2027-04")
+      == Figures { opening: 50, restarted: 50, added: 50, closing: 50, metered: 50, refused: 90 }
   })
 }
 
@@ -210,8 +207,9 @@ test "a clock that's set back over midnight doesn't reopen the month or restart 
     go_to("2027-04-01T00:00:10")
     expect org.report(search, 4).int_at("own") == 7
 
-    expect figures(org, search, "2027-03") == "0 - 0 + 20 - 0 = 20, metered 20, refused 0"
-    expect figures(org, search, "2027-04") == "20 - 20 + 7 - 0 = 7, metered 7, refused 0"
+    expect figures(org, search, "2027-03") == Figures { added: 20, closing: 20, metered: 20 }
+    expect figures(org, search, "2027-04")
+      == Figures { opening: 20, restarted: 20, added: 7, closing: 7, metered: 7 }
   })
 }
 
@@ -225,8 +223,10 @@ test "a report that's being saved at midnight is judged in the month that shows 
       across_midnight("2027-04-01", () => org.report(search, 5), () => org.report(search, 6))
 
     expect early.int_at("refused") == 3 and late.int_at("own") == 6
-    expect figures(org, search, "2027-03") == "0 - 0 + 10 - 0 = 10, metered 10, refused 3"
-    expect figures(org, search, "2027-04") == "10 - 10 + 6 - 0 = 6, metered 6, refused 0"
+    expect figures(org, search, "2027-03")
+      == Figures { added: 10, closing: 10, metered: 10, refused: 3 }
+    expect figures(org, search, "2027-04")
+      == Figures { opening: 10, restarted: 10, added: 6, closing: 6, metered: 6 }
   })
 }
 
@@ -237,12 +237,11 @@ test "the month's first rollup waits for a setting that's being saved at midnigh
     search = org.add_project("Search", 10)
     _ = org.report(search, 8)
     org.skip_to("2027-03-31T23:00:00")
-    path = "{org.path}/nodes/{search}/rollup"
     (_, first) =
-      across_midnight("2027-04-01", () => org.set_restarts(monthly), () => org.client.get(path))
+      across_midnight("2027-04-01", () => org.set_restarts(monthly), () => rollup(org, search))
 
     expect first.int_at("node.usage.compute.own") == (if monthly { 0 } else { 8 })
-    expect org.client.get(path).body == first.body
+    expect rollup(org, search).body == first.body
   })
 }
 
@@ -260,6 +259,6 @@ test "a month's first report is retried after any fault, and it and the restart 
 
     expect shown(org, search, "own") == 6 and shown(org, org.root, "rolled_up") == 6
     expect figures(org, org.root, "2027-04", "rolled_up")
-      == "11 - 11 + 6 - 0 = 6, metered 6, refused 0"
+      == Figures { opening: 11, restarted: 11, added: 6, closing: 6, metered: 6 }
   })
 }

@@ -1,7 +1,9 @@
 // What a repeated call does, whether it comes later or at the same time as the first.
 import tasks
 import server/scenarios { hour, move_clock }
-import ./scene { Org, acme, join, month, refusal, sample, shown, stored_usage, with_server }
+import ./scene {
+  Figures, Org, acme, figures, join, refusal, sample, shown, stored_usage, with_server,
+}
 
 with scenarios
 
@@ -104,7 +106,8 @@ test "a repeat of a granted request tells how its grant stands now" {
     expect workload.ask(search, 12, key: "b").status() == 201
     expect refusal(workload.ask(search, 20, key: "a")) == "409 grant_closed"
     expect shown(org, search, "own") == 20 and shown(org, search, "held") == 12
-    expect month(org, search) == "added 32, freed 12, closing 20, metered 8, refused 0"
+    expect figures(org, search, "2027-03")
+      == Figures { added: 32, freed: 12, closing: 20, metered: 8 }
   })
 }
 

@@ -1,6 +1,7 @@
 // What the scenes share. They run the real server beside an empty database, on a simulated network
 // and clock.
 import codec
+import csv
 import json
 import tasks
 import time
@@ -135,19 +136,63 @@ pub fn Org.report(self, node: Int, amount: Int, grant: Int? = none, key: Str? = 
   with_key(@client, key).post("{@path}/nodes/{node}/usage", body)
 }
 
+// ## Reading it back
+
+pub fn rollup(org: Org, node: Int) -> Reply { org.client.get("{org.path}/nodes/{node}/rollup") }
+
 // One figure of a node's rollup.
 pub fn shown(org: Org, node: Int, figure: Str) -> Int {
-  org.client.get("{org.path}/nodes/{node}/rollup").int_at("node.usage.{org.resource}.{figure}")
+  rollup(org, node).int_at("node.usage.{org.resource}.{figure}")
 }
 
-// A node's own figures in this month's report.
-pub fn month(org: Org, node: Int) -> Text {
-  report = org.client.get("{org.path}/nodes/{node}/reports/2027-03").body
-  row = report.lines().first_where(line => line.contains(",{org.resource},"))
-    else panic("a report has a row for each resource")
-  [_, added, freed, closing, metered, refused, ..] =
-    row.split(',').list()[6..] else panic("a row has its figures")
-  "added {added}, freed {freed}, closing {closing}, metered {metered}, refused {refused}"
+// `month` is written as 2027-03.
+pub fn monthly_report(org: Org, node: Int, month: Str) -> Text {
+  report = org.client.get("{org.path}/nodes/{node}/reports/{month}")
+  expect report.status() == 200
+  copy report.body
+}
+
+// A monthly report's rows for compute, just as they're written.
+pub fn compute_rows(org: Org, node: Int, month: Str) -> List<Text> {
+  monthly_report(org, node, month)
+    .lines()
+    .filter(row => row.contains(",compute,"))
+    .map(row => copy row)
+}
+
+// A scene leaves out those that it expects to be 0.
+pub data Figures {
+  opening: Int = 0,
+  restarted: Int = 0,
+  added: Int = 0,
+  freed: Int = 0,
+  closing: Int = 0,
+  metered: Int = 0,
+  refused: Int = 0,
+}
+
+// A node's figures in its monthly report. `whose` is "own" or "rolled_up".
+pub fn figures(org: Org, node: Int, month: Str, whose: Str = "own") -> Figures {
+  report = monthly_report(org, node, month)
+  var rows = csv.named_reader(report, ',')
+  while rows.next() {
+    if rows.get("node") != "{node}" or rows.get("resource") != org.resource { continue }
+    return Figures {
+      opening: number_in(rows, "{whose}_opening"),
+      restarted: number_in(rows, "{whose}_restarted"),
+      added: number_in(rows, "{whose}_added"),
+      freed: number_in(rows, "{whose}_freed"),
+      closing: number_in(rows, "{whose}_closing"),
+      metered: number_in(rows, "{whose}_metered"),
+      refused: number_in(rows, "{whose}_refused"),
+    }
+  }
+
+  panic("a report has a row for each resource of its node")
+}
+
+fn number_in(rows: csv.Reader, column: Str) -> Int {
+  rows.get(column)?.to_int() else panic("there's no number in {column}")
 }
 
 pub fn refusal(reply: Reply) -> Text { "{reply.status()} {reply.text_at("error")}" }
