@@ -5,8 +5,8 @@ import codec
 import json
 import random
 import time { YearMonth }
-import server/scenarios { Reply, TestClient, day, move_clock }
-import ./scene { Org, log_in, new_org, refusal, resources, with_server }
+import server/scenarios { Reply, TestClient }
+import ./scene { Org, log_in, monthly_report, new_org, refusal, resources, rollup, with_server }
 
 with scenarios
 
@@ -312,10 +312,41 @@ fn report_rows(ids: [Int], entries: [Entry], top: Int, month: YearMonth) -> List
 
 // ## Comparing
 
+// The service and a model of each resource, which are taken through the same steps and months.
+data Run {
+  rng: random.Rng,
+  org: Org,
+  agents: Agents,
+  ids: List<Int>,
+  models: List<Model>,
+  entries: List<Entry> = [],
+  month: YearMonth = YearMonth { year: 2027, month: 3 },
+}
+
+fn Run.new(seed: Int) -> Run {
+  org = new_org()
+  agents = add_agents(org)
+  var ids: List<Int> = [org.root], model = Model {}
+  for node, (limit, reserve) in [(80, 10), (50, 8), (10, 0), (25, 5), (10, 0), (8, 0), (8, 0)] {
+    if parents[node] is some(parent) { ids.push(org.add(ids[parent], "department", "n{node}")) }
+    for resource in resources {
+      expect org.on(resource).set_limit(ids[node], limit, reserve).status() == 200
+    }
+
+    model.nodes.push(ModelNode { limit, reserve })
+  }
+
+  Run { rng: random.new(seed), org, agents, ids, models: resources.map(_ => copy model) }
+}
+
 data ListedGrant is json.Json { id: Int, node: Int, resource: Text, held: Int }
 
+fn Run.expect_same_grants(self) {
+  for at, resource in resources { expect_grants_of(@org.on(resource), @ids, @models[at]) }
+}
+
 // A workload learns what a grant holds from the list, or by repeating its request.
-fn expect_same_grants(org: Org, ids: [Int], model: Model) {
+fn expect_grants_of(org: Org, ids: [Int], model: Model) {
   for grant in model.grants {
     again = org.ask(ids[grant.node], grant.amount, grant.key else continue)
     if grant.held == 0 {
@@ -357,45 +388,37 @@ fn Model.usage(self, node: Int, month: YearMonth) -> Text {
   })
 }
 
-fn expect_same_rollups(org: Org, ids: [Int], models: [Model], month: YearMonth) {
-  for node, id in ids {
-    shown = org.client.get("{org.path}/nodes/{id}/rollup")
-    if models[0].removed.has(node) {
+fn Run.expect_same_rollups(self) {
+  for node, id in @ids {
+    shown = rollup(@org, id)
+    if @models[0].removed.has(node) {
       expect shown.status() == 404
       continue
     }
 
-    children = models[0].children(node)
+    children = @models[0].children(node)
     expect shown.int_at("children.size") == children.size
     for at, resource in resources {
-      expect shown.json_at("node.usage.{resource}") == models[at].usage(node, month)
+      expect shown.json_at("node.usage.{resource}") == @models[at].usage(node, @month)
       for position, child in children {
         expect shown.json_at("children.{position}.usage.{resource}")
-          == models[at].usage(child, month)
+          == @models[at].usage(child, @month)
       }
     }
   }
 }
 
-fn expect_same_report(org: Org, ids: [Int], entries: [Entry], top: Int, month: YearMonth) {
-  lines = org.client.get("{org.path}/nodes/{ids[top]}/reports/{month}").body.lines()
+fn Run.expect_same_report(self, top: Int, month: YearMonth) {
+  report = monthly_report(@org, @ids[top], "{month}")
+  lines = report.lines()
   expect lines[0].ends_with(report_header)
-  expect lines[1..].map(line => copy line) == report_rows(ids, entries, top, month)
+  expect lines[1..].map(line => copy line) == report_rows(@ids, @entries, top, month)
 }
 
-// Returns the nodes' ids, and the model that each resource starts from.
-fn add_nodes(org: Org) -> (List<Int>, Model) {
-  var ids: List<Int> = [org.root], model = Model {}
-  for node, (limit, reserve) in [(80, 10), (50, 8), (10, 0), (25, 5), (10, 0), (8, 0), (8, 0)] {
-    if parents[node] is some(parent) { ids.push(org.add(ids[parent], "department", "n{node}")) }
-    for resource in resources {
-      expect org.on(resource).set_limit(ids[node], limit, reserve).status() == 200
-    }
-
-    model.nodes.push(ModelNode { limit, reserve })
+fn Run.expect_same_reports_of_every_node(self, months: [YearMonth]) {
+  for month in months {
+    for top in 0..@ids.size { @expect_same_report(top, month) }
   }
-
-  (ids, model)
 }
 
 // Sometimes sets whether a resource restarts. Storage is never set.
@@ -430,52 +453,57 @@ fn take_step(
   step
 }
 
-// A round is a step on each resource. This many are taken in each month, from March 2027.
+// A round is a step on each resource. Returns the errors of those that were refused.
+fn Run.take_round(edit self) -> List<Text> {
+  var errors = List<Text>()
+  for at, resource in resources {
+    org = @org.on(resource)
+    change_setting(edit @rng, org, edit @models[at])
+    was = copy @models[at]
+    step = take_step(edit @rng, org, @agents, @ids, edit @models[at], @month)
+    @entries.push(step.entry(@month, resource, was))
+    if step.reply.status() is 403 | 409 { errors.push(step.reply.text_at("error")) }
+  }
+
+  errors
+}
+
+// This makes no change, so the service hasn't saved the new month's restarts when it returns.
+fn Run.begin_next_month(edit self) {
+  @month = @month.plus_months(1) else panic("there's a next month")
+  @org.skip_to("{@month.first_day()}T09:00:00")
+  @agents.admin = log_in("ann")
+  for at, resource in resources { @models[at].begin_month(@month, resource, edit @entries) }
+}
+
+// This many rounds are taken in each month, from March 2027.
 const rounds_by_month = [30, 30, 0, 20, 0, 0, 0, 0, 0, 30, 20, 0, 20]
 
 test "the service agrees with the model" {
   set_time_limit(5m)
-  var rng = random.new(each(1, 2, 3))
+  seed = each(1, 2, 3)
   with_server(() => {
-    var org = new_org(), agents = add_agents(org)
-    (ids, start) = add_nodes(org)
-    var models = resources.map(_ => copy start), entries = List<Entry>(), errors = Set<Text>()
+    var run = Run(seed), errors = Set<Text>()
     months = YearMonth { year: 2027, month: 2 }.through(YearMonth { year: 2028, month: 4 })
     for passed, rounds in rounds_by_month {
-      month = months[passed + 1]
       for round in 1..=rounds {
-        for at, resource in resources {
-          change_setting(edit rng, org.on(resource), edit models[at])
-          was = copy models[at]
-          step = take_step(edit rng, org.on(resource), agents, ids, edit models[at], month)
-          entries.push(step.entry(month, resource, was))
-          if step.reply.status() is 403 | 409 { errors.add(step.reply.text_at("error")) }
-        }
-
+        errors.extend(run.take_round())
         if round % 10 != 0 { continue }
-        expect_same_rollups(org, ids, models, month)
-        expect_same_report(org, ids, entries, 0, month)
-        for at, resource in resources { expect_same_grants(org.on(resource), ids, models[at]) }
+        run.expect_same_rollups()
+        run.expect_same_report(0, run.month)
+        run.expect_same_grants()
       }
 
-      move_clock(day * month.last_day().day)
-      org.client = log_in("platform")
-      agents.admin = log_in("ann")
-
-      // No change has been made in the new month yet.
-      next = months[passed + 2]
-      for at, resource in resources { models[at].begin_month(next, resource, edit entries) }
-      expect_same_rollups(org, ids, models, next)
-      for shown in months[passed + 1..] { expect_same_report(org, ids, entries, 0, shown) }
+      run.begin_next_month()
+      run.expect_same_rollups()
+      for shown in months[passed + 1..] { run.expect_same_report(0, shown) }
     }
 
     // No month has changed since it ended. The first and the last of these had no steps.
-    for month in months {
-      for top in 0..ids.size { expect_same_report(org, ids, entries, top, month) }
-    }
+    run.expect_same_reports_of_every_node(months)
 
     // The steps reached every kind of refusal, and some restarts.
-    expect errors.size == 6 and entries.any(entry => entry.restarted > 0)
+    expect errors.size == 6 and run.entries.any(entry => entry.restarted > 0)
   })
 }
 
@@ -491,19 +519,12 @@ fn answer_to_removal(models: [Model], node: Int) -> (Int, Text?) {
 }
 
 // Tries a removal on the service and on the models, and returns their answer.
-fn try_removal(
-  org: Org,
-  ids: [Int],
-  edit models: List<Model>,
-  node: Int,
-  month: YearMonth,
-  edit entries: List<Entry>,
-) -> (Int, Text?) {
-  (reply, (status, error)) = (org.remove(ids[node]), answer_to_removal(models, node))
+fn Run.try_removal(edit self, node: Int) -> (Int, Text?) {
+  (reply, (status, error)) = (@org.remove(@ids[node]), answer_to_removal(@models, node))
   expect reply.status() == status and (error is none or error == reply.text_at("error"))
   if status == 204 {
-    entries.push(Entry { month, resource: "", node, is_removal: true })
-    for edit model in models {
+    @entries.push(Entry { month: @month, resource: "", node, is_removal: true })
+    for edit model in @models {
       model.removed.add(node)
       model.grants.retain(grant => grant.node != node)
     }
@@ -512,64 +533,49 @@ fn try_removal(
   (status, error)
 }
 
-// Releases one of a node's open grants, or else frees what it has metered.
-fn wind_down(org: Org, ids: [Int], model: Model, node: Int) -> Step {
-  match model.grants.find_where(grant => grant.node == node and grant.held > 0) {
-    some(grant) => release(org, model, grant)
-    none => report(org, ids, model, node, -model.nodes[node].metered)
+// Releases a node's open grants, and then frees what it has metered.
+fn Run.wind_down(edit self, node: Int) {
+  for at, resource in resources {
+    while @models[at].own(node) > 0 {
+      (org, model) = (@org.on(resource), copy @models[at])
+      step = match model.grants.find_where(grant => grant.node == node and grant.held > 0) {
+        some(grant) => release(org, model, grant)
+        none => report(org, @ids, model, node, -model.nodes[node].metered)
+      }
+
+      expect step.reply.status() is 200 | 204
+      @entries.push(step.entry(@month, resource, model))
+      @models[at] = step.next
+    }
   }
 }
 
 test "the service agrees with the model while its nodes are removed" {
   set_time_limit(5m)
-  var rng = random.new(each(1, 2, 3))
+  seed = each(1, 2, 3)
   with_server(() => {
-    var org = new_org(), agents = add_agents(org)
-    (ids, start) = add_nodes(org)
-    var models = resources.map(_ => copy start), entries = List<Entry>()
-    var answers = Set<(Int, Text?)>()
+    var run = Run(seed), answers = Set<(Int, Text?)>()
     months = YearMonth { year: 2027, month: 3 }.through(YearMonth { year: 2027, month: 9 })
-    for passed, month in months[..months.size - 1] {
-      for _ in 0..12 {
-        for at, resource in resources {
-          change_setting(edit rng, org.on(resource), edit models[at])
-          was = copy models[at]
-          step = take_step(edit rng, org.on(resource), agents, ids, edit models[at], month)
-          entries.push(step.entry(month, resource, was))
-        }
-      }
-
+    for _ in 1..months.size {
+      for _ in 0..12 { _ = run.take_round() }
       for _ in 0..4 {
-        (node, is_finished) = (rng.below(ids.size), rng.below(3) == 0)
-        for at, resource in resources {
-          while is_finished and models[at].own(node) > 0 {
-            freeing = wind_down(org.on(resource), ids, models[at], node)
-            expect freeing.reply.status() is 200 | 204
-            entries.push(freeing.entry(month, resource, models[at]))
-            models[at] = freeing.next
-          }
-        }
-
-        answers.add(try_removal(org, ids, edit models, node, month, edit entries))
-        expect_same_rollups(org, ids, models, month)
+        node = run.rng.below(run.ids.size)
+        if run.rng.below(3) == 0 { run.wind_down(node) }
+        answers.add(run.try_removal(node))
+        run.expect_same_rollups()
       }
 
-      for at, resource in resources { expect_same_grants(org.on(resource), ids, models[at]) }
-      move_clock(day * month.last_day().day)
-      org.client = log_in("platform")
-      agents.admin = log_in("ann")
-      next = months[passed + 1]
-      for at, resource in resources { models[at].begin_month(next, resource, edit entries) }
+      run.expect_same_grants()
+      run.begin_next_month()
 
-      // No change has saved the new month's restarts yet.
-      answers.add(try_removal(org, ids, edit models, rng.below(ids.size), next, edit entries))
-      expect_same_rollups(org, ids, models, next)
-      for at, resource in resources { expect_same_grants(org.on(resource), ids, models[at]) }
+      // This removal is the month's first change.
+      node = run.rng.below(run.ids.size)
+      answers.add(run.try_removal(node))
+      run.expect_same_rollups()
+      run.expect_same_grants()
     }
 
-    for month in months {
-      for top in 0..ids.size { expect_same_report(org, ids, entries, top, month) }
-    }
+    run.expect_same_reports_of_every_node(months)
 
     // The removals got every kind of answer.
     expect answers.size == 5
