@@ -1,7 +1,7 @@
 import tasks
 import server/scenarios
 import server/test_db
-import ./scene { acme, new_org, refusal, sample, shown, with_server }
+import ./scene { acme, expect_no_room, new_org, refusal, sample, shown, with_server }
 
 with scenarios
 
@@ -63,6 +63,40 @@ test "the reserve that's kept is that resource's, whoever sets the limit" {
     admin = org.as_new_person("ann", "admin")
     expect admin.put_limit(org.root, `{"limit":100}`).body == `{"limit":100,"reserve":30}`
     expect refusal(admin.put_limit(org.root, `{"limit":101}`)) == "403 role"
+  })
+}
+
+test "raising a borrower's limit gives the reserve back, for a project with no limit to borrow" {
+  with_server(() => {
+    org = acme(reserve: 10)
+    search = org.add_project("Search", 20)
+    expect org.ask(search, 30).status() == 201
+    ads = org.add(org.root, "project", "Ads")
+    expect_no_room(org.ask(ads, 1), "Ads", available: 0)
+
+    expect org.put_limit(search, `{"limit":26}`).status() == 200
+    expect shown(org, search, "borrowed") == 4
+    expect_no_room(org.ask(ads, 7), "Ads", available: 6)
+    expect org.ask(ads, 6).status() == 201 and shown(org, ads, "borrowed") == 6
+  })
+}
+
+test "a refused limit says which rule it breaks, and over_allocated if it breaks two" {
+  with_server(() => {
+    org = acme(reserve: 10)
+    search = org.add_project("Search", 20)
+    expect org.ask(search, 30).status() == 201
+    for (node, body, expected, named) in [
+      (org.root, `{"limit":24,"reserve":5}`, "409 over_allocated", "Acme"),
+      (org.root, `{"limit":25,"reserve":5}`, "409 reserve_in_use", "Acme"),
+      (org.root, `{"limit":29,"reserve":10}`, "409 over_allocated", "Acme"),
+      (search, `{"limit":19}`, "409 limit_in_use", "Search"),
+    ] {
+      refused = org.put_limit(node, body)
+      expect refusal(refused) == expected and refused.text_at("node.name") == named
+    }
+
+    expect org.put_limit(org.root, `{"limit":30,"reserve":10}`).status() == 200
   })
 }
 

@@ -1,7 +1,7 @@
 import tasks
 import server/scenarios { becomes_true }
 import ./scene {
-  Figures, acme, figures, refusal, resources, sample, shown, stored_usage, with_server,
+  Figures, Org, acme, figures, refusal, resources, sample, shown, stored_usage, with_server,
 }
 
 with scenarios
@@ -126,6 +126,30 @@ test "only an owner can free a resource that restarts" {
     expect figures(org, search, "2027-03")
       == Figures { added: 20, freed: 10, closing: 10, metered: 15 }
   })
+}
+
+test "a meter's negative report gets 403 ahead of any other refusal, while its resource restarts" {
+  with_server(() => {
+    org = acme(restarts: true)
+    (search, meter) = (org.add_project("Search", 20), org.as_new_key("meter"))
+    grant = org.ask(search, 5).int_at("id")
+    expect org.report(search, 10).status() == 200
+
+    expect try_wrong_ways_to_free(meter, search, grant) == [403, 403, 403]
+    expect try_wrong_ways_to_free(org, search, grant) == [400, 404, 409]
+    expect org.set_restarts(false).status() == 200
+    expect try_wrong_ways_to_free(meter, search, grant) == [400, 404, 409]
+    expect figures(org, search, "2027-03") == Figures { added: 15, closing: 15, metered: 10 }
+  })
+}
+
+// The first names a grant, the second an unknown node, and the third frees more than was metered.
+fn try_wrong_ways_to_free(caller: Org, node: Int, grant: Int) -> List<Int> {
+  [
+    caller.report(node, -1, grant).status(),
+    caller.report(99, -1).status(),
+    caller.report(node, -11).status(),
+  ]
 }
 
 test "a meter can free what doesn't restart, and repeat a report from before it did" {

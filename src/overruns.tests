@@ -2,7 +2,7 @@
 import json
 import tasks
 import server/scenarios { Reply, becomes_true }
-import ./scene { Figures, acme, figures, shown, with_server }
+import ./scene { Figures, acme, expect_no_room, figures, shown, with_server }
 
 with scenarios
 
@@ -11,11 +11,6 @@ fn expect_counted(reply: Reply, from_grant: Int, refused: Int, ran_out: Str?, ow
   expect reply.int_at("from_grant") == from_grant and reply.int_at("refused") == refused
   expect json.parse(reply.body).at("ran_out").at("name").opt_text() == ran_out
   expect reply.int_at("own") == own
-}
-
-fn expect_no_room(reply: Reply, node: Str, available: Int) {
-  expect reply.status() == 409 and reply.text_at("error") == "quota_exceeded"
-  expect reply.text_at("node.name") == node and reply.int_at("available") == available
 }
 
 test "a job that overruns its grant uses up the quota, so the next one is refused" {
@@ -161,6 +156,21 @@ test "a report gets 409 on a full node once its grant is used up, and only what 
     expect_counted(org.report(search, -10), from_grant: 0, refused: 0, ran_out: none, own: 0)
     expect figures(org, search, "2027-03")
       == Figures { added: 10, freed: 10, metered: 10, refused: 5 }
+  })
+}
+
+test "a late report on a released grant takes nothing from a newer one" {
+  with_server(() => {
+    org = acme()
+    search = org.add_project("Search", 20)
+    released = org.ask(search, 20).int_at("id")
+    expect org.release(released).status() == 204 and org.ask(search, 15).status() == 201
+
+    late = org.report(search, 20, released)
+    expect_counted(late, from_grant: 0, refused: 15, ran_out: "Search", own: 20)
+    expect shown(org, search, "held") == 15
+    expect figures(org, search, "2027-03")
+      == Figures { added: 40, freed: 20, closing: 20, metered: 5, refused: 15 }
   })
 }
 

@@ -3,8 +3,8 @@ import json
 import tasks
 import server/scenarios { Reply, becomes_true }
 import ./scene {
-  Ids, Org, across_midnight, after, compute_rows, go_to, join, monthly_report, new_org, refusal,
-  resources, rollup, sample, shown, stored_usage, with_key, with_server,
+  Ids, Org, acme, across_midnight, after, compute_rows, go_to, join, monthly_report, new_org,
+  refusal, resources, rollup, sample, shown, stored_usage, with_key, with_server,
 }
 
 with scenarios
@@ -31,6 +31,21 @@ test "a removed node leaves the list and the rollup, and its limit can be handed
       expect org.set_limit(ids.ads, 50).status() == 200
       expect refusal(org.set_limit(ids.ads, 51)) == "409 over_allocated"
     }
+  })
+}
+
+test "the list's next page skips no node, although the one that it follows has been removed" {
+  with_server(() => {
+    org = acme()
+    search = org.add_project("Search", 20)
+    added = ["Ads", "Maps", "Mail"].map(name => org.add(org.root, "project", name))
+    first = org.client.get("{org.path}/nodes?limit=2")
+    expect names(first, "items") == ["Acme", "Search"]
+
+    for node in [search, added[0]] { expect org.remove(node).status() == 204 }
+    second = org.client.get("{org.path}/nodes?limit=2&after={first.text_at("next")}")
+    expect names(second, "items") == ["Maps", "Mail"]
+    expect json.parse(second.body).at("next").opt_text() is none
   })
 }
 

@@ -1,7 +1,8 @@
+import csv
 import server/db { Db }
 import server/scenarios { day, move_clock }
 import server/test_db
-import ./scene { compute_rows, new_org, sample, with_server }
+import ./scene { acme, compute_rows, monthly_report, new_org, sample, with_server }
 
 with scenarios
 
@@ -33,6 +34,21 @@ test "a report on an earlier month lists a node that was added since" {
     _ = org.report(org.add(org.root, "project", "Maps"), 1)
     expect compute_rows(org, org.root, "2027-03")[1]
       == "Maps,project,2,1,2027-03,compute,0,0,0,0,0,0,0,0,0,0,0,0,0,0"
+  })
+}
+
+test "a report lists names that are nearly alike, and quotes one with a comma" {
+  with_server(() => {
+    org = acme()
+    _ = org.add_project("Search", 20)
+    for name in ["search", "Search ", `R&D, "new"`] {
+      expect org.try_to_add(org.root, "project", name).status() == 201
+    }
+
+    report = monthly_report(org, org.root, "2027-03")
+    names = csv.rows(report, ',').filter(row => row.has("compute")).map(row => copy row[0])
+    expect names == ["Acme", "Search", "search", "Search ", `R&D, "new"`]
+    expect report.lines().last_items(3).all(row => row.starts_with(`"R&D, ""new""",project,`))
   })
 }
 

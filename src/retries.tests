@@ -2,7 +2,7 @@
 import tasks
 import server/scenarios { hour, move_clock }
 import ./scene {
-  Figures, Org, acme, figures, join, refusal, sample, shown, stored_usage, with_server,
+  Figures, Org, acme, figures, go_to, join, refusal, sample, shown, stored_usage, with_server,
 }
 
 with scenarios
@@ -108,6 +108,44 @@ test "a repeat of a granted request tells how its grant stands now" {
     expect shown(org, search, "own") == 20 and shown(org, search, "held") == 12
     expect figures(org, search, "2027-03")
       == Figures { added: 32, freed: 12, closing: 20, metered: 8 }
+  })
+}
+
+test "a repeat after a restart tells what its grant still holds" {
+  with_server(() => {
+    var org = acme(restarts: true)
+    search = org.add_project("Search", 20)
+    org.skip_to("2027-03-31T23:00:00")
+    first = org.ask(search, 20, key: "a")
+    expect org.report(search, 8, first.int_at("id")).status() == 200
+
+    go_to("2027-04-01T01:00:00")
+    again = org.ask(search, 20, key: "a")
+    expect again.status() == 201 and again.int_at("id") == first.int_at("id")
+    expect again.text_at("granted_at") == first.text_at("granted_at")
+    expect again.int_at("amount") == 20 and again.int_at("held") == 12
+
+    expect shown(org, search, "own") == 12
+    refused = org.ask(search, 9)
+    expect refused.status() == 409 and refused.int_at("available") == 8
+    expect figures(org, search, "2027-04") == Figures { opening: 20, restarted: 8, closing: 12 }
+  })
+}
+
+test "a released grant's key is closed for a day, and is then granted afresh" {
+  with_server(() => {
+    var org = acme()
+    search = org.add_project("Search", 20)
+    grant = org.ask(search, 5, key: "b").int_at("id")
+    expect refusal(org.ask(search, 6, key: "b")) == "409 key_reused"
+    expect org.release(grant).status() == 204
+
+    org.skip_to("2027-03-16T11:00:00")
+    expect refusal(org.ask(search, 5, key: "b")) == "409 grant_closed"
+    org.skip_to("2027-03-16T13:00:00")
+    afresh = org.ask(search, 5, key: "b")
+    expect afresh.status() == 201 and afresh.int_at("id") != grant
+    expect shown(org, search, "own") == 5
   })
 }
 

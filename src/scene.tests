@@ -197,6 +197,11 @@ fn number_in(rows: csv.Reader, column: Str) -> Int {
 
 pub fn refusal(reply: Reply) -> Text { "{reply.status()} {reply.text_at("error")}" }
 
+pub fn expect_no_room(reply: Reply, node: Str, available: Int) {
+  expect reply.status() == 409 and reply.text_at("error") == "quota_exceeded"
+  expect reply.text_at("node.name") == node and reply.int_at("available") == available
+}
+
 // Each node's own and rolled-up usage as the database has them, in the order they were added.
 pub fn stored_usage(resource: Str = "compute") -> Text {
   test_db.rows("""
