@@ -117,7 +117,7 @@ pub Revoker is verbs.Caller<Text> {
 }
 
 pub fn Revoker.revoke_key(self, edit tx: Tx, id: Str) {
-  api_keys_sql.revoke(edit tx, organization_to_manage(@member), id)
+  api_keys_sql.revoke(edit tx, organization_for(@member, :manage), id)
 
   // They may have lost their role while that waited for the key's writes.
   admit(edit tx, @caller, @org_id).must(:manage)
@@ -140,24 +140,14 @@ pub fn new_organization(edit tx: Tx, staff: Staff) -> Member {
   Member { org, id: staff.caller.id, role: :owner }
 }
 
-// For reading an organization's usage in a way that's the same for all who may see it.
-pub fn organization_to_view(member: Member) -> Tenant {
-  member.must(:view)
-  member.org
-}
-
-pub fn organization_to_change(member: Member, action: Action) -> Tenant {
+// Fails unless their role allows `action` there.
+pub fn organization_for(member: Member, action: Action) -> Tenant {
   member.must(action)
   member.org
 }
 
-pub fn organization_to_manage(member: Member) -> Tenant {
-  member.must(:manage)
-  member.org
-}
-
 pub fn key_rights(member: Member, role: Role) -> api_keys_sql.Rights {
-  org = organization_to_manage(member)
+  org = organization_for(member, :manage)
   api_keys_sql.tenant_key_rights(org, role.name, Role.all.map(each_role => each_role.name))
 }
 

@@ -40,7 +40,7 @@ fn add_key(caller: SignedIn<Text>, request: Request, org: Str, new: NewKey) -> R
 }
 
 fn list_keys(member: Member, paging: Paging) -> Page<Key> {
-  api_keys_sql.list(access.organization_to_manage(member), paging.page(), members_sql.account_of)
+  api_keys_sql.list(access.organization_for(member, :manage), paging.page(), members_sql.account_of)
 }
 
 fn revoke_key(revoker: Revoker, edit tx: Tx, id: Str) { revoker.revoke_key(edit tx, id) }

@@ -51,7 +51,7 @@ pub fn record_restart(
   resource: Resource,
   month: YearMonth,
 ) {
-  quotas = access.quotas_of(access.organization_to_change(member, action))
+  quotas = access.quotas_of(access.organization_for(member, action))
   tx.execute("""
     insert into {access.editable_history(member, action)}
       (resource, node, month, added, freed, metered, refused, restarted)

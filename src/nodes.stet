@@ -110,7 +110,7 @@ fn remove_node(member: Member, edit tx: Tx, node: Int) {
 // Reports on later months leave the node out. So even if the clock has been set back, its month is
 // no earlier than any that has its figures or lists its children.
 fn mark_removed(edit tx: Tx, member: Member, id: Int) {
-  org = access.organization_to_manage(member)
+  org = access.organization_for(member, :manage)
   now = months.for_change(edit tx, org)
   tx.must_change("""
     update {access.editable_nodes(member)} set removed_in = greatest(

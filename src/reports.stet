@@ -45,7 +45,7 @@ fn Figures.cells(self) -> List<Text> {
 type FiguresByNode = Map<(Int, Resource), Figures>
 
 fn download_report(member: Member, request: http.Request, node: Int, month: YearMonth) -> Response {
-  org = access.organization_to_view(member)
+  org = access.organization_for(member, :view)
   if month.year < 1 { fail error.not_found("there was no such year") }
   (listed, own) = months.read(org, (tx, now) => {
     // A removed node is listed up to the month of its removal, so no earlier report changes.

@@ -39,7 +39,7 @@ pub check Period {
 // Saves the resource's restart, if one is due. A change that's refused takes that back with it, and
 // leaves it due.
 pub fn catch_up(edit tx: Tx, member: Member, action: Action, resource: Resource) -> Period {
-  org = access.organization_to_change(member, action)
+  org = access.organization_for(member, action)
   now = months.for_change(edit tx, org)
   Standing { schedule, unsaved } = standings(edit tx, org, now)[resource]
   if unsaved is some(month) {

@@ -35,7 +35,7 @@ data Totals { id: Int, kind: Kind, name: Text, usage: Map<Text, Usage> }
 data Rollup is Json { node: Totals, children: List<Totals> }
 
 fn show_rollup(member: Member, node: Int) -> Rollup {
-  org = access.organization_to_view(member)
+  org = access.organization_for(member, :view)
   months.read(org, (tx, now) => cached.get(edit tx, org, RollupOf { node, now }))
 }
 
