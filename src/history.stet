@@ -2,9 +2,8 @@
 import sql { Row }
 import time { YearMonth }
 import server/db { Tx }
-import ./access { Action, Member }
-import ./restarts { Period }
-import ./trees { Resource }
+import ./access
+import ./restarts { Turn }
 
 // `added` and `freed` are the rises and falls of usage. `metered` is what agents reported as used,
 // whether or not a grant had added it already, and `refused` is what they reported that didn't fit.
@@ -21,19 +20,12 @@ pub fn Flows.plus(self, other: Flows) -> Flows {
 }
 
 // Adds to the figures of the month that the change was judged in.
-pub fn record(
-  edit tx: Tx,
-  member: Member,
-  action: Action,
-  node: Int,
-  period: Period,
-  flows: Flows,
-) {
+pub fn record(edit tx: Tx, turn: Turn, node: Int, flows: Flows) {
   tx.execute("""
-    insert into {access.editable_history(member, action)}
+    insert into {access.editable_history(turn.member, turn.action)}
       (resource, node, month, added, freed, metered, refused)
     values (
-      {period.resource}, {node}, {period.month.first_day()},
+      {turn.resource}, {node}, {turn.month.first_day()},
       {flows.added}, {flows.freed}, {flows.metered}, {flows.refused})
     on conflict (org, resource, node, month) do update set
       added = monthly_usage.added + excluded.added,
@@ -44,19 +36,13 @@ pub fn record(
 }
 
 // Notes that the restart which began `month` takes all that's metered, so call it before that goes.
-pub fn record_restart(
-  edit tx: Tx,
-  member: Member,
-  action: Action,
-  resource: Resource,
-  month: YearMonth,
-) {
-  quotas = access.quotas_of(access.organization_for(member, action))
+pub fn record_restart(edit tx: Tx, turn: Turn, month: YearMonth) {
+  quotas = access.quotas_of(access.organization_for(turn.member, turn.action))
   tx.execute("""
-    insert into {access.editable_history(member, action)}
+    insert into {access.editable_history(turn.member, turn.action)}
       (resource, node, month, added, freed, metered, refused, restarted)
     select quota.resource, quota.node, {month.first_day()}::date, 0, 0, 0, 0, quota.metered
-    from {quotas} where quota.resource = {resource} and quota.metered > 0
+    from {quotas} where quota.resource = {turn.resource} and quota.metered > 0
     on conflict (org, resource, node, month) do update set restarted = excluded.restarted
     """)
 }

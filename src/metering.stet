@@ -38,27 +38,20 @@ fn report_usage(member: Member, edit tx: Tx, node: Int, report: Report) -> Respo
   }
 
   Report { resource, amount, grant } = report
-  period = restarts.catch_up(edit tx, member, :meter, resource)
-  (outcome, saved) = trees.update_usage(
-    edit tx,
-    member,
-    :meter,
-    period,
-    grant,
-    (ledger, caller, current) => {
-      if amount < 0 {
-        if current.is_monthly { caller.must(:free_allowance) }
-        error.check(grant is none, "a report that frees usage can't name a grant")
-      }
+  turn = restarts.begin_turn(edit tx, member, :meter, resource)
+  (outcome, saved) = trees.update_usage(edit tx, turn, grant, (ledger, current) => {
+    if amount < 0 {
+      if current.is_monthly { current.member.must(:free_allowance) }
+      error.check(grant is none, "a report that frees usage can't name a grant")
+    }
 
-      if grant is none { ledger.tree.meter(node, amount, 0) } else { ledger.draw(node, amount) }
-    },
-  ) catch failure {
+    if grant is none { ledger.tree.meter(node, amount, 0) } else { ledger.draw(node, amount) }
+  }) catch failure {
     refusal = refusals.explained(failure) else fail failure
     if amount < 0 { fail failure }
 
     // This was used, although none of it fits, so finance has to be able to see it.
-    history.record(edit tx, member, :meter, node, period, Flows { refused: amount })
+    history.record(edit tx, turn, node, Flows { refused: amount })
     return refusal.as_saved_refusal().any_repeat()
   }
 
@@ -70,7 +63,7 @@ fn report_usage(member: Member, edit tx: Tx, node: Int, report: Report) -> Respo
     Flows { added: counted - covered, metered: counted, refused }
   }
 
-  history.record(edit tx, member, :meter, node, period, flows)
+  history.record(edit tx, turn, node, flows)
 
   now = saved.tree.nodes[node]
   recorded = Recorded {

@@ -90,8 +90,8 @@ fn insert(edit tx: Tx, member: Member, parent: Int?, kind: Kind, name: Str) -> N
 
   id = node.id.value
   for resource in Resource.all {
-    period = restarts.catch_up(edit tx, member, :manage, resource)
-    trees.update_limits(edit tx, member, period, tree => tree.add(id, parent))
+    turn = restarts.begin_turn(edit tx, member, :manage, resource)
+    trees.update_limits(edit tx, turn, tree => tree.add(id, parent))
   }
 
   node
@@ -100,8 +100,8 @@ fn insert(edit tx: Tx, member: Member, parent: Int?, kind: Kind, name: Str) -> N
 // If any resource's tree refuses, the transaction takes back what was done to the others.
 fn remove_node(member: Member, edit tx: Tx, node: Int) {
   for resource in Resource.all {
-    period = restarts.catch_up(edit tx, member, :manage, resource)
-    trees.update_limits(edit tx, member, period, tree => tree.remove(node))
+    turn = restarts.begin_turn(edit tx, member, :manage, resource)
+    trees.update_limits(edit tx, turn, tree => tree.remove(node))
   }
 
   mark_removed(edit tx, member, node)

@@ -6,6 +6,7 @@ import server/http
 import server/row
 import ./access { Member }
 import ./quota { Refusal }
+import ./restarts { Turn }
 
 pub data Named is Json { id: Int, name: Text }
 
@@ -19,7 +20,7 @@ data Explanation is Json {
 
 const attachment_name: Str = "explanation"
 
-pub fn explain(edit tx: Tx, member: Member, refusal: Refusal, next_restart: Text?) -> error.Error {
+pub fn explain(edit tx: Tx, turn: Turn, refusal: Refusal) -> error.Error {
   (id, code, reason) = match refusal {
     :no_such_node => return error.not_found()
     :no_such_grant => return error.not_found("the node has no such grant")
@@ -33,9 +34,9 @@ pub fn explain(edit tx: Tx, member: Member, refusal: Refusal, next_restart: Text
     :in_use(id) => (id, "in_use", "still has usage, which is metered or held by a grant")
   }
 
-  node = named(edit tx, member, id)
+  node = named(edit tx, turn.member, id)
   available: Int? = if refusal is :ran_out(room) { room.available } else { none }
-  restarts_at = if refusal is :ran_out(_) { next_restart } else { none }
+  restarts_at = if refusal is :ran_out(_) { turn.restarts_at } else { none }
   conflict(Explanation {
     error: code,
     message: "{node.name} {reason}",

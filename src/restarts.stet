@@ -21,39 +21,45 @@ data Setting is Json { monthly: Bool }
 
 // A restart hands out more quota, as raising the organization's limit does.
 fn set_restarts(member: Member, edit tx: Tx, resource: Resource, new: Setting) -> Setting {
-  period = catch_up(edit tx, member, :size_organization, resource)
-  schedule = Schedule { is_monthly: new.monthly, month: period.month }
-  save(edit tx, member, :size_organization, resource, schedule)
+  turn = begin_turn(edit tx, member, :size_organization, resource)
+  save(edit tx, turn, new.monthly)
   new
 }
 
-// A resource whose tree is up to date, and the month that a change to it is judged and counted in.
-// Changing a tree or its history takes one of these, so no change can miss a restart.
-pub check Period {
+// One caller's turn to change a resource, whose tree is up to date. Each write to a tree, its
+// history or its schedule takes one, so all of a change's writes are made as the same member, for
+// the same action and in the same month, and none can miss a restart.
+pub check Turn {
+  pub readonly member: Member,
+  pub readonly action: Action,
   pub readonly resource: Resource,
   pub readonly month: YearMonth,
   pub readonly is_monthly: Bool,
   pub readonly restarts_at: Text?,
 }
 
-// Saves the resource's restart, if one is due. A change that's refused takes that back with it, and
-// leaves it due.
-pub fn catch_up(edit tx: Tx, member: Member, action: Action, resource: Resource) -> Period {
+// Fails unless the member's role allows `action`, and saves the resource's restart if one is due. A
+// change that's refused takes that back with it, and leaves it due.
+pub fn begin_turn(edit tx: Tx, member: Member, action: Action, resource: Resource) -> Turn {
   org = access.organization_for(member, action)
   now = months.for_change(edit tx, org)
   Standing { schedule, unsaved } = standings(edit tx, org, now)[resource]
-  if unsaved is some(month) {
-    history.record_restart(edit tx, member, action, resource, month)
-    trees.restart(edit tx, member, action, resource)
-    save(edit tx, member, action, resource, schedule)
-  }
-
-  Period {
+  turn = Turn {
+    member,
+    action,
     resource,
     month: schedule.month,
     is_monthly: schedule.is_monthly,
     restarts_at: schedule.next_restart(),
   }
+
+  if unsaved is some(month) {
+    history.record_restart(edit tx, turn, month)
+    trees.restart(edit tx, turn)
+    save(edit tx, turn, turn.is_monthly)
+  }
+
+  turn
 }
 
 // A resource's schedule as of now, and the month of a restart that has happened but isn't saved.
@@ -72,10 +78,10 @@ pub fn standings(edit tx: Tx, org: Tenant, now: YearMonth) -> Map<Resource, Stan
   })
 }
 
-fn save(edit tx: Tx, member: Member, action: Action, resource: Resource, schedule: Schedule) {
+fn save(edit tx: Tx, turn: Turn, is_monthly: Bool) {
   tx.execute("""
-    insert into {access.editable_schedules(member, action)} (resource, is_monthly, month)
-    values ({resource}, {schedule.is_monthly}, {schedule.month})
+    insert into {access.editable_schedules(turn.member, turn.action)} (resource, is_monthly, month)
+    values ({turn.resource}, {is_monthly}, {turn.month})
     on conflict (org, resource) do update set is_monthly = excluded.is_monthly, month = excluded.month
     """)
 }

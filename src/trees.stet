@@ -7,11 +7,11 @@ import sql { Row }
 import server/db { Tx }
 import server/db_group
 import server/row
-import ./access { Action, Member }
+import ./access
 import ./ledger { Grant, Ledger, holds_follow_grant, only_shrinks }
 import ./quota { Amount, Quota, Refusal, Tree }
 import ./refusals
-import ./restarts { Period }
+import ./restarts { Turn }
 
 pub type Resource = compute | storage | requests
 pub Resource is Json
@@ -28,96 +28,85 @@ fn grant_tables(edit grant: Grant?, edit declared: db_group.Tables) {
 
 fn is_valid_grant(grant: Grant?) -> Bool { grant is not some(found) or found.held <= found.amount }
 
-fn tree_key(member: Member, action: Action, resource: Resource) -> db_group.Key {
-  db_group.owned_tables(access.editable_quotas(member, action)).key([resource.name])
+fn tree_key(turn: Turn) -> db_group.Key {
+  db_group.owned_tables(access.editable_quotas(turn.member, turn.action)).key([turn.resource.name])
 }
 
-// Locks and loads a tree, and saves what `change` does to its nodes and limits.
+fn grant_key(turn: Turn, id: Int) -> db_group.Key {
+  grants = access.editable_grants(turn.member, turn.action)
+  db_group.owned_tables(grants).key([turn.resource.name, "{id}"])
+}
+
+// Locks and loads a tree, and one of its grants if that's given, and saves what `change` does to
+// them. It keeps no rules of its own, so `change` has to go through one of the functions that do.
+fn update<T: Owned>(
+  edit tx: Tx,
+  turn: Turn,
+  grant_id: Int?,
+  change: pure fn(edit Ledger) -> T fails Refusal | error.Error,
+) -> (T, Ledger) {
+  (of_tree, of_grant) = (tree_key(turn), grant_id.map(id => grant_key(turn, id)))
+  db_group.update_several(edit tx, Ledger {}, (ledger, groups) => {
+    groups.add(of_tree, edit ledger.tree, tables, Tree.passes_check)
+    if of_grant is some(key) {
+      groups.add(key, edit ledger.grant, grant_tables, is_valid_grant)
+    }
+  }, change) catch Refusal(refusal) {
+    fail refusals.explain(edit tx, turn, refusal)
+  }
+}
+
+// Saves what `change` does to a tree's nodes and limits.
 pub fn update_limits<T: Owned>(
   edit tx: Tx,
-  member: Member,
-  period: Period,
+  turn: Turn,
   change: pure fn(edit Tree) -> T fails Refusal | error.Error,
 ) -> T {
-  key = tree_key(member, :manage, period.resource)
-  (result, _) = db_group.update(edit tx, key, Tree {}, tables, Tree.passes_check, tree => {
-    keep_limit_rules(edit tree, change)
-  }) catch Refusal(refusal) {
-    fail refusals.explain(edit tx, member, refusal, period.restarts_at)
-  }
-
+  turn.member.must(:manage)
+  (result, _) = update(edit tx, turn, none, ledger => keep_limit_rules(edit ledger.tree, change))
   result
 }
 
-// Locks and loads a tree and one of its grants, and saves what `change` does to their usage. That's
-// given `member` and `period`, since the rules' proofs only count what it checks of those.
+// Saves what `change` does to the usage of a tree and one of its grants. That's given the turn,
+// since the rules' proofs can't see what it checks of one that it has captured.
 pub fn update_usage<T: Owned>(
   edit tx: Tx,
-  member: Member,
-  action: Action,
-  period: Period,
+  turn: Turn,
   grant_id: Int?,
-  change: pure fn(edit Ledger, Member, Period) -> T fails Refusal | error.Error,
+  change: pure fn(edit Ledger, Turn) -> T fails Refusal | error.Error,
 ) -> (T, Ledger) {
-  key = tree_key(member, action, period.resource)
-  grants = db_group.owned_tables(access.editable_grants(member, action))
-  db_group.update_several(
-    edit tx,
-    Ledger {},
-    (ledger, groups) => {
-      groups.add(key, edit ledger.tree, tables, Tree.passes_check)
-      if grant_id is some(id) {
-        groups.add(
-          grants.key([period.resource.name, "{id}"]),
-          edit ledger.grant,
-          grant_tables,
-          is_valid_grant,
-        )
-      }
-    },
-    ledger => keep_usage_rules(edit ledger, member, period, change),
-  ) catch Refusal(refusal) {
-    fail refusals.explain(edit tx, member, refusal, period.restarts_at)
-  }
+  update(edit tx, turn, grant_id, ledger => keep_usage_rules(edit ledger, turn, change))
 }
 
 // Grants a request, and returns its row. That's inserted last, so that a refusal uses up no id.
-pub fn add_grant<R: Row + Owned>(
-  edit tx: Tx,
-  member: Member,
-  period: Period,
-  node: Int,
-  amount: Amount,
-) -> R {
-  key = tree_key(member, :ask, period.resource)
-  (grant, _) = db_group.update_several(
-    edit tx,
-    Ledger {},
-    (ledger, groups) => groups.add(key, edit ledger.tree, tables, Tree.passes_check),
-    ledger => {
-      keep_usage_rules(
-        edit ledger,
-        member,
-        period,
-        (opened, _, _) => opened.open(node, member.id, amount),
-      )
-      ledger.grant.take() else panic("a request that isn't refused makes a grant")
-    },
-  ) catch Refusal(refusal) {
-    fail refusals.explain(edit tx, member, refusal, period.restarts_at)
-  }
+pub fn add_grant<R: Row + Owned>(edit tx: Tx, turn: Turn, node: Int, amount: Amount) -> R {
+  grants = access.editable_grants(turn.member, :ask)
+  (grant, _) = update(edit tx, turn, none, ledger => {
+    keep_usage_rules(
+      edit ledger,
+      turn,
+      (opened, asking) => opened.open(node, asking.member.id, amount),
+    )
+    ledger.grant.take() else panic("a request that isn't refused makes a grant")
+  })
 
   row.required(tx.execute_one<R>("""
-    insert into {access.editable_grants(member, :ask)} (node, resource, holder, amount, held)
-    values ({grant.node}, {period.resource}, {grant.holder}, {grant.amount}, {grant.held})
+    insert into {grants} (node, resource, holder, amount, held)
+    values ({grant.node}, {turn.resource}, {grant.holder}, {grant.amount}, {grant.held})
     returning *
     """))
 }
 
-// Locks and loads a tree, and saves its restart. package.stet lets only restarts.stet call this.
-pub fn restart(edit tx: Tx, member: Member, action: Action, resource: Resource) {
-  key = tree_key(member, action, resource)
-  _ = db_group.update(edit tx, key, Tree {}, tables, Tree.passes_check, tree => tree.restart())
+// Saves a tree's restart. package.stet lets only restarts.stet call this.
+pub fn restart(edit tx: Tx, turn: Turn) {
+  _ = db_group.update(
+    edit tx,
+    tree_key(turn),
+    Tree {},
+    tables,
+    Tree.passes_check,
+    tree => tree.restart(),
+  )
 }
 
 // ## The rules
@@ -148,9 +137,8 @@ fn keep_limit_rules<T: Owned>(
 
 fn keep_usage_rules<T: Owned>(
   edit ledger: Ledger,
-  member: Member,
-  period: Period,
-  change: pure fn(edit Ledger, Member, Period) -> T fails Refusal | error.Error,
+  turn: Turn,
+  change: pure fn(edit Ledger, Turn) -> T fails Refusal | error.Error,
 ) -> T {
   claim if (old ledger).tree.is_sound() { ledger.tree.is_sound() }
   claim if fails { identical(ledger, old ledger) }
@@ -158,7 +146,7 @@ fn keep_usage_rules<T: Owned>(
   claim only_shrinks((old ledger).grant, ledger.grant)
 
   // Nobody but an owner can take back what's been spent of a month's allowance.
-  claim if (old ledger).tree.is_sound() and period.is_monthly and member.role is not :owner {
+  claim if (old ledger).tree.is_sound() and turn.is_monthly and turn.member.role is not :owner {
     every id, was in (old ledger).tree.nodes { ledger.tree.nodes[id].metered >= was.metered }
   }
 
@@ -172,5 +160,5 @@ fn keep_usage_rules<T: Owned>(
     }
   }
 
-  change(edit ledger, member, period)
+  change(edit ledger, turn)
 }

@@ -35,9 +35,9 @@ type Wanted = Int where 1 <= it <= quota.max_amount
 data NewGrant is Json { resource: Resource, amount: Wanted }
 
 fn ask_for_grant(member: Member, edit tx: Tx, node: Int, new: NewGrant) -> Created<Grant> {
-  period = restarts.catch_up(edit tx, member, :ask, new.resource)
-  grant = trees.add_grant<Grant>(edit tx, member, period, node, new.amount)
-  history.record(edit tx, member, :ask, node, period, Flows { added: new.amount })
+  turn = restarts.begin_turn(edit tx, member, :ask, new.resource)
+  grant = trees.add_grant<Grant>(edit tx, turn, node, new.amount)
+  history.record(edit tx, turn, node, Flows { added: new.amount })
   Created(grant)
 }
 
@@ -58,8 +58,7 @@ fn list_open_grants(member: Member, edit tx: Tx, paging: Paging) -> Page<Grant> 
 fn release(member: Member, edit tx: Tx, id: Int) {
   grant = error.found(tx.find<Grant>(access.own_grants(member), id))
   if grant.held == 0 { return }
-  period = restarts.catch_up(edit tx, member, :ask, grant.resource)
-  (freed, _) =
-    trees.update_usage(edit tx, member, :ask, period, id, (ledger, _, _) => ledger.release())
-  history.record(edit tx, member, :ask, grant.node, period, Flows { freed })
+  turn = restarts.begin_turn(edit tx, member, :ask, grant.resource)
+  (freed, _) = trees.update_usage(edit tx, turn, id, (ledger, _) => ledger.release())
+  history.record(edit tx, turn, grant.node, Flows { freed })
 }
