@@ -6,9 +6,10 @@ import server/http { Response }
 import server/verbs { Verbs }
 import ./access { Member }
 import ./history { Flows }
-import ./quota { Amount, Change, Outcome }
+import ./ledger { Ledger }
+import ./quota { Amount, Change, Outcome, Quota, Room }
 import ./refusals { Named }
-import ./restarts
+import ./restarts { Turn }
 import ./trees { Resource }
 
 // Without an idempotency key, a retry would be counted twice.
@@ -39,40 +40,65 @@ fn report_usage(member: Member, edit tx: Tx, node: Int, report: Report) -> Respo
 
   Report { resource, amount, grant } = report
   turn = restarts.begin_turn(edit tx, member, :meter, resource)
-  (outcome, saved) = trees.update_usage(edit tx, turn, grant, (ledger, current) => {
-    if amount < 0 {
-      if current.is_monthly { current.member.must(:free_allowance) }
-      error.check(grant is none, "a report that frees usage can't name a grant")
-    }
-
-    if grant is none { ledger.tree.meter(node, amount, 0) } else { ledger.draw(node, amount) }
-  }) catch failure {
-    refusal = refusals.explained(failure) else fail failure
-    if amount < 0 { fail failure }
-
-    // This was used, although none of it fits, so finance has to be able to see it.
-    history.record(edit tx, turn, node, Flows { refused: amount })
-    return refusal.as_saved_refusal().any_repeat()
-  }
-
-  Outcome { covered, refused, ran_out } = outcome
-  counted = amount - refused
-  flows = if amount < 0 {
-    Flows { freed: -amount }
+  Answer { flows, response } = if amount < 0 {
+    free(edit tx, turn, node, -amount, grant)
   } else {
-    Flows { added: counted - covered, metered: counted, refused }
+    count(edit tx, turn, node, amount, grant)
   }
 
   history.record(edit tx, turn, node, flows)
+  response.any_repeat()
+}
 
-  now = saved.tree.nodes[node]
+// What finance and the agent are each told of a report.
+data Answer { flows: Flows, response: Response }
+
+fn free(edit tx: Tx, turn: Turn, node: Int, amount: Amount, grant: Int?) -> Answer {
+  claim if succeeds { result.flows == Flows { freed: amount } }
+
+  (outcome, saved) = trees.update_usage(edit tx, turn, none, (ledger, current) => {
+    if current.is_monthly { current.member.must(:free_allowance) }
+    error.check(grant is none, "a report that frees usage can't name a grant")
+    ledger.tree.meter(node, -amount, 0)
+  })
+
+  response = accepted(edit tx, turn, outcome, saved.tree.nodes[node])
+  Answer { flows: Flows { freed: amount }, response }
+}
+
+fn count(edit tx: Tx, turn: Turn, node: Int, amount: Amount, grant: Int?) -> Answer {
+  claim if succeeds { result.flows.metered + result.flows.refused == amount }
+
+  (outcome, saved) = trees.update_usage(edit tx, turn, grant, (ledger, _) => {
+    meter(edit ledger, node, amount, grant) catch :ran_out(room) { fail NothingFits { room } }
+  }) catch NothingFits { room } {
+    response = refusals.for_lack_of_room(edit tx, turn, room).as_saved_refusal()
+    return Answer { flows: Flows { refused: amount }, response }
+  }
+
+  metered = amount - outcome.refused
+  Answer {
+    flows: Flows { added: metered - outcome.covered, metered, refused: outcome.refused },
+    response: accepted(edit tx, turn, outcome, saved.tree.nodes[node]),
+  }
+}
+
+fn meter(edit ledger: Ledger, node: Int, amount: Amount, grant: Int?) -> Outcome {
+  if grant is none { ledger.tree.meter(node, amount, 0) } else { ledger.draw(node, amount) }
+}
+
+// The one refusal that's saved, since the usage has happened and finance has to be able to see it.
+// Any other fails the call.
+data NothingFits { room: Room }
+
+fn accepted(edit tx: Tx, turn: Turn, outcome: Outcome, now: Quota) -> Response {
   recorded = Recorded {
-    from_grant: covered,
-    refused,
-    ran_out: ran_out.map(id => refusals.named(edit tx, member, id)),
+    from_grant: outcome.covered,
+    refused: outcome.refused,
+    ran_out: outcome.ran_out.map(id => refusals.named(edit tx, turn.member, id)),
     own: now.own(),
     rolled_up: now.total,
   }
 
-  http.json(200, json.encode(recorded)).any_repeat()
+  http.json(200, json.encode(recorded))
 }

@@ -5,7 +5,7 @@ import server/db { Tx }
 import server/http
 import server/row
 import ./access { Member }
-import ./quota { Refusal }
+import ./quota { Refusal, Room }
 import ./restarts { Turn }
 
 pub data Named is Json { id: Int, name: Text }
@@ -14,8 +14,8 @@ data Explanation is Json {
   error: Text,
   message: Text,
   node: Named,
-  available: Int?,
-  restarts_at: Text?,
+  available: Int? = none,
+  restarts_at: Text? = none,
 }
 
 const attachment_name: Str = "explanation"
@@ -25,25 +25,33 @@ pub fn explain(edit tx: Tx, turn: Turn, refusal: Refusal) -> error.Error {
     :no_such_node => return error.not_found()
     :no_such_grant => return error.not_found("the node has no such grant")
     :is_root => return error.bad_request("an organization can't be removed", code: "wrong_kind")
+    :ran_out(room) => return conflict(lack_of_room(edit tx, turn, room))
     :over_allocated(id) => (id, "over_allocated", "would hand out and reserve more than its limit")
     :reserve_in_use(id) => (id, "reserve_in_use", "has lent more than that reserve")
     :limit_in_use(id) => (id, "limit_in_use", "uses more than that limit and what it can borrow")
-    :ran_out(room) => (room.node, "quota_exceeded", "ran out of quota and of reserve to borrow")
     :frees_too_much(id) => (id, "frees_too_much", "has less metered usage than that")
     :has_children(id) => (id, "has_children", "still has children")
     :in_use(id) => (id, "in_use", "still has usage, which is metered or held by a grant")
   }
 
   node = named(edit tx, turn.member, id)
-  available: Int? = if refusal is :ran_out(room) { room.available } else { none }
-  restarts_at = if refusal is :ran_out(_) { turn.restarts_at } else { none }
-  conflict(Explanation {
-    error: code,
-    message: "{node.name} {reason}",
+  conflict(Explanation { error: code, message: "{node.name} {reason}", node })
+}
+
+// The response that `explain`'s error would get, for a change that's saved although it's refused.
+pub fn for_lack_of_room(edit tx: Tx, turn: Turn, room: Room) -> http.Response {
+  http.json(409, json.encode(lack_of_room(edit tx, turn, room)))
+}
+
+fn lack_of_room(edit tx: Tx, turn: Turn, room: Room) -> Explanation {
+  node = named(edit tx, turn.member, room.node)
+  Explanation {
+    error: "quota_exceeded",
+    message: "{node.name} ran out of quota and of reserve to borrow",
     node,
-    available,
-    restarts_at,
-  })
+    available: room.available,
+    restarts_at: turn.restarts_at,
+  }
 }
 
 pub fn named(edit tx: Tx, member: Member, id: Int) -> Named {
@@ -57,13 +65,9 @@ fn conflict(explanation: Explanation) -> error.Error {
   error.with_attachment(error.conflict(code: "quota_refused"), attachment_name, body)
 }
 
-// Returns the response for a failure that came from `explain`, or none for any other.
-pub fn explained(failure: error.Error) -> http.Response? {
-  (_, body) = try failure.attachments().first_where(((name, _)) => name == attachment_name)
-  http.json(failure.status, body.utf8_lossy())
-}
-
 // The server's response to any failure.
 pub fn respond(request: http.Request, failure: error.Error) -> http.Response {
-  explained(failure) else http.coded_errors(request, failure)
+  (_, body) = failure.attachments().first_where(((name, _)) => name == attachment_name)
+    else return http.coded_errors(request, failure)
+  http.json(failure.status, body.utf8_lossy())
 }

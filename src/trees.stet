@@ -39,11 +39,11 @@ fn grant_key(turn: Turn, id: Int) -> db_group.Key {
 
 // Locks and loads a tree, and one of its grants if that's given, and saves what `change` does to
 // them. It keeps no rules of its own, so `change` has to go through one of the functions that do.
-fn update<T: Owned>(
+fn update<T: Owned, E>(
   edit tx: Tx,
   turn: Turn,
   grant_id: Int?,
-  change: pure fn(edit Ledger) -> T fails Refusal | error.Error,
+  change: pure fn(edit Ledger) -> T fails Refusal | error.Error | E,
 ) -> (T, Ledger) {
   (of_tree, of_grant) = (tree_key(turn), grant_id.map(id => grant_key(turn, id)))
   db_group.update_several(edit tx, Ledger {}, (ledger, groups) => {
@@ -68,12 +68,13 @@ pub fn update_limits<T: Owned>(
 }
 
 // Saves what `change` does to the usage of a tree and one of its grants. That's given the turn,
-// since the rules' proofs can't see what it checks of one that it has captured.
-pub fn update_usage<T: Owned>(
+// since the rules' proofs can't see what it checks of one that it has captured. A Refusal
+// becomes an HTTP error, so to handle one yourself, have `change` fail with an E of your own.
+pub fn update_usage<T: Owned, E>(
   edit tx: Tx,
   turn: Turn,
   grant_id: Int?,
-  change: pure fn(edit Ledger, Turn) -> T fails Refusal | error.Error,
+  change: pure fn(edit Ledger, Turn) -> T fails Refusal | error.Error | E,
 ) -> (T, Ledger) {
   update(edit tx, turn, grant_id, ledger => keep_usage_rules(edit ledger, turn, change))
 }
@@ -135,10 +136,10 @@ fn keep_limit_rules<T: Owned>(
   change(edit tree)
 }
 
-fn keep_usage_rules<T: Owned>(
+fn keep_usage_rules<T: Owned, E>(
   edit ledger: Ledger,
   turn: Turn,
-  change: pure fn(edit Ledger, Turn) -> T fails Refusal | error.Error,
+  change: pure fn(edit Ledger, Turn) -> T fails Refusal | error.Error | E,
 ) -> T {
   claim if (old ledger).tree.is_sound() { ledger.tree.is_sound() }
   claim if fails { identical(ledger, old ledger) }
