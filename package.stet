@@ -17,3 +17,7 @@ limits src/main.stet
   only src/trees may use src/access.editable_quotas, src/access.editable_grants, server/db_group
   only src/restarts may use src/access.editable_schedules, src/trees.restart
   nobody may use db.unchecked
+
+  // The stored usage is last month's until a restart is saved, and views.stet allows for that.
+  only src/views, src/history may use src/access.quotas_of
+  only src/views, src/nodes may use src/access.history_of

@@ -1,19 +1,15 @@
 // Finance's monthly report on a subtree, as CSV.
 import csv
 import error
-import sql { Row }
 import time { YearMonth }
-import server/db { Tx }
 import server/http { Response }
-import server/owned { Tenant }
 import server/sheets
 import server/verbs { Verbs }
 import ./access { Member }
-import ./history { Flows }
 import ./months
 import ./nodes { Node }
-import ./restarts
 import ./trees { Resource }
+import ./views { Figures, FiguresByNode }
 
 pub fn add_routes(edit router: http.Router<Text>) {
   // Removed nodes have rows too, and nothing limits their number.
@@ -21,28 +17,6 @@ pub fn add_routes(edit router: http.Router<Text>) {
     group.read("GET /orgs/:org/nodes/:node/reports/:month", download_report)
   })
 }
-
-// `opening` is the usage when last month ended, and `restarted` is what a restart then took away.
-data Figures is Row { opening: i128 = 0, restarted: i128 = 0, flows: Flows = Flows {} }
-
-fn Figures.plus(self, other: Figures) -> Figures {
-  Figures {
-    opening: @opening + other.opening,
-    restarted: @restarted + other.restarted,
-    flows: @flows.plus(other.flows),
-  }
-}
-
-const figure_names: List<Text> = ["opening", "added", "freed", "closing", "metered", "refused"]
-
-fn Figures.cells(self) -> List<Text> {
-  Flows { added, freed, metered, refused } = @flows
-  closing = @opening - @restarted + added - freed
-  [@opening, added, freed, closing, metered, refused].map(figure => "{figure}")
-}
-
-// The keys are a node's id and a resource. One whose figures are all 0 may have no entry.
-type FiguresByNode = Map<(Int, Resource), Figures>
 
 fn download_report(member: Member, request: http.Request, node: Int, month: YearMonth) -> Response {
   org = access.organization_for(member, :view)
@@ -56,7 +30,7 @@ fn download_report(member: Member, request: http.Request, node: Int, month: Year
 
     found = subtree(all, node)
     if found.is_empty() { fail error.not_found() }
-    (found, own_figures(edit tx, org, month, now))
+    (found, views.of(edit tx, org, now).own_figures(edit tx, month))
   })
 
   sheet = request.compute(() => sheet_of(month, listed, own, roll_up(listed, own)))
@@ -76,41 +50,6 @@ fn subtree(all: [Node], top: Int) -> List<Node> {
   found
 }
 
-data Stored is Row { node: Int, resource: Resource, figures: Figures }
-data Metered is Row { node: Int, metered: Int }
-
-fn own_figures(edit tx: Tx, org: Tenant, month: YearMonth, now: YearMonth) -> FiguresByNode {
-  first_day = month.first_day()
-  rows = tx.all<Stored>("""
-    select node, resource,
-      coalesce(sum(added - freed - restarted) filter (where month < {first_day}), 0) as opening,
-      coalesce(sum(restarted) filter (where month = {first_day}), 0) as restarted,
-      coalesce(sum(added) filter (where month = {first_day}), 0) as added,
-      coalesce(sum(freed) filter (where month = {first_day}), 0) as freed,
-      coalesce(sum(metered) filter (where month = {first_day}), 0) as metered,
-      coalesce(sum(refused) filter (where month = {first_day}), 0) as refused
-    from {access.history_of(org)} group by node, resource
-    having bool_or(month = {first_day})
-      or sum(added - freed - restarted) filter (where month < {first_day}) <> 0
-    """)
-
-  var own = Map.of(rows, row => ((row.node, row.resource), row.figures))
-
-  // A restart shows in the same way whether or not a change has saved it yet.
-  for resource, standing in restarts.standings(edit tx, org, now) {
-    began = standing.unsaved else continue
-    if month < began { continue }
-    for row in tx.all<Metered>(
-      "select node, metered from {access.quotas_of(org)} where resource = {resource}"
-    ) {
-      edit figures = own.get_or_insert((row.node, resource), Figures {})
-      if month == began { figures.restarted += row.metered } else { figures.opening -= row.metered }
-    }
-  }
-
-  own
-}
-
 // Going backward, each node is complete before it's added to its parent.
 fn roll_up(listed: [Node], own: FiguresByNode) -> FiguresByNode {
   var totals = copy own
@@ -126,6 +65,32 @@ fn roll_up(listed: [Node], own: FiguresByNode) -> FiguresByNode {
   totals
 }
 
+type Whose = own | rolled_up
+type Figure = opening | restarted | added | freed | closing | metered | refused
+
+// Each group is written for own usage, and then for rolled-up usage. Finance may read the columns
+// by position, so a figure that's added later, as `restarted` was, starts a new group.
+const figure_groups: List<List<Figure>> = [
+  [:opening, :added, :freed, :closing, :metered, :refused],
+  [:restarted],
+]
+
+const figure_columns: List<(Whose, Figure)> = figure_groups.flat_map(group => {
+  Whose.all.flat_map(whose => group.map(figure => (whose, figure)))
+})
+
+fn Figure.of(self, figures: Figures) -> i128 {
+  match self {
+    :opening => figures.opening
+    :restarted => figures.restarted
+    :added => figures.added
+    :freed => figures.freed
+    :closing => figures.closing()
+    :metered => figures.metered
+    :refused => figures.refused
+  }
+}
+
 fn sheet_of(
   month: YearMonth,
   listed: [Node],
@@ -135,9 +100,7 @@ fn sheet_of(
   var sheet = csv.Writer.for_people(',', [:words])
   sheet.write_row(
     ["name", "kind", "node", "parent", "month", "resource"]
-      + figure_names.map(name => "own_{name}")
-      + figure_names.map(name => "rolled_up_{name}")
-      + ["own_restarted", "rolled_up_restarted"]
+      + figure_columns.map(((whose, figure)) => "{whose.name}_{figure.name}")
   )
 
   for node in listed {
@@ -146,12 +109,11 @@ fn sheet_of(
     for resource in Resource.all {
       alone = own.get((id, resource)) else Figures {}
       rolled_up = totals.get((id, resource)) else Figures {}
-      sheet.write_row(
-        [node.name, node.kind.name, "{id}", parent, "{month}", resource.name]
-          + alone.cells()
-          + rolled_up.cells()
-          + ["{alone.restarted}", "{rolled_up.restarted}"]
-      )
+      cells = figure_columns.map(((whose, figure)) => {
+        "{figure.of(if whose is :own { alone } else { rolled_up })}"
+      })
+
+      sheet.write_row([node.name, node.kind.name, "{id}", parent, "{month}", resource.name] + cells)
     }
   }
 

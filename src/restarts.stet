@@ -1,5 +1,5 @@
 // An organization's owner chooses which resources restart each month. Nothing runs at midnight: the
-// next change to a tree saves its restart first, and until then each read works it out.
+// next change to a tree saves its restart first, and until then views.stet works it out for reads.
 import json { Json }
 import sql { Row }
 import time { YearMonth }
@@ -66,10 +66,10 @@ pub fn begin_turn(edit tx: Tx, member: Member, action: Action, resource: Resourc
 // All of the metered usage that's stored is from before that one.
 pub data Standing { schedule: Schedule, unsaved: YearMonth? }
 
-data Stored is Row { resource: Resource, schedule: Schedule }
+data ScheduleRow is Row { resource: Resource, schedule: Schedule }
 
 pub fn standings(edit tx: Tx, org: Tenant, now: YearMonth) -> Map<Resource, Standing> {
-  rows = tx.all<Stored>("select * from {access.schedules_of(org)}")
+  rows = tx.all<ScheduleRow>("select * from {access.schedules_of(org)}")
   Map.of(Resource.all, resource => {
     var schedule = rows.first_where(row => row.resource == resource)?.schedule
       else Schedule { is_monthly: false, month: now }
