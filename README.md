@@ -181,7 +181,7 @@ A tree is *sound* if it keeps the spec's rules:
 - A parent's reserve and its children's limits fit within its own limit.
 
 **Every change to nodes, limits, grants or usage** keeps these rules. They're proved of whatever goes
-through `update_limits`, `update_usage` or `add_grant`, which today is every such change but a restart.
+through `update_nodes_and_limits`, `update_usage` or `add_grant`, which today is every such change but a restart.
 
 - A sound tree stays sound, and a refused change leaves the tree and the grant exactly as they were.
 - Each node's open grants go on adding up to its `held`. A grant starts full, and is never refilled,

@@ -13,7 +13,7 @@ import server/members_sql
 import server/verbs { Verbs }
 import ./access { Member, Revoker, Role }
 import ./accounts { accounts }
-import ./nodes { Paging }
+import ./paging { Paging }
 
 pub fn add_routes(edit router: http.Router<Text>) {
   router.with(members.slow, group => group.write("POST /orgs/:org/keys", add_key))

@@ -17,7 +17,7 @@ data Limit is Json { limit: Amount, reserve: Amount }
 
 fn set_limit(member: Member, edit tx: Tx, node: Int, resource: Resource, new: NewLimit) -> Limit {
   turn = restarts.begin_turn(edit tx, member, :manage, resource)
-  trees.update_limits(edit tx, turn, tree => {
+  trees.update_nodes_and_limits(edit tx, turn, tree => {
     // An admin who could raise the root's limit would have no quota at all.
     if tree.nodes.get(node) is some(was) and was.parent is none and was.limit != new.limit {
       member.must(:size_organization)

@@ -19,7 +19,7 @@ import ./platform
 import ./reports
 import ./rollups
 import ./metering
-import ./usage
+import ./grants
 import ./refusals
 import ./limits
 import ./restarts
@@ -35,7 +35,7 @@ fn add_routes(edit router: http.Router<Text>) {
   limits.add_routes(edit router)
   restarts.add_routes(edit router)
   router.with(access.keys_too, group => {
-    usage.add_routes(edit group)
+    grants.add_routes(edit group)
     metering.add_routes(edit group)
     rollups.add_routes(edit group)
     reports.add_routes(edit group)
@@ -71,7 +71,7 @@ fn main() {
 // Only these, what they call and the libraries write to the database. The first four keep the
 // proved rules, so the others mustn't change a quota or a grant except through them.
 claim never uses Db.write except [
-  trees.update_limits,
+  trees.update_nodes_and_limits,
   trees.update_usage,
   trees.add_grant,
   trees.restart,

@@ -1,4 +1,4 @@
-// Metering agents report usage as it happens.
+// Metering agents report usage as it happens, to a node's /usage.
 import error
 import json { Json }
 import server/db { Tx }

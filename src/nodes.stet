@@ -5,7 +5,6 @@ import sql { Row }
 import unicode
 import server/db { Page, Tx }
 import server/http { Created, SignedIn }
-import server/owned
 import server/row
 import server/row_ids { Id }
 import server/verbs { Verbs }
@@ -13,6 +12,7 @@ import ./access { Member, Nodes, Staff }
 import ./months
 import ./restarts
 import ./trees { Resource }
+import ./paging { Paging }
 
 pub fn add_routes(edit router: http.Router<Text>) {
   router.change("POST /orgs", add_organization)
@@ -42,9 +42,6 @@ type Name = Text
     not it.chars.any(is_control), "can't have a control character"
 
 fn is_control(char: Char) -> Bool { Int(char) is 0..=0x1F | 0x7F..=0x9F }
-
-// Reads a list's `after` and `limit` from the query string.
-pub type Paging = owned.Wanted<200>
 
 data NewOrganization is Json { name: Name }
 
@@ -91,7 +88,7 @@ fn insert(edit tx: Tx, member: Member, parent: Int?, kind: Kind, name: Str) -> N
   id = node.id.value
   for resource in Resource.all {
     turn = restarts.begin_turn(edit tx, member, :manage, resource)
-    trees.update_limits(edit tx, turn, tree => tree.add(id, parent))
+    trees.update_nodes_and_limits(edit tx, turn, tree => tree.add(id, parent))
   }
 
   node
@@ -101,7 +98,7 @@ fn insert(edit tx: Tx, member: Member, parent: Int?, kind: Kind, name: Str) -> N
 fn remove_node(member: Member, edit tx: Tx, node: Int) {
   for resource in Resource.all {
     turn = restarts.begin_turn(edit tx, member, :manage, resource)
-    trees.update_limits(edit tx, turn, tree => tree.remove(node))
+    trees.update_nodes_and_limits(edit tx, turn, tree => tree.remove(node))
   }
 
   mark_removed(edit tx, member, node)

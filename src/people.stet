@@ -6,7 +6,7 @@ import server/db { Page, Tx }
 import server/http
 import server/verbs { Verbs }
 import ./access { Member, Role }
-import ./nodes { Paging }
+import ./paging { Paging }
 
 pub fn add_routes(edit router: http.Router<Text>) {
   router.query("GET /orgs/:org/people", list_people)

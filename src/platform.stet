@@ -11,7 +11,7 @@ import ./accounts { accounts }
 pub fn add_account_from_env() {
   // The library's transaction can't read accounts' ranks. Most starts needn't read them at all.
   is_new = settings.text("ADMIN_NAME") is some(name) and members_sql.by_name(name) is none
-  team = if is_new { account_ids() } else { List<Text>() }
+  team = if is_new { team_account_ids() } else { List<Text>() }
   members.add_admin_from_env_with(
     "ADMIN_NAME",
     "ADMIN_PASSWORD",
@@ -22,7 +22,7 @@ pub fn add_account_from_env() {
 }
 
 // Anyone can make an account, so there may be too many to read at once.
-fn account_ids() -> List<Text> {
+fn team_account_ids() -> List<Text> {
   var ids = List<Text>(), after = ""
   loop {
     page = members_sql.list(after, limit: 1_000)

@@ -57,13 +57,14 @@ fn update<T: Owned, E>(
 }
 
 // Saves what `change` does to a tree's nodes and limits.
-pub fn update_limits<T: Owned>(
+pub fn update_nodes_and_limits<T: Owned>(
   edit tx: Tx,
   turn: Turn,
   change: pure fn(edit Tree) -> T fails Refusal | error.Error,
 ) -> T {
   turn.member.must(:manage)
-  (result, _) = update(edit tx, turn, none, ledger => keep_limit_rules(edit ledger.tree, change))
+  (result, _) =
+    update(edit tx, turn, none, ledger => keep_node_and_limit_rules(edit ledger.tree, change))
   result
 }
 
@@ -113,7 +114,7 @@ pub fn restart(edit tx: Tx, turn: Turn) {
 // ## The rules
 // These are proved for each change that the program passes, including any that's added later.
 
-fn keep_limit_rules<T: Owned>(
+fn keep_node_and_limit_rules<T: Owned>(
   edit tree: Tree,
   change: pure fn(edit Tree) -> T fails Refusal | error.Error,
 ) -> T {
