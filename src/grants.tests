@@ -2,7 +2,7 @@ import tasks
 import server/db { Db }
 import server/scenarios
 import server/test_db
-import ./scene { resources, sample, stored_usage, with_key, with_server }
+import ./scene { acme, resources, sample, shown, stored_usage, with_key, with_server }
 
 with scenarios
 
@@ -118,12 +118,28 @@ test "siblings that burst at once share one reserve" {
   })
 }
 
-test "a retry isn't granted twice, even if a reply is lost" {
+// The second grant gives a second release something to take.
+test "two releases at once give a grant back once" {
   with_server(() => {
     (org, ids) = sample()
-    _ = simulate(only: [:lost_reply], () => org.ask(ids.search, 5, key: "once"))
-    expect org.ask(ids.search, 5, key: "once").status() == 201
-    expect stored_usage() == "0/5 0/5 5/5 0/0"
+    (grant, _) = (org.ask(ids.search, 5).int_at("id"), org.ask(ids.search, 7))
+    statuses = simulate(only: [], () => tasks.map_index(2, _ => org.release(grant).status()))
+    expect statuses == [204, 204]
+    expect stored_usage() == "0/7 0/7 7/7 0/0"
+  })
+}
+
+test "a first request gets 201 if it's saved, even if its key is revoked just then" {
+  with_server(() => {
+    org = acme()
+    search = org.add_project("Search", 20)
+    workload = org.as_new_key("workload")
+    key = "{org.path}/keys/{org.client.get("{org.path}/keys").text_at("items.0.id")}"
+    (status, _) = simulate(only: [], () => {
+      tasks.all(() => workload.ask(search, 5).status(), () => org.client.delete(key))
+    })
+
+    expect (status, shown(org, search, "held")) is (201, 5) | (401, 0)
   })
 }
 

@@ -1,5 +1,5 @@
 import tasks
-import server/scenarios { becomes_true }
+import server/scenarios
 import ./scene {
   Figures, Org, acme, figures, refusal, resources, sample, shown, stored_usage, with_server,
 }
@@ -97,13 +97,16 @@ test "a report that races with its grant's release is counted once" {
   })
 }
 
-test "a report that's retried after any fault is counted once" {
-  set_time_limit(5m)
+test "two reports at once take no more than their grant holds" {
   with_server(() => {
     (org, ids) = sample()
-    _ = simulate(() => org.report(ids.search, 5, key: "once"))
-    expect becomes_true(2m, () => org.report(ids.search, 5, key: "once").end is :status(200))
-    expect stored_usage() == "0/5 0/5 5/5 0/0"
+    (grant, _) = (org.ask(ids.search, 10).int_at("id"), org.ask(ids.search, 7))
+    taken = simulate(only: [], () => {
+      tasks.map_index(2, _ => org.report(ids.search, 6, grant).int_at("from_grant"))
+    })
+
+    expect taken.sorted() == [4, 6]
+    expect stored_usage() == "0/19 0/19 19/19 0/0"
   })
 }
 

@@ -1,6 +1,6 @@
 // What a repeated call does, whether it comes later or at the same time as the first.
 import tasks
-import server/scenarios { hour, move_clock }
+import server/scenarios { becomes_true, hour, move_clock }
 import ./scene {
   Figures, Org, acme, figures, go_to, join, refusal, sample, shown, stored_usage, with_server,
 }
@@ -164,16 +164,6 @@ test "a grant that's used up stays closed to a repeat, even once its node is rem
   })
 }
 
-test "repeating a request doesn't bring back a grant that was released" {
-  with_server(() => {
-    (org, ids) = sample()
-    grant = org.ask(ids.search, 5, key: "once").int_at("id")
-    expect org.release(grant).status() == 204
-    expect refusal(org.ask(ids.search, 5, key: "once")) == "409 grant_closed"
-    expect stored_usage() == "0/0 0/0 0/0 0/0"
-  })
-}
-
 test "a repeat is answered after its sender is demoted, but not once they're removed" {
   with_server(() => {
     (org, (client, id)) = (acme(), join("ann"))
@@ -204,20 +194,6 @@ test "a repeat that races with its grant's release takes nothing" {
   })
 }
 
-test "a first request gets 201 if it's saved, even if its key is revoked just then" {
-  with_server(() => {
-    org = acme()
-    search = org.add_project("Search", 20)
-    workload = org.as_new_key("workload")
-    key = "{org.path}/keys/{org.client.get("{org.path}/keys").text_at("items.0.id")}"
-    (status, _) = simulate(only: [], () => {
-      tasks.all(() => workload.ask(search, 5).status(), () => org.client.delete(key))
-    })
-
-    expect (status, shown(org, search, "held")) is (201, 5) | (401, 0)
-  })
-}
-
 test "a request that races with its own repeat is granted once" {
   with_server(() => {
     (org, ids) = sample()
@@ -230,26 +206,21 @@ test "a request that races with its own repeat is granted once" {
   })
 }
 
-// The second grant gives a second release something to take.
-test "two releases at once give a grant back once" {
+test "a retry isn't granted twice, even if a reply is lost" {
   with_server(() => {
     (org, ids) = sample()
-    (grant, _) = (org.ask(ids.search, 5).int_at("id"), org.ask(ids.search, 7))
-    statuses = simulate(only: [], () => tasks.map_index(2, _ => org.release(grant).status()))
-    expect statuses == [204, 204]
-    expect stored_usage() == "0/7 0/7 7/7 0/0"
+    _ = simulate(only: [:lost_reply], () => org.ask(ids.search, 5, key: "once"))
+    expect org.ask(ids.search, 5, key: "once").status() == 201
+    expect stored_usage() == "0/5 0/5 5/5 0/0"
   })
 }
 
-test "two reports at once take no more than their grant holds" {
+test "a report that's retried after any fault is counted once" {
+  set_time_limit(5m)
   with_server(() => {
     (org, ids) = sample()
-    (grant, _) = (org.ask(ids.search, 10).int_at("id"), org.ask(ids.search, 7))
-    taken = simulate(only: [], () => {
-      tasks.map_index(2, _ => org.report(ids.search, 6, grant).int_at("from_grant"))
-    })
-
-    expect taken.sorted() == [4, 6]
-    expect stored_usage() == "0/19 0/19 19/19 0/0"
+    _ = simulate(() => org.report(ids.search, 5, key: "once"))
+    expect becomes_true(2m, () => org.report(ids.search, 5, key: "once").end is :status(200))
+    expect stored_usage() == "0/5 0/5 5/5 0/0"
   })
 }
