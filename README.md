@@ -281,7 +281,4 @@ replies and crashes; that a report's grant is of its own resource; the replies; 
 - src/platform.tests starts the service with new and taken names, against every mix of two platform
   accounts' roles, and again after faults.
 - src/locks.tests sends every kind of write at once, in twenty orders, and checks that none deadlocks.
-- test/largest.py runs two built servers, in races, on an organization of 1,000 nodes and on one
-  with 50,000 removed nodes, whose rows it stores itself. It can't move their clock, so it makes a
-  restart due by storing an earlier month's rows. It also hands 50,000 organizations to a new platform
-  account, while another is removing the old one.
+- test/races.py, test/largest.py and test/takeover.py each run two built servers on one database.

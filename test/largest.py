@@ -1,157 +1,16 @@
 #!/usr/bin/env python3
-"""Runs two copies of the built server on one database: first racing for one reserve, for one
-limit and with removals, and then on the largest trees that are allowed, across a restart and a
-removal too. It also reports on very many removed nodes, and hands very many organizations to a new
-platform account."""
+"""Runs two copies of the built server on the largest tree that's allowed, across a restart and a
+removal too, and reports on very many removed nodes."""
 import csv
 import io
 import json
-import os
-import subprocess
 import time
-import urllib.error
-import urllib.request
-import uuid
 from concurrent.futures import ThreadPoolExecutor
+
+from harness import add, call, must, new_org, rolled_up, set_limit, sql, timed, two_servers
 
 MAX_NODES = 1000
 MAX_AMOUNT = 2**53 - 1
-LOGIN = {"name": "platform", "password": "a password for this script"}
-PORTS = [int(os.environ["PORT"]), int(os.environ["PORT"]) + 1]
-PSQL = ["psql", "-qXAt", "-v", "ON_ERROR_STOP=1", os.environ["DATABASE_URL"]]
-token = None
-servers = {}
-
-
-def call(method, path, body=None, copy=0, key=None):
-    headers = {"content-type": "application/json", "idempotency-key": key or uuid.uuid4().hex}
-    if token:
-        headers["authorization"] = f"Bearer {token}"
-    data = None if body is None else json.dumps(body).encode()
-    request = urllib.request.Request(f"http://127.0.0.1:{PORTS[copy]}{path}", data, headers, method=method)
-    try:
-        reply = urllib.request.urlopen(request, timeout=60)
-    except urllib.error.HTTPError as refusal:
-        reply = refusal
-    text = reply.read().decode("utf-8-sig")
-    return reply.status, json.loads(text) if text.startswith("{") else text
-
-
-def must(status, *args, **options):
-    got, body = call(*args, **options)
-    assert got == status, (args, got, body)
-    return body
-
-
-def timed(what, status, *args, **options):
-    start = time.monotonic()
-    body = must(status, *args, **options)
-    print(f"{what}: {(time.monotonic() - start) * 1000:.0f} ms")
-    return body
-
-
-def wait_until_up(copy):
-    for _ in range(600):
-        try:
-            if call("GET", "/healthz", copy=copy)[0] == 200:
-                return
-        except OSError:
-            pass
-        time.sleep(0.1)
-    raise SystemExit("the server didn't start")
-
-
-def start_server(copy, login):
-    settings = {"PORT": str(PORTS[copy]), "ADMIN_NAME": login["name"], "ADMIN_PASSWORD": login["password"]}
-    with open(f"server{copy}.log", "a") as log:
-        servers[copy] = subprocess.Popen([os.environ["PROGRAM"]], env=os.environ | settings, stderr=log)
-    wait_until_up(copy)
-
-
-def stop_server(copy):
-    servers[copy].terminate()
-    servers[copy].wait()
-
-
-def new_org(name):
-    org = must(201, "POST", "/orgs", {"name": name})
-    return f"/orgs/{org['org']}", org["id"]
-
-
-def add(org, parent, name):
-    return must(201, "POST", f"{org}/nodes", {"parent": parent, "kind": "department", "name": name})["id"]
-
-
-def set_limit(org, node, limit, reserve=0):
-    must(200, "PUT", f"{org}/nodes/{node}/limits/compute", {"limit": limit, "reserve": reserve})
-
-
-def rolled_up(org, node, copy):
-    return must(200, "GET", f"{org}/nodes/{node}/rollup", copy=copy)["node"]["usage"]["compute"]["rolled_up"]
-
-
-def sql(statement):
-    return subprocess.run(PSQL, input=statement, stdout=subprocess.PIPE, text=True, check=True).stdout.strip()
-
-
-def race():
-    org, root = new_org("Race")
-    children = [add(org, root, f"child {n}") for n in range(4)]
-    set_limit(org, root, 1000, reserve=60)
-    for child in children:
-        set_limit(org, child, 10)
-    assert rolled_up(org, root, 0) == rolled_up(org, root, 1) == 0
-
-    def ask(n):
-        one = {"resource": "compute", "amount": 1}
-        status = call("POST", f"{org}/nodes/{children[n // 2 % 4]}/grants", one, copy=n % 2)[0]
-        rolled_up(org, root, n % 2)
-        return status
-
-    with ThreadPoolExecutor(24) as pool:
-        statuses = list(pool.map(ask, range(400)))
-
-    # Each child gets its own 10, and together they get the reserve.
-    assert (statuses.count(201), statuses.count(409)) == (100, 300), statuses
-    assert rolled_up(org, root, 0) == rolled_up(org, root, 1) == 100
-
-
-def race_of_reports():
-    org, root = new_org("Reports")
-    set_limit(org, root, 50)
-
-    def report(n):
-        return call("POST", f"{org}/nodes/{root}/usage", {"resource": "compute", "amount": 7}, copy=n % 2)
-
-    with ThreadPoolExecutor(20) as pool:
-        answers = sorted((status, body.get("refused")) for status, body in pool.map(report, range(20)))
-
-    assert answers == [(200, 0)] * 7 + [(200, 6)] + [(409, None)] * 12, answers
-    assert rolled_up(org, root, 0) == rolled_up(org, root, 1) == 50
-
-
-def race_of_removals():
-    org, root = new_org("Removals")
-    set_limit(org, root, 1000, reserve=1000)
-    five, used = {"resource": "compute", "amount": 5}, 0
-    for n in range(30):
-        node = add(org, root, f"node {n}")
-        path, body, success, refusal, usage = [
-            (f"{org}/nodes/{node}/grants", five, 201, "in_use", 5),
-            (f"{org}/nodes/{node}/usage", five, 200, "in_use", 5),
-            (f"{org}/nodes", {"parent": node, "kind": "project", "name": "child"}, 201, "has_children", 0),
-        ][n % 3]
-        with ThreadPoolExecutor(2) as pool:
-            removal = pool.submit(call, "DELETE", f"{org}/nodes/{node}", copy=n % 2)
-            rival = pool.submit(call, "POST", path, body, copy=1 - n % 2)
-
-        (status, reply), rival_status = removal.result(), rival.result()[0]
-        if status == 204:
-            assert rival_status == 404, rival.result()
-        else:
-            assert (status, reply["error"], rival_status) == (409, refusal, success), (reply, rival.result())
-            used += usage
-        assert rolled_up(org, root, 0) == rolled_up(org, root, 1) == used
 
 
 def largest():
@@ -268,48 +127,8 @@ def many_removed():
         assert len(rows) == listed * 3 and rows[0]["rolled_up_metered"] == str(metered), rows[0]
 
 
-def new_platform_account():
-    """It joins 50,000 organizations, although 50,000 other accounts come before the team's. It
-    doesn't join one that's removing the team just then. Calls would take too long, so this stores those."""
-    count, login = 50_000, LOGIN | {"name": "platform2"}
-    team = must(200, "POST", "/login", LOGIN)["id"]
-    leaving, _ = new_org("Leaving")
-    sql(f"""
-        insert into st_member (id, name, login_name, stamp)
-          select 'm' || lpad(n::text, 32, '0'), 'user' || n, 'user' || n, '' from generate_series(1, {count}) n;
-        insert into st_seat (tenant, who, role)
-          select 'tenant:' || lpad(n::text, 32, '0'), '{team}', 'owner' from generate_series(1, {count}) n""")
-
-    stop_server(1)
-    with subprocess.Popen(PSQL, stdin=subprocess.PIPE, stdout=subprocess.PIPE, text=True) as removal:
-        removal.stdin.write(f"""
-            begin;
-            delete from st_seat where tenant = '{leaving.removeprefix("/orgs/")}' returning role;
-            select pg_sleep(2);
-            commit""")
-        removal.stdin.close()
-        assert removal.stdout.readline() == "owner\n"
-        start_server(1, login)
-        removal.stdout.read()
-
-    added = must(200, "POST", "/login", login)["id"]
-    assert sql(f"select count(*) from st_seat where tenant = '{leaving.removeprefix('/orgs/')}'") == "0"
-    owned = [int(sql(f"select count(*) from st_seat where who = '{who}' and role = 'owner'")) for who in (team, added)]
-    assert owned[0] == owned[1] > count, owned
-
-
-try:
-    for copy in range(2):
-        start_server(copy, LOGIN)
-    token = must(200, "POST", "/login", LOGIN)["token"]
-    race()
-    race_of_reports()
-    race_of_removals()
+with two_servers():
     org, chain = largest()
     restart(org, chain)
     removal(org, chain)
     many_removed()
-    new_platform_account()
-finally:
-    for copy in servers:
-        stop_server(copy)
