@@ -45,8 +45,6 @@ None.
 
 ### Grants, reports and repeats
 - A request is granted whole or not at all.
-- A grant counts as usage at once, and a report avoids being counted twice only by naming its grant.
-  One that names no grant is all new usage.
 - A grant never expires, so a lost workload's is held until an admin releases it. That goes for the
   grants of a revoked key too.
 - An admin's or a meter's negative report of a resource that restarts gets 403 whatever node or grant

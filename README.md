@@ -1,63 +1,87 @@
 # Hierarchical quota rollups
 
-An HTTP service on Postgres that shares compute, storage and request quota among a tree of
-organizations, departments and projects. Usage rolls up the tree, and a child may burst past its
-limit by borrowing its parent's unused reserve. A refusal names the node that ran out. Each
-organization chooses which resources start again each month.
+This is an HTTP service that shares out compute, storage and request quota, and keeps its data in
+Postgres. A platform team creates an organization, and its admins divide that into a tree of
+departments and projects, which are called *nodes*. Each node gets a limit. A parent may also set part
+of its limit aside as a *reserve*, which its children borrow from when they go over their own.
 
-## Running it
+A workload asks for a *grant* of quota before it starts, and is refused if the node or any above it has
+run out. A metering agent reports what was really used. Dashboards read the totals of any subtree, and
+finance downloads a report on each month.
 
-`stet build` writes tmp/main, and `stet release` writes a build to ship. Any number of copies can
-share one database, on Postgres 14 or later. A build from before nodes could be removed won't start
-on a database that this one has opened. Stop any that's running first, since it could no longer add
-nodes or organizations, and would list removed nodes.
+## From an empty database to a monthly report
 
-    export ADMIN_NAME=platform ADMIN_PASSWORD='choose a long one'
-    kit/bin/with-database tmp/main
+You need Stet, Python 3 and curl 7.82 or later. Build the service, and start it on a development
+database. ADMIN_NAME names the platform team's account, which creates organizations.
 
-That starts a development database, unless DATABASE_URL names one. The server listens on HOST and
-PORT, or 127.0.0.1:8080, and HOSTS lists the names that it answers to. ADMIN_NAME is the platform
-team's account, which creates organizations. In a second shell, on a new database:
+```sh
+stet build
+export ADMIN_NAME=platform ADMIN_PASSWORD='choose a long one'
+kit/bin/with-database tmp/main
+```
 
-    url=127.0.0.1:8080
-    field() { python3 -c "import json, sys; print(json.load(sys.stdin)['$1'])"; }
-    token=$(curl -s $url/login --json '{"name":"platform","password":"choose a long one"}' | field token)
-    api() { curl -s -H "Authorization: Bearer $token" "$@"; echo; }
+In a second shell, log in and create Acme. Give it 100 of compute, of which 10 is reserve, and give its
+project Search 20. On an empty database, Acme is node 1 and Search is node 2.
 
-    org=$url/orgs/$(api $url/orgs --json '{"name":"Acme"}' | field org)
-    api $org/nodes --json '{"parent":1,"kind":"project","name":"Search"}'
-    api -X PUT $org/nodes/1/limits/compute --json '{"limit":100,"reserve":10}'
-    api -X PUT $org/nodes/2/limits/compute --json '{"limit":20}'
+```sh
+url=127.0.0.1:8080
+field() { python3 -c "import json, sys; print(json.load(sys.stdin)['$1'])"; }
+token=$(curl -s $url/login --json '{"name":"platform","password":"choose a long one"}' | field token)
+api() { curl -s -H "Authorization: Bearer $token" "$@"; echo; }
 
-    api $org/nodes/2/grants -H 'Idempotency-Key: a' --json '{"resource":"compute","amount":26}'
-    api $org/nodes/2/grants -H 'Idempotency-Key: b' --json '{"resource":"compute","amount":5}'
-    api $org/nodes/2/usage -H 'Idempotency-Key: c' --json '{"resource":"compute","amount":8,"grant":1}'
-    api $org/nodes/1/rollup
-    api $org/nodes/1/reports/$(date -u +%Y-%m)
+org=$url/orgs/$(api $url/orgs --json '{"name":"Acme"}' | field org)
+api $org/nodes --json '{"parent":1,"kind":"project","name":"Search"}'
+api -X PUT $org/nodes/1/limits/compute --json '{"limit":100,"reserve":10}'
+api -X PUT $org/nodes/2/limits/compute --json '{"limit":20}'
+```
 
-The first request borrows 6 of the reserve. The second gets 409:
+A job asks for 26, and gets grant 1, for which Search borrows 6 of the reserve. Another asks for 5.
 
-    {"error":"quota_exceeded","message":"Search ran out of quota and of reserve to borrow","node":{"id":2,"name":"Search"},"available":4}
+```sh
+api $org/nodes/2/grants -H 'Idempotency-Key: a' --json '{"resource":"compute","amount":26}'
+api $org/nodes/2/grants -H 'Idempotency-Key: b' --json '{"resource":"compute","amount":5}'
+```
 
-### If the platform team loses its password
+The second gets 409, which names the node that ran out:
 
-A password can't be reset, but a new platform account can take over:
+```text
+{"error":"quota_exceeded","message":"Search ran out of quota and of reserve to borrow","node":{"id":2,"name":"Search"},"available":4}
+```
 
-1. Start the service with an ADMIN_NAME that no account has, and a new ADMIN_PASSWORD. Starting with a
-   name that's taken changes nothing, whoever has it.
-2. Log in with those. The new account is an owner of each organization that had a platform account as
-   an owner when it was added. It's in no other, and nobody else's role has changed.
-3. Remove the lost account from each organization in `GET /orgs`, since it's still an owner. Find its id
-   with `GET /orgs/:org/people`, and send `DELETE /orgs/:org/people/:id`.
+The first job's agent reports that it used 8 of its grant, and the job releases the other 18. Then read
+Acme's totals, and download its report on this month.
 
-### Two warnings for whoever runs the database
+```sh
+api $org/nodes/2/usage -H 'Idempotency-Key: c' --json '{"resource":"compute","amount":8,"grant":1}'
+api -X DELETE $org/grants/1
+api $org/nodes/1/rollup
+api $org/nodes/1/reports/$(date -u +%Y-%m)
+```
 
-- **Keep its clock right.** A change that's saved while the clock is months ahead stops that resource's
-  restarts in that organization until that date, even once the clock is put right. Turning the setting
-  off and on doesn't help.
-- **Restoring a backup brings back the keys that were revoked since,** along with old roles and
-  passwords. Revoke them again before you let callers in. `stet doc SQL-OPERATIONS.backups` has the
-  other steps of a restore.
+In March 2027, these would be the report's header and its rows for compute:
+
+```text
+name,kind,node,parent,month,resource,own_opening,own_added,own_freed,own_closing,own_metered,own_refused,rolled_up_opening,rolled_up_added,rolled_up_freed,rolled_up_closing,rolled_up_metered,rolled_up_refused,own_restarted,rolled_up_restarted
+Acme,organization,1,,2027-03,compute,0,0,0,0,0,0,0,26,18,8,8,0,0,0
+Search,project,2,1,2027-03,compute,0,26,18,8,8,0,0,26,18,8,8,0,0,0
+```
+
+## The four kinds of usage
+
+A node has these for each resource. The last column is from the example, just before the release.
+
+| Usage | What it is | Search had |
+|-|-|-|
+| Held | What the node's grants still hold, because it hasn't been reported against them or released | 18 |
+| Metered | What agents have reported at the node and was counted, less what's been freed or restarted | 8 |
+| Own | Its held usage plus its metered usage | 26 |
+| Rolled-up | Its own usage plus the rolled-up usage of each of its children | 26 |
+
+A limit applies to rolled-up usage, and a node has *borrowed* however much that is over its limit. Acme
+had no usage of its own, and its rolled-up usage was 26.
+
+A grant counts as usage at once. A report that names the grant turns held usage into metered usage, so
+it isn't counted twice. A report that names no grant is all new usage.
 
 ## The API
 
@@ -95,13 +119,13 @@ platform team that wants to cap an organization stays its only owner, and makes 
   units of your choosing.
 - A new organization's or node's name has 1 to 100 characters. It gets 400 if it's all white space, or
   has a control character (U+0000 to U+001F, or U+007F to U+009F). Any other is kept exactly as sent.
- usage need an `Idempotency-Key` header. Retry under the same one,
-  but **give each run of a job a new key.** A key lasts a day, and until then it's never granted twice.
+- A request for a grant and a report of usage need an `Idempotency-Key` header. Retry under the same
+  one, but **give each run of a job a new key.** A key lasts a day, and until then it's never granted twice.
 - A repeat of a granted request tells how that grant stands now. While it holds something, that's 201
   with what's left in `held`. Once it's released or used up, it's 409 `grant_closed`.
 - If `reserve` is left out or null, the node keeps the one that it has for that resource. The change is
   judged with that, and the reply shows it.
-- A rollup has the totals of a node and of each of its children.
+- A rollup has the limit, reserve and usage of a node and of each of its children.
 - A monthly report is CSV, with a row for each resource of each node in the subtree. For own and for
   rolled-up usage it gives `opening` − `restarted` + `added` − `freed` = `closing`, which include
   grants. `opening` is last month's `closing`, and `restarted`, in the last two columns, is what the
@@ -112,7 +136,9 @@ platform team that wants to cap an organization stays its only owner, and makes 
 
 A limit is an allowance for life, until an owner sets its resource to restart:
 
-    api -X PUT $org/restarts/compute --json '{"monthly":true}'
+```sh
+api -X PUT $org/restarts/compute --json '{"monthly":true}'
+```
 
 That suits what's used up, such as requests and compute hours. It doesn't suit bytes on disk, which
 are still there when the month ends.
@@ -129,10 +155,7 @@ are still there when the month ends.
 
 ### Removing a project or a department
 
-    api -X DELETE $org/nodes/2
-
-That gets 204, and **a removal can't be undone.** It's refused, and changes nothing, for the first of
-these that applies:
+**A removal can't be undone.** It's refused, and changes nothing, for the first of these that applies:
 
 | The node | Gets |
 |-|-|
@@ -140,11 +163,25 @@ these that applies:
 | Still has children | 409 `has_children` |
 | Has `own` usage of any resource, metered or held by a grant | 409 `in_use` |
 
-So first release its grants, and free what it has metered or wait for a restart to take that.
+So first release its grants, and free what it has metered or wait for a restart to take that. After the
+opening example, Search still has 8 metered, so the first of these removals gets 409 and the second 204.
+
+```sh
+api -X DELETE $org/nodes/2 -w ' %{http_code}'
+api $org/nodes/2/usage -H 'Idempotency-Key: d' --json '{"resource":"compute","amount":-8}'
+api -X DELETE $org/nodes/2 -w '%{http_code}'
+```
+
+```text
+{"error":"in_use","message":"Search still has usage, which is metered or held by a grant","node":{"id":2,"name":"Search"}} 409
+{"from_grant":0,"refused":0,"own":0,"rolled_up":0}
+204
+```
 
 - The node leaves the list of nodes and its parent's rollup. A new request for a grant, report of
   usage, change of limit, rollup, child or removal that names it gets 404.
-- Its parent can hand out its limits again, and it no longer counts toward the 1,000 nodes.
+- Its parent can hand out its limits again, and it no longer counts toward the 1,000 nodes that an
+  organization may have.
 - Its name is free. A node that takes the name has a new id, and starts with no limit or usage.
 - Finance keeps its history. Monthly reports up to the month of the removal stay as they were, with
   its name and figures, and later ones leave it out. Its own report can still be downloaded.
@@ -155,8 +192,13 @@ A report counts as far as it fits. Its grant, if it names one, covers what it ca
 much is counted as fits at the node and at every node above, borrowing included. If Search has a
 limit of 10, nothing to borrow and a grant of 10, a report of 11 that names the grant gets 200:
 
-    {"from_grant":10,"refused":1,"ran_out":{"id":2,"name":"Search"},"own":10,"rolled_up":10}
+```json
+{"from_grant":10,"refused":1,"ran_out":{"id":2,"name":"Search"},"own":10,"rolled_up":10}
+```
 
+- **A job should pass its grant's id to its agent, and wait for the last report before releasing.** A
+  meter can't list grants. A report that names none, or that comes after the release, needs room of its
+  own, and may be refused although the usage was granted.
 - `refused` is the part that wasn't counted, and is usually 0. When it's more, `ran_out` is the node
   that had no room for it. A report of 1 or more, of which nothing can be counted, gets 409.
 - The refused part goes to finance, and is never counted later, so don't report it again.
@@ -164,14 +206,53 @@ limit of 10, nothing to borrow and a grant of 10, a report of 11 that names the 
   `quota_exceeded`. Freeing more takes away the node's other metered usage, or gets 409
   `frees_too_much`.
 - **Don't free a resource that restarts.** A meter gets 403 `role`. An owner's negative report frees
-  what's been metered since the restart, so never send one for last month's usage.
+  what's been metered since the restart, so never send one for last month's usage. One that's sent just
+  before midnight and arrives after it frees the new month's.
 
 NOTES.md has the finer rules.
+
+## Running it in production
+
+`stet release` writes a build to ship. It needs Postgres 14 or later, which DATABASE_URL names, and any
+number of copies can share one database. The server listens on HOST and PORT, or on 127.0.0.1:8080, and
+HOSTS lists the names that it answers to.
+
+A build from before nodes could be removed won't start on a database that this one has opened. Stop any
+that's running first, since it could no longer add nodes or organizations, and would list removed nodes.
+
+### If the platform team loses its password
+
+A password can't be reset, but a new platform account can take over:
+
+1. Start the service with an ADMIN_NAME that no account has, and a new ADMIN_PASSWORD. Starting with a
+   name that's taken changes nothing, whoever has it.
+2. Log in with those. The new account is an owner of each organization that had a platform account as
+   an owner when it was added. It's in no other, and nobody else's role has changed.
+3. Remove the lost account from each organization in `GET /orgs`, since it's still an owner. Find its id
+   with `GET /orgs/:org/people`, and send `DELETE /orgs/:org/people/:id`.
+
+### Two warnings for whoever runs the database
+
+- **Keep its clock right.** A change that's saved while the clock is months ahead stops that resource's
+  restarts in that organization until that date, even once the clock is put right. Turning the setting
+  off and on doesn't help.
+- **Restoring a backup brings back the keys that were revoked since,** along with old roles and
+  passwords. Revoke them again before you let callers in. `stet doc SQL-OPERATIONS.backups` has the
+  other steps of a restore.
+
+### Where it slows down
+
+- **Very many removed nodes break a month's report.** Nothing limits their number or clears them away.
+  With 150,000 that were used and removed in one month, the organization's report on that month took
+  2.5 seconds. With 250,000 it failed with 507 `over_memory`.
+- **A very deep tree is slow.** Low in a chain of 1,000 nodes, an organization saved only five to ten
+  reports a second, against 80 with the nodes side by side. Calls that wait too long get 503.
 
 ## What's proved
 
 The proofs are about one resource's tree and one grant, in memory (src/quota.stet, src/ledger.stet,
-src/trees.stet). They stop at the database and at HTTP, as the end of this section explains.
+src/trees.stet). They stop at the database and at HTTP, and assume that no other program writes to the
+tables. "What's only tested", below, lists the rest.
 
 A tree is *sound* if it keeps the spec's rules:
 
@@ -181,7 +262,8 @@ A tree is *sound* if it keeps the spec's rules:
 - A parent's reserve and its children's limits fit within its own limit.
 
 **Every change to nodes, limits, grants or usage** keeps these rules. They're proved of whatever goes
-through `update_nodes_and_limits`, `update_usage` or `add_grant`, which today is every such change but a restart.
+through `update_nodes_and_limits`, `update_usage` or `add_grant`, which today is every such change but a
+restart.
 
 - A sound tree stays sound, and a refused change leaves the tree and the grant exactly as they were.
 - Each node's open grants go on adding up to its `held`. A grant starts full, and is never refilled,
@@ -239,46 +321,47 @@ what was reported as used.
 None of this caps what an organization uses over time of a resource that doesn't restart, since an
 admin or a meter can make room by reporting that it was freed.
 
-**Where the proofs stop.** They assume that no other program writes to the tables. These are only
-tested:
-
-- Each route asks for the right permission, and passes on the node, resource, amount and grant that
-  were sent. Each change is run under the rules above, and is saved and loaded as it was made.
-- A retry isn't counted twice, and a repeat of a granted request shows what its grant holds now.
-- A change is judged by its caller's role and its resource's setting as they then stand. Whoever may
-  free usage can, and gets 400 if that report names a grant.
-- A removed node leaves all three resources' trees or none, and gains no child afterward. Releasing one
-  of its old grants is still accepted, and does nothing.
-- Each change and each read applies the restart that's due, and puts it in the right month.
-- A report of which nothing fits is entered for finance too. The entry and the reply split a report
-  into counted and refused as the tree did.
-- Rollups show the tree's totals, and monthly reports add up their entries correctly.
-
 ## What's checked at run time
 
 A change is rolled back if the tree that it saves isn't sound. The database refuses a commit in
 which an existing node's monthly figures don't add up to its usage, or a grant grows back. Nothing
-sums a node's open grants at run time, so another program's write could put that wrong unnoticed.
+sums a node's open grants at run time, so another program's write could put that wrong unnoticed. Closing
+a grant by SQL, for example, leaves its quota held for good.
 
 ## What's only tested
 
-Besides the list above: locking; requests that race, on one server and on two; retries after lost
-replies and crashes; that a report's grant is of its own resource; the replies; the rollup cache;
-`restarts_at`; calls around midnight; names; API keys; and keeping organizations apart.
+- Each route asks for the right permission, and passes on the node, resource, amount and grant that
+  were sent. A report's grant is of its own resource, and each reply says what was done.
+- Each change is run under the proved rules, and is saved and loaded as it was made.
+- Calls that race take turns, on one server and on two, and don't deadlock.
+- A retry isn't counted twice, even after a lost reply or a crash. A repeat of a granted request shows
+  what its grant holds now.
+- A change is judged by its caller's role and its resource's setting as they then stand. Whoever may
+  free usage can, and gets 400 if that report names a grant.
+- A removed node leaves all three resources' trees or none, and gains no child afterward. Releasing one
+  of its old grants is still accepted, and does nothing.
+- Each change and each read applies the restart that's due, and puts it in the right month, even around
+  midnight. `restarts_at` gives the time of the next one.
+- A report of which nothing fits is entered for finance too. The entry and the reply split a report
+  into counted and refused as the tree did.
+- Rollups show the tree's totals although they're cached, and monthly reports add up their entries
+  correctly.
+- Names are checked, API keys work until they're revoked, and a new platform account takes over.
+- Organizations are kept apart. The tests of that don't cover timing, or the gaps in ids (see NOTES.md).
 
-- src/model.tests compares the service with a plain model of the spec, on all three resources: each
-  refusal, how much of each report counts, the rollups, the open grants, repeats of granted requests,
-  and every figure of fifteen months' reports, while restarts are turned on and off.
-- src/restarts.tests has restarts, including after months with no server, and calls that race, are
-  retried after faults or are still being saved at midnight.
-- src/removals.tests has removals, including ones that race with requests, reports and new children,
-  and what they leave in the list of nodes, in rollups and in monthly reports. The model removes
-  nodes too.
-- src/overruns.tests has reports that don't all fit, including ones that race or are retried.
-- src/main.tests tries every route as other organizations and as lesser roles. src/secrecy.tests
-  checks that an outsider's reads and refusals don't change with an organization's data. Neither
-  covers timing, or the gaps in ids (see NOTES.md).
-- src/platform.tests starts the service with new and taken names, against every mix of two platform
-  accounts' roles, and again after faults.
-- src/locks.tests sends every kind of write at once, in twenty orders, and checks that none deadlocks.
-- test/races.py, test/largest.py and test/takeover.py each run two built servers on one database.
+`stet prove` proves the claims, and `stet test --scripts` runs the tests. Most modules have theirs
+beside them, as src/grants.stet has src/grants.tests. These cut across the modules:
+
+| File | What it tests |
+|-|-|
+| src/model.tests | The service agrees with a plain model of the spec on every refusal, rollup, open grant, repeated request and monthly figure. It takes random steps on all three resources for over a year, turns restarts on and off, and removes nodes. |
+| src/retries.tests | A call is repeated later, at the same time as the first, or after a fault. |
+| src/overruns.tests | A report doesn't all fit, including when it races or is retried. |
+| src/removals.tests | A node is removed, including in a race with a request, a report or a new child. |
+| src/locks.tests | Every kind of write is sent at once, in twenty orders, and none deadlocks. |
+| src/main.tests | Every route is tried as other organizations and as lesser roles. |
+| src/secrecy.tests | An outsider's reads and refusals don't change with an organization's data. |
+| test/races.py | Two built servers race for one reserve, for one limit and with removals. |
+| test/largest.py | Two built servers handle 1,000 nodes, and a report on 50,000 removed ones. It can't move their clock, so it makes a restart due by storing an earlier month's rows. |
+| test/takeover.py | A new platform account takes over 50,000 organizations, while another is removing the old one. |
+| test/readme.py | This file's commands run against a built server, and print what's shown. |
