@@ -1,7 +1,7 @@
 // Usage that starts again each month.
 import json
 import tasks
-import server/scenarios { Reply, becomes_true, kill, move_clock, start }
+import server/scenarios { becomes_true, kill, move_clock, start }
 import ./scene {
   Figures, Org, acme, across_midnight, figures, go_to, join, log_in, new_org, monthly_report,
   rollup, shown, with_server,
